@@ -1,0 +1,14 @@
+# Notes
+
+## Open questions
+- **Where does a child process start?** Linux gives it its parent's bias, even one that we raised. We take "never go below where they started" literally, so the child keeps that bias. If a parent has to go before its own children, and they overlap in time, the biases creep upward.
+- **What if someone else changes a bias?** We take their value as the new start, whether it's higher or lower, so that we never undo a protection that the owner has just given.
+- **May a preference make an exempt process killable?** We say no: a bias of -1000 is left alone, and the preference is explained.
+
+## Rules that must always hold
+1. No process is given a bias below the one it started with, or outside -1000 to 1000.
+2. I'm told that a preference is met only if the kernel's own scores say so.
+3. Circular preferences are refused, I'm shown the cycle, and nothing is changed.
+4. If my order can be secured, it is, with room for growth and with biases no larger than that takes.
+5. A process that I didn't ask to go before anything, or that the kernel would never kill, is never raised.
+6. Stopping or killing the tool never makes it forget where a bias started.
