@@ -1,0 +1,38 @@
+fn picks(kind: Kind, pattern: Str, identity: Identity) -> Bool {
+  Selector { group: 0, kind, pattern }.matches(identity)
+}
+
+fn controller() -> Identity {
+  Identity {
+    name: "python3",
+    arguments: ["/usr/bin/python3", "-m", "homeassistant"],
+    units: ["system.slice", "hass.service"],
+  }
+}
+
+test "a pattern has to match the whole name, command line or unit" {
+  expect picks(:name, "python3", controller()) and picks(:name, "python?", controller())
+  expect not picks(:name, "python", controller())
+  expect picks(:command, "* -m homeassistant", controller())
+  expect not picks(:command, "homeassistant", controller())
+  expect picks(:unit, "hass.service", controller()) and picks(:unit, "*.slice", controller())
+  expect not picks(:unit, "hass", controller())
+}
+
+test "a long name is recovered from the command line, and not guessed from its start" {
+  miner = Identity { name: "tracker-miner-f", arguments: ["sh", "/opt/tracker-miner-fs-3"] }
+  expect picks(:name, "tracker-miner-fs-3", miner) and picks(:name, "tracker-miner-f", miner)
+  expect not picks(:name, "tracker-miner-flickr", miner)
+  expect not picks(:name, "vimrc", Identity { name: "vi", arguments: ["editor", "vimrc"] })
+}
+
+test "a command beats a name, a name beats a unit, and then the earlier selector wins" {
+  selectors = [
+    Selector { group: 0, kind: :unit, pattern: "hass.service" },
+    Selector { group: 4, kind: :name, pattern: "py*" },
+    Selector { group: 1, kind: :name, pattern: "python3" },
+    Selector { group: 2, kind: :command, pattern: "*homeassistant" },
+    Selector { group: 3, kind: :name, pattern: "node" },
+  ]
+  expect matching_groups(selectors, controller()) == [2, 4, 1, 0]
+}
