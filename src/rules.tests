@@ -1,0 +1,85 @@
+fn refusal(text: Str) -> Text {
+  _ = parse(text) catch mistake { return mistake.message() }
+  "accepted"
+}
+
+test "a file has preferences, definitions, growths and comments, in any order" {
+  parsed = parse("""
+    # The indexer can always start again.
+    indexer before media before controller  # lights matter most
+    indexer before media
+
+    controller = command "* -m homeassistant"
+    controller = unit zigbee.service
+    controller grows 1M
+    """)
+  expect parsed.groups == [
+    Group { name: "controller", growth: :amount(1024) },
+    Group { name: "media", growth: :percent(25) },
+    Group { name: "indexer", growth: :percent(25) },
+  ]
+  expect parsed.preferences
+    == [Preference { first: 2, later: 1 }, Preference { first: 1, later: 0 }]
+  expect parsed.selectors == [
+    Selector { group: 0, kind: :command, pattern: "* -m homeassistant" },
+    Selector { group: 0, kind: :unit, pattern: "zigbee.service" },
+    Selector { group: 1, kind: :name, pattern: "media" },
+    Selector { group: 2, kind: :name, pattern: "indexer" },
+  ]
+}
+
+test "a file from a Windows editor has the same names" {
+  expect parse("\u{feff}a before b\r\n").groups.map(group => group.name).join(",") == "b,a"
+}
+
+test "a cycle is shown without the preferences that only lead to it" {
+  expect refusal("x before a before b\nb before c\nc before a")
+    == "the preferences are circular: a before b before c before a"
+  expect refusal("a before a") == "the preferences are circular: a before a"
+}
+
+test "a mistake is reported with its line" {
+  expect refusal(each("a", "a before", "a after b", "a before b c", "a before before"))
+    == "line 1: expected A before B, NAME = KIND PATTERN, or NAME grows AMOUNT"
+  expect refusal("\n\"a before b") == "line 2: a quote isn't closed"
+  expect refusal("a before ''") == "line 1: a word is empty"
+  expect refusal("a = pid 7") == "line 1: expected name, command or unit after ="
+  expect refusal("a grows 7") == "line 1: expected a growth such as 50% or 200M"
+  expect refusal("a grows 7%\na grows 8%") == "line 2: a already has a growth"
+  expect refusal(each("a before b\nc grows 5%", "a before b\nc = name x"))
+    == "line 2: no preference mentions c"
+  expect refusal("# nothing").starts_with("there are no preferences")
+}
+
+type Digit = Int where 0 <= it <= 5
+
+test "just the circular files are refused, and the others give the whole order" (
+  head: (Digit, Digit),
+  rest: List<(Digit, Digit)>,
+) {
+  pairs = rest + [head]
+  var leads = [[false; 6]; 6]
+  for (a, b) in pairs { leads[a][b] = true }
+  for via in 0..6 {
+    for a in 0..6 {
+      for b in 0..6 {
+        leads[a][b] = leads[a][b] or (leads[a][via] and leads[via][b])
+      }
+    }
+  }
+
+  parsed = parse(pairs.map(((a, b)) => "{a} before {b}").join("\n")) catch :cycle(names) {
+    expect not names.is_empty()
+    for at, name in names {
+      expect pairs.any(((a, b)) => name == "{a}" and names[(at + 1) % names.size] == "{b}")
+    }
+
+    return
+  }
+
+  for a in 0..6 { expect not leads[a][a] }
+  digits = parsed.groups.map(group => group.name.to_int() else panic("a digit"))
+  for first, row in parsed.order() {
+    for later, goes_before in row { expect goes_before == leads[digits[first]][digits[later]] }
+  }
+}
