@@ -40,11 +40,91 @@ fn Problem.is_secured(self, biases: [Bias], first: Size, later: Size) -> Bool {
   @must_lead(first, later) and biases[first] >= biases[later] + @bare_lead(first, later)
 }
 
+// Whether these biases give the whole order at today's sizes, with none below its start.
+spec fn Problem.is_solution(self, biases: [Bias]) -> Bool {
+  biases.size == @contenders.size and every first, contender in @contenders {
+    biases[first] >= contender.start and every later in 0..first {
+      if @must_lead(first, later) { biases[first] >= biases[later] + @bare_lead(first, later) }
+    }
+  }
+}
+
+spec fn Problem.has_full_room(self, biases: [Bias]) -> Bool {
+  biases.size == @contenders.size and every first, bias in biases {
+    every later in 0..first {
+      if @must_lead(first, later) { bias >= biases[later] + @roomy_lead(first, later) }
+    }
+  }
+}
+
+// Whether the ceiling of `later` is the top of the range, or is forced by one that goes before it.
+spec fn Problem.is_forced(self, floors: [Bias], ceilings: [Bias], later: Size) -> Bool {
+  later < floors.size
+    and floors.size == @contenders.size
+    and ceilings.size == floors.size
+    and (ceilings[later] == max_bias or any first in later + 1..floors.size {
+      @is_secured(floors, first, later)
+        and ceilings[later] == ceilings[first] - @bare_lead(first, later)
+    })
+}
+
+// A bias that's at its ceiling pushes another to its own, and so on up to the top of the range.
+proof fn Problem.reaches_the_top(self, floors: [Bias], ceilings: [Bias], biases: [Bias], at: Size) {
+  require at < biases.size,
+    biases.size == floors.size,
+    ceilings.size == floors.size,
+    floors.size == @contenders.size
+  require every later in 0..floors.size { @is_forced(floors, ceilings, later) }
+  require every first, bias in biases {
+    every later in 0..first {
+      if @is_secured(floors, first, later) { bias >= biases[later] + @bare_lead(first, later) }
+    }
+  }
+
+  claim if biases[at] >= ceilings[at] { biases.has(max_bias) }
+  decreases biases.size - at
+
+  prove @is_forced(floors, ceilings, at)
+  prove every first in at + 1..biases.size {
+    if biases[first] >= ceilings[first] { biases.has(max_bias) }
+  } by {
+    @reaches_the_top(floors, ceilings, biases, first)
+  }
+}
+
 fn Problem.floors(self) -> List<Bias> {
+  claim result.size == @contenders.size
+  claim every at, floor in result { floor >= @contenders[at].start }
+  claim every first in 0..result.size {
+    every later in 0..first {
+      if @must_lead(first, later) and result[later] + @bare_lead(first, later) <= max_bias {
+        result[first] >= result[later] + @bare_lead(first, later)
+      }
+    }
+  }
+
+  claim every other: List<Bias> {
+    if @is_solution(other) {
+      every at, floor in result { floor <= other[at] }
+    }
+  }
+
   var floors = List<Bias>()
   for first, contender in @contenders {
+    invariant floors.size == first
+
     var floor = contender.start
     for later in 0..first {
+      invariant every other: List<Bias> {
+        if @is_solution(other) { floor <= other[first] }
+      }
+
+      invariant every done in 0..later {
+        if @must_lead(first, done) and floors[done] + @bare_lead(first, done) <= max_bias {
+          floor >= floors[done] + @bare_lead(first, done)
+        }
+      }
+
       if not @must_lead(first, later) { continue }
       needed = floors[later] + @bare_lead(first, later)
       if floor < needed <= max_bias { floor = needed }
@@ -57,6 +137,18 @@ fn Problem.floors(self) -> List<Bias> {
 }
 
 fn Problem.ceilings(self, floors: [Bias]) -> List<Bias> {
+  require floors.size == @contenders.size
+  claim result.size == floors.size
+  claim every at, ceiling in result { ceiling >= floors[at] }
+  claim every at in 0..result.size { @is_forced(floors, result, at) }
+  claim every later in 0..result.size {
+    every first in later + 1..result.size {
+      if @is_secured(floors, first, later) {
+        result[later] <= result[first] - @bare_lead(first, later)
+      }
+    }
+  }
+
   var ceilings = List<Bias>.filled(floors.size, max_bias)
   for later in reverse 0..floors.size {
     var ceiling = max_bias
@@ -78,10 +170,46 @@ fn Contender.steadied(self, wanted: Int) -> Int {
 
 // Returns a bias for each contender.
 pub fn Problem.solve(self) -> List<Bias> {
+  claim result.size == @contenders.size
+  claim every at, bias in result { bias >= @contenders[at].start }
+
+  // A bias is only raised to lead a rival, and by no more than that rival's growth calls for.
+  claim every first, bias in result {
+    bias == @contenders[first].start or any later in 0..first {
+      @must_lead(first, later) and bias <= result[later] + @roomy_lead(first, later) + slack
+    }
+  }
+
+  // If any biases give the whole order, these do.
+  claim every other: List<Bias> {
+    if @is_solution(other) { @is_solution(result) }
+  }
+
+  // They also leave the full room for growth, unless that has taken a bias to the top of the range.
+  claim every other: List<Bias> {
+    if @is_solution(other) and not result.has(max_bias) { @has_full_room(result) }
+  }
+
   floors = @floors()
   ceilings = @ceilings(floors)
   var biases = List<Bias>()
   for first, contender in @contenders {
+    invariant biases.size == first
+    invariant every at, bias in biases { bias <= ceilings[at] }
+    invariant every at, bias in biases {
+      every later in 0..at {
+        if @is_secured(floors, at, later) { bias >= biases[later] + @bare_lead(at, later) }
+      }
+    }
+
+    invariant every at, bias in biases {
+      every later in 0..at {
+        if bias < ceilings[at] and @is_secured(floors, at, later) {
+          bias >= biases[later] + @roomy_lead(at, later)
+        }
+      }
+    }
+
     var wanted: Int = contender.start
     for later in 0..first {
       if @is_secured(floors, first, later) {
@@ -90,6 +218,12 @@ pub fn Problem.solve(self) -> List<Bias> {
     }
 
     biases.push(min(contender.steadied(wanted), ceilings[first]))
+  }
+
+  prove every at in 0..biases.size {
+    if biases[at] >= ceilings[at] { biases.has(max_bias) }
+  } by {
+    @reaches_the_top(floors, ceilings, biases, at)
   }
 
   biases
