@@ -15,11 +15,12 @@ pub const max_name_bytes = 15
 
 // Recovers a name that the kernel has cut short, from the path of the program or its script.
 fn Identity.full_name(self) -> Str {
-  if @name.size == max_name_bytes {
+  if @name.size >= max_name_bytes {
+    start = @name.trim_suffix("\u{fffd}")  // The cut may have split a character.
     for argument in @arguments {
       (whole, after_slash) = argument.cut_last('/')
       file = after_slash else whole
-      if file.starts_with(@name) { return file }
+      if file.starts_with(start) { return file }
     }
   }
 

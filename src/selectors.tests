@@ -24,6 +24,9 @@ test "a long name is recovered from the command line, and not guessed from its s
   expect picks(:name, "tracker-miner-fs-3", miner) and picks(:name, "tracker-miner-f", miner)
   expect not picks(:name, "tracker-miner-flickr", miner)
   expect not picks(:name, "vimrc", Identity { name: "vi", arguments: ["editor", "vimrc"] })
+
+  split = Identity { name: "musik-index-gr\u{fffd}", arguments: ["musik-index-größe"] }
+  expect picks(:name, "musik-index-größe", split)
 }
 
 test "a command beats a name, a name beats a unit, and then the earlier selector wins" {

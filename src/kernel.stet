@@ -1,0 +1,32 @@
+// What the rest of the program knows of the kernel.
+import ./badness { Bias, Kib, Memory, exempt_bias }
+import ./selectors { Selector }
+
+// A pid can be reused, but not with the same start time, until the machine restarts.
+pub data ProcessId { pid: Int, started: Int }
+
+pub data Process {
+  id: ProcessId,
+  name: Text,
+  matched: List<Size>,  // The groups that it matches, best first.
+  size: Kib,            // What the kernel counts against it: RAM, swap and page tables.
+  bias: Bias,
+  score: Int,  // The kernel's own /proc/PID/oom_score.
+}
+
+pub fn Process.group(self) -> Size? { @matched.first() }
+
+// The machine's init is exempt whatever its bias. A container's pid 1 isn't, and has a score.
+pub fn Process.is_exempt(self) -> Bool { @bias == exempt_bias or (@id.pid == 1 and @score == 0) }
+
+// `boot` is different each time the machine starts.
+pub data Survey { boot: Text, memory: Memory, processes: List<Process> }
+
+pub port Kernel {
+  // Measures each process that matches a selector or is among `tracked`.
+  survey(selectors: [Selector], tracked: [ProcessId]) within forever -> ok(Survey) | failed(Text)
+
+  // The result is `:stale`, and nothing is written, if the process has ended or its bias has
+  // changed since it was measured.
+  set_bias(process: Process, bias: Bias) within forever -> done | stale | refused(Text)
+}

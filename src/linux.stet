@@ -1,0 +1,134 @@
+// The real kernel, by way of /proc. Stet's file calls only read there, so a bias is written by
+// util-linux's choom.
+import exec
+import io
+import unix { Machine }
+import ./badness { Bias, Kib, Memory }
+import ./kernel { Kernel, Process, ProcessId, Survey }
+import ./procfs
+import ./selectors { Identity, Kind, Selector, matching_groups, max_name_bytes }
+
+pub data Linux {}
+
+pub Linux is Kernel {
+  fn survey(self, selectors: [Selector], tracked: [ProcessId]) -> Kernel.survey {
+    found = survey_all(selectors, tracked) catch e { return :failed(e.unquoted()) }
+    :ok(found)
+  }
+
+  fn set_bias(self, process: Process, bias: Bias) -> Kernel.set_bias {
+    pid = process.id.pid
+    is_same = is_as_measured(process) catch e {
+      return if is_out_of_sight(pid, e) { :stale } else { :refused(e.unquoted()) }
+    }
+
+    if not is_same { return :stale }
+    run = exec.run("choom -p {pid} --adjust={bias}", timeout: 10s) catch e {
+      return :refused("{e}")
+    }
+
+    if run.status is :exited(0) { return :done }
+    complaint = run.error.trim().utf8_lossy()
+    :refused(if complaint.is_empty() { "choom ended with code {run.code()}" } else { complaint })
+  }
+}
+
+// Names and arguments may have any bytes in them.
+fn read(path: Path) -> Text { io.read(path).utf8_lossy() }
+
+fn read_as<T: Owned>(path: Path, parse: fn(Str) -> T?) -> T {
+  parse(read(path).trim()) else fail io.error(path, :unsupported)
+}
+
+fn read_stat(pid: Int) -> procfs.Stat { read_as("/proc/{pid}/stat", procfs.parse_stat) }
+
+fn read_bias(pid: Int) -> Bias {
+  read_as<Bias>("/proc/{pid}/oom_score_adj", text => Bias.of(try text.to_int()))
+}
+
+fn is_as_measured(process: Process) -> Bool {
+  pid = process.id.pid
+  read_stat(pid).started == process.id.started and read_bias(pid) == process.bias
+}
+
+// Whether a read failed because the process has ended, or is hidden from this user.
+fn is_out_of_sight(pid: Int, failure: io.Error) -> Bool {
+  failure.reason is :missing | :denied or not (io.exists("/proc/{pid}") catch _ { true })
+}
+
+// A thread that shows its process's memory and command line.
+data LiveThread { id: Int, size: Kib }
+
+// A process lives on after its main thread has exited, and only the other threads then show a size.
+fn find_live_thread(pid: Int) -> LiveThread? {
+  if procfs.parse_size(read("/proc/{pid}/status")) is some(size) {
+    return LiveThread { id: pid, size }
+  }
+
+  for name in io.list_names("/proc/{pid}/task") {
+    id = name.to_int() else continue
+    if id == pid { continue }
+    status = read("/proc/{id}/status") catch e {
+      if is_out_of_sight(id, e) { continue }
+      fail e
+    }
+
+    if procfs.parse_size(status) is some(size) { return LiveThread { id, size } }
+  }
+
+  none
+}
+
+// Reads only what a selector needs, since reading a command line can pull it in from swap.
+fn identify(thread: Int, name: Str, selectors: [Selector]) -> Identity {
+  var identity = Identity { name }
+  needs_arguments = name.size >= max_name_bytes or selectors.any(each => each.kind is :command)
+
+  // Our own command line names the rules file, which a pattern such as *indexer* might match.
+  if needs_arguments and thread != unix.Process.pid() {
+    identity.arguments = procfs.parse_arguments(read("/proc/{thread}/cmdline"))
+  }
+
+  if selectors.any(each => each.kind is :unit) {
+    identity.units = procfs.parse_units(read("/proc/{thread}/cgroup"))
+  }
+
+  identity
+}
+
+fn survey_one(pid: Int, selectors: [Selector], tracked: [ProcessId]) -> Process? {
+  stat = read_stat(pid)
+  id = ProcessId { pid, started: stat.started }
+  thread = try find_live_thread(pid)
+  matched = matching_groups(selectors, identify(thread.id, stat.name, selectors))
+  if matched.is_empty() and not tracked.has(id) { return none }
+
+  bias = read_bias(pid)
+  score = read_as("/proc/{pid}/oom_score", text => text.to_int())
+  Process { id, name: stat.name, matched, size: thread.size, bias, score }
+}
+
+fn read_memory() -> Memory {
+  page = match Machine.memory() {
+    :ok(memory) => memory.page
+    :failed(reason) => fail io.error("/proc/meminfo", reason)
+  }
+
+  read_as("/proc/meminfo", text => {
+    Memory.of(try procfs.parse_total_memory(text), try Kib.of(page / 1024))
+  })
+}
+
+fn survey_all(selectors: [Selector], tracked: [ProcessId]) -> Survey {
+  var processes = List<Process>()
+  for pid in io.list_names("/proc").filter_map(name => name.to_int()).sorted() {
+    found = survey_one(pid, selectors, tracked) catch e {
+      if is_out_of_sight(pid, e) { continue }
+      fail e
+    }
+
+    if found is some(process) { processes.push(process) }
+  }
+
+  Survey { boot: read("/proc/sys/kernel/random/boot_id").trim(), memory: read_memory(), processes }
+}

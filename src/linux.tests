@@ -1,0 +1,83 @@
+import exec { FakeExec, FakeStreams, Script, Scripts }
+import net
+import system { FakeDisk }
+
+fn add_process(edit disk: FakeDisk, pid: Int, name: Str, rss: Int?) {
+  sizes = if rss is some(kib) { "VmRSS: {kib} kB\nVmPTE: 1 kB\nVmSwap: 2 kB\n" } else { "" }
+  disk.write_file("/proc/{pid}/stat", "{pid} ({name}) S {"0 ".repeat(18)}77 0\n")
+  disk.write_file("/proc/{pid}/status", "Name:\t{name}\n{sizes}")
+  disk.write_file("/proc/{pid}/task/{pid}/comm", name)
+  disk.write_file("/proc/{pid}/cmdline", if rss is none { "" } else { "/bin/{name}\0--serve\0" })
+  disk.write_file("/proc/{pid}/cgroup", "0::/system.slice/{name}.service\n")
+  disk.write_file("/proc/{pid}/oom_score_adj", "-5\n")
+  disk.write_file("/proc/{pid}/oom_score", "670\n")
+}
+
+fn machine() -> FakeDisk {
+  var disk = FakeDisk.new()
+  disk.write_file("/proc/meminfo", "MemTotal: 900000 kB\nSwapTotal: 100000 kB\n")
+  disk.write_file("/proc/sys/kernel/random/boot_id", "abc\n")
+  add_process(edit disk, 20, "kworker", none)
+  add_process(edit disk, 30, "hass", 500)
+  add_process(edit disk, 40, "server", none)
+  add_process(edit disk, 100, "indexer", 40)
+  disk
+}
+
+with Fs, Disk, FileInfo, FileControl = machine(),
+  Exec, Scripts = FakeExec.new(),
+  Net = FakeStreams.new(),
+  Machine = unix.FakeMachine.new(),
+  unix.Process = unix.FakeProcess.new()
+
+fn pids(kind: Kind, pattern: Str, tracked: [ProcessId] = []) -> List<Int> {
+  survey_all([Selector { group: 0, kind, pattern }], tracked).processes.map(each => each.id.pid)
+}
+
+fn hass() -> Process {
+  id = ProcessId { pid: 30, started: 77 }
+  Process { id, name: "hass", matched: [3], size: 503, bias: -5, score: 670 }
+}
+
+test "a survey measures the machine and the processes that match" {
+  expect survey_all([Selector { group: 3, kind: :name, pattern: "hass" }], [])
+    == Survey { boot: "abc", memory: Memory { total: 1_000_000, step: 1000 }, processes: [hass()] }
+  expect pids(:name, "*") == [30, 100]
+  expect pids(:command, "*/indexer --serve") == [100] and pids(:unit, "hass.service") == [30]
+}
+
+test "a tracked process is measured though it doesn't match, unless its pid has been reused" {
+  expect pids(:name, "x", [hass().id, ProcessId { pid: 100, started: 5 }]) == [30]
+}
+
+test "a process whose main thread has exited is measured by another" {
+  Fs.write_file("/proc/40/task/30/comm", "worker")
+  expect pids(:name, "server") == [40]
+}
+
+test "a process that ends during a survey is left out, but a file that makes no sense fails it" {
+  _ = Fs.files.swap_remove("/proc/30/{each("stat", "status", "oom_score", "oom_score_adj")}")
+  expect pids(:name, "*") == [100]
+
+  Fs.write_file("/proc/100/oom_score_adj", "1001")
+  expect pids(:name, "*") fails io.Error { path: "/proc/100/oom_score_adj", .. }
+}
+
+test "a bias is set by choom, whose complaint is passed on" {
+  Exec.register_once("choom", Script {})
+  expect Linux {}.set_bias(hass(), -2) is :done
+  expect Exec.calls[0].join(" ") == "choom -p 30 --adjust=-2"
+
+  Exec.register_once("choom", Script { code: 1, steps: [:stderr("choom: denied\n")] })
+  expect Linux {}.set_bias(hass(), 9) is :refused("choom: denied")
+}
+
+test "nothing is written to a process that isn't as it was measured" {
+  stale = each(
+    Process { ..hass(), bias: 0 },
+    Process { ..hass(), id: ProcessId { pid: 30, started: 76 } },
+    Process { ..hass(), id: ProcessId { pid: 31, started: 77 } },
+  )
+  expect Linux {}.set_bias(stale, 9) is :stale
+  expect Exec.calls.is_empty()
+}

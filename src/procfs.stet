@@ -1,0 +1,64 @@
+// The formats of the files in /proc. See proc(5).
+import ./badness { Kib }
+
+pub data Stat { name: Text, started: Int }
+
+// Reads /proc/PID/stat. A process chooses its own name, which may have spaces and parentheses.
+pub fn parse_stat(text: Str) -> Stat? {
+  (_, some(after_pid)) = text.cut('(') else return none
+  (name, some(fields)) = after_pid.cut_last(')') else return none
+  start_time = try fields.words().get(19)
+  Stat { name, started: try start_time.to_int() }
+}
+
+// Adds up the lines with these labels, which look like "VmRSS:  1764 kB".
+fn sum_of(text: Str, labels: [Str]) -> Kib? {
+  lines = text.lines()
+  var total: Kib = 0
+  for label in labels {
+    line = try lines.first_where(each => each.starts_with(label))
+    amount = try Kib.of(try line.trim_prefix(label).trim_suffix("kB").trim().to_int())
+    total = try Kib.of(total + amount)
+  }
+
+  total
+}
+
+// Reads /proc/PID/status. A kernel thread, or a thread that has exited, has no size.
+pub fn parse_size(status: Str) -> Kib? { sum_of(status, ["VmRSS:", "VmSwap:", "VmPTE:"]) }
+
+pub fn parse_total_memory(meminfo: Str) -> Kib? { sum_of(meminfo, ["MemTotal:", "SwapTotal:"]) }
+
+// A process that rewrites its command line may pad it with any number of zero bytes.
+pub fn parse_arguments(cmdline: Str) -> List<Text> {
+  cmdline.split(0).filter(argument => not argument.is_empty()).map(argument => copy argument)
+}
+
+// Reads /proc/PID/cgroup, whose lines look like "0::/system.slice/hass.service".
+pub fn parse_units(cgroup: Str) -> List<Text> {
+  var units = List<Text>()
+  for line in cgroup.lines() {
+    (_, some(path)) = line.cut('/') else continue
+    for unit in path.split('/') {
+      if not unit.is_empty() { units.push(unit) }
+    }
+  }
+
+  units
+}
+
+test "a name can't pose as other fields" {
+  name = each("cat", "", "a) S 1 (b", "two\nlines")
+  fields = "R 1899 1899 1418 0 -1 4194304 105 0 0 0 0 0 0 0 20 0 1 0 3747 3133440 413"
+  expect parse_stat("1903 ({name}) {fields}\n") == Stat { name, started: 3747 }
+  expect parse_stat("1903 ({name}) R 1899") is none
+}
+
+test "sizes count swap" {
+  expect parse_size("VmHWM:\t 9000 kB\nVmRSS:\t 1700 kB\nVmPTE:\t 44 kB\nVmSwap:\t 8 kB\n") == 1752
+  expect parse_size("Name:\tVmRSS: 1 kB\nState:\tZ (zombie)\n") is none
+  expect parse_total_memory("MemTotal: 900 kB\nMemFree: 5 kB\nSwapTotal: 100 kB\n") == 1000
+}
+
+expect parse_arguments("python3\0-m\0home assistant\0\0\0").join("|") == "python3|-m|home assistant"
+expect parse_units("1:cpu:/\n0::/system.slice/a.service\n").join("|") == "system.slice|a.service"
