@@ -1,9 +1,10 @@
 // What the rest of the program knows of the kernel.
+import json { Json }
 import ./badness { Bias, Kib, Memory, exempt_bias }
 import ./selectors { Selector }
 
 // A pid can be reused, but not with the same start time, until the machine restarts.
-pub data ProcessId { pid: Int, started: Int }
+pub data ProcessId is Json { pid: Int, started: Int }
 
 pub data Process {
   id: ProcessId,

@@ -1,0 +1,64 @@
+// Remembers where each raised bias started. Without that, a later run would take our own raises for
+// starting points, and biases could only ever climb.
+import error
+import io
+import json { Json }
+import ./badness { Bias }
+import ./kernel { Process, ProcessId }
+
+// An entry is saved before its bias is written, so the process may have either `was` or `wanted`.
+data Entry { start: Bias, was: Bias, wanted: Bias } where start <= was, start <= wanted
+
+pub type Ledger { boot: Text, entries: Map<ProcessId, Entry> }
+
+pub Ledger is Json { is_saved = true }
+
+pub fn Ledger.new(boot: Str) -> Ledger { Ledger { boot, entries: Map() } }
+
+// A bias that isn't our doing is a starting point, even if it replaced one of ours.
+pub fn Ledger.start_of(self, id: ProcessId, bias: Bias) -> Bias {
+  claim result <= bias
+
+  entry = @entries.get(id) else return bias
+  if bias == entry.was or bias == entry.wanted { entry.start } else { bias }
+}
+
+// Notes that a process is about to be given the bias `wanted`.
+pub fn Ledger.record(edit self, process: Process, start: Bias, wanted: Bias) {
+  require start <= process.bias, start <= wanted
+
+  // The start is remembered whether or not the write then happens.
+  claim @start_of(process.id, process.bias) == start and @start_of(process.id, wanted) == start
+  claim every other: ProcessId {
+    every bias: Bias {
+      if other != process.id { @start_of(other, bias) == (old self).start_of(other, bias) }
+    }
+  }
+
+  if process.bias == start and wanted == start {
+    _ = @entries.swap_remove(process.id)
+  } else {
+    @entries[process.id] = Entry { start, was: process.bias, wanted }
+  }
+}
+
+pub fn Ledger.tracked(self) -> List<ProcessId> { @entries.keys() }
+
+// After the machine restarts, the same ids can name other processes.
+pub fn Ledger.for_boot(self, boot: Str) -> Ledger {
+  if boot == @boot { self } else { Ledger(boot) }
+}
+
+pub fn load(folder: Path) -> Ledger {
+  file: Path = "{folder}/ledger.json"
+  saved = io.read(file) catch io.Error { reason: :missing, .. } { return Ledger("") }
+  json.decode_saved<Ledger>(saved) catch _ {
+    fail error.other("{file.display()} is damaged. Remove it to start from the present biases")
+  }
+}
+
+pub fn Ledger.save(self, folder: Path) {
+  claim if succeeds { io.save returned _ }
+
+  io.save("{folder}/ledger.json", json.encode(self))
+}

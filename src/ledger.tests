@@ -1,0 +1,41 @@
+import system { FakeDisk }
+
+with Fs, Disk, FileInfo, FileControl = FakeDisk.new()
+
+const indexer = ProcessId { pid: 7, started: 100 }
+
+fn moving(start: Bias, was: Bias, wanted: Bias) -> Ledger {
+  var ledger = Ledger("monday")
+  process = Process { id: indexer, name: "indexer", matched: [], size: 1, bias: was, score: 1 }
+  ledger.record(process, start, wanted)
+  ledger
+}
+
+test "only our own biases lead back to the start" {
+  ledger = moving(10, 50, 80)
+  expect ledger.start_of(indexer, each(50, 80)) == 10
+  expect ledger.start_of(indexer, 300) == 300 and ledger.start_of(indexer, -500) == -500
+}
+
+test "a start isn't passed on to a process that reuses the pid" {
+  ledger = moving(10, 50, 80)
+  expect ledger.start_of(ProcessId { pid: 7, started: 101 }, 80) == 80
+  expect ledger.for_boot("tuesday").start_of(indexer, 80) == 80
+  expect ledger.for_boot("monday") == ledger
+}
+
+test "a process is tracked until it's seen to be back at its start" {
+  expect moving(10, 50, 10).tracked() == [indexer]
+  expect moving(10, 10, 10).tracked() == []
+}
+
+test "a ledger reads back, and a damaged one isn't taken for an empty one" {
+  io.make_folders("state")
+  expect load("state").tracked() == []
+  moving(10, 50, 80).save("state")
+  expect load("state") == moving(10, 50, 80)
+
+  saved = io.read_text("state/ledger.json")
+  io.save("state/ledger.json", each("", saved.replace("80", "5"), saved.replace("80", "1001")))
+  expect load("state") fails error.Error { .. }
+}
