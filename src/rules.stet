@@ -17,6 +17,9 @@ pub type Rules {
   pub readonly preferences: List<Preference> = [],
 } where preferences.all(each => each.later < each.first < groups.size)
 
+// With no preferences, every bias belongs at its start.
+pub fn Rules.empty() -> Rules { Rules {} }
+
 pub type Mistake =
   | bad_line(number: Int, why: Text)
   | cycle(List<Text>)  // Each name goes before the next, and the last before the first.

@@ -6,24 +6,20 @@
 // 2. From the disposable end, find the highest biases that leave the secured pairs possible.
 // 3. From the precious end again, add room for growth, as far as those ceilings allow. So room for
 //    one preference never costs another.
-import ./badness { Bias, Kib, Memory, exempt_bias, max_bias }
+import ./badness { Bias, Kib, Memory, max_bias }
 
 // A raised bias isn't lowered by this little, or it would follow every flutter in size.
 const slack = 4
 
-// A process, which may grow from `size` to `grown`. It has no group if it has stopped matching one.
+// A process, which may grow from `size` to `grown`. With no group, it just goes back to its start.
 pub data Contender { group: Size?, size: Kib, grown: Kib, start: Bias, current: Bias }
   where size <= grown
 
 // `order` is a `Rules.order()`, and the contenders are sorted by group.
 pub data Problem { memory: Memory, order: List<List<Bool>>, contenders: List<Contender> }
 
-// Whether `first` needs a bias that puts it ahead of `later`. An exempt process stays exempt, and
-// every other is ahead of it already.
 fn Problem.must_lead(self, first: Size, later: Size) -> Bool {
-  @contenders[first].start != exempt_bias
-    and @contenders[later].start != exempt_bias
-    and @contenders[first].group is some(a)
+  @contenders[first].group is some(a)
     and @contenders[later].group is some(b)
     and @order.get(a)?.get(b) == true
 }

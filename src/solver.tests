@@ -34,10 +34,6 @@ test "a hopeless pair raises nobody, and the other pairs are still secured" {
   expect chain([process(0, 100, 1000), process(1, 20), process(2, 10)]).solve() == [1000, 0, 18]
 }
 
-test "an exempt process is left alone, and the order goes on around it" {
-  expect chain([process(0, 100), process(1, 900, -1000), process(2, 10)]).solve() == [0, -1000, 118]
-}
-
 test "a bias follows a rival that shrinks, but not a flutter" {
   for (current, expected) in [(117, 118), (122, 122), (123, 118)] {
     expect chain([process(0, 100), Contender { ..process(1, 10), current }]).solve()
@@ -61,9 +57,9 @@ test "the kernel's scores show the order after growth, unless the range has run 
   has_range = contenders.all(each => each.grown / 1000 + max(each.start, 0) <= 500)
   for a, first in contenders {
     expect biases[a] >= first.start
-    if first.start == -1000 or not has_range { continue }
+    if not has_range { continue }
     for b, later in contenders[..a] {
-      if later.group != first.group and later.start != -1000 {
+      if later.group != first.group {
         expect kernel_score(first.size, biases[a]) > kernel_score(later.grown, biases[b])
       }
     }

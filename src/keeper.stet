@@ -1,0 +1,70 @@
+// One round of work: measure, solve, write the biases, and measure again.
+import error
+import system
+import ./badness { Bias }
+import ./kernel { Kernel, Process, Survey }
+import ./ledger { Ledger }
+import ./plan { Target }
+import ./rules { Rules }
+
+// An attempt to give a process a new bias, and why it failed if it did.
+pub data Change { process: Process, bias: Bias, refusal: Text? }
+
+// The survey is from after the changes.
+pub data Round { changes: List<Change>, survey: Survey }
+
+pub fn measure(wishes: Rules, saved: Ledger) -> Survey {
+  match take Kernel.survey(wishes.selectors, saved.tracked()) {
+    :ok(survey) => survey
+    :failed(why) => fail error.other("can't measure the processes: {system.unquoted_line(why)}")
+    else => fail error.other("can't measure the processes: the kernel didn't answer")
+  }
+}
+
+// Replaces the ledger, which drops the processes that have ended.
+fn remember(targets: [Target], boot: Str, saved: Ledger, folder: Path) {
+  var next = Ledger(boot)
+  for target in targets { next.record(target.process, target.start, target.wanted) }
+  if next != saved { next.save(folder) }
+}
+
+fn write_biases(targets: [Target]) -> List<Change> {
+  var changes = List<Change>()
+  for target in plan.writes(targets) {
+    refusal: Text? = match take Kernel.set_bias(target.process, target.wanted) {
+      :done => none
+      :stale => continue
+      :refused(why) => why
+      else => "the kernel didn't answer"
+    }
+
+    changes.push(Change { process: target.process, bias: target.wanted, refusal })
+  }
+
+  changes
+}
+
+// The caller has to hold the lock on `folder`, where the ledger is.
+pub fn enforce(wishes: Rules, folder: Path) -> Round {
+  // No bias is written below its start.
+  claim before Kernel.set_bias(process, bias) {
+    last ledger.load returned was
+      and last measure returned seen
+      and bias >= was.for_boot(seen.boot).start_of(process.id, process.bias)
+  }
+
+  // A bystander is never put in more danger, and nor is a process that the kernel would never kill.
+  claim before Kernel.set_bias(process, bias) {
+    if process.matched.is_empty() or process.is_exempt() { bias <= process.bias }
+  }
+
+  // A kill at any point leaves a ledger that accounts for each bias.
+  claim before Kernel.set_bias(_, _) { remember returned _ }
+
+  saved = ledger.load(folder)
+  survey = measure(wishes, saved)
+  targets = plan.targets(wishes, survey, saved)
+  remember(targets, survey.boot, saved, folder)
+  changes = write_biases(targets)
+  Round { survey: if changes.is_empty() { survey } else { measure(wishes, saved) }, changes }
+}

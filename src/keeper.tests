@@ -1,0 +1,128 @@
+import io
+import sim
+import system { FakeDisk }
+import ./fake_kernel { FakeKernel }
+
+with Kernel = FakeKernel.new(), Fs, Disk, FileInfo, FileControl = FakeDisk.new()
+
+fn apply(text: Str = "indexer before media before controller") -> Round {
+  enforce(rules.parse(text), ".")
+}
+
+fn restore() { _ = enforce(Rules.empty(), ".") }
+
+fn Round.summary(self) -> Text {
+  @changes.map(change => "{change.process.name}={change.bias}").join(" ")
+}
+
+test "biases follow sizes up and down, in an order that never exposes the precious" {
+  controller = Kernel.spawn("controller", 200)
+  _ = Kernel.spawn("media", 100)
+  _ = Kernel.spawn("indexer", 20, 5)
+  expect apply().summary() == "indexer=261 media=153"
+  expect apply().summary() == ""
+
+  Kernel.resize(controller, 400)
+  expect apply().summary() == "indexer=511 media=403"
+
+  Kernel.resize(controller, 8)
+  expect apply().summary() == "media=0 indexer=108"
+
+  restore()
+  expect Kernel.is_as_it_started()
+}
+
+test "the order goes on around a process that's missing or exempt" {
+  _ = Kernel.spawn("controller", 100)
+  _ = Kernel.spawn("indexer", 10)
+  if each(false, true) { _ = Kernel.spawn("media", 900, -1000) }
+  expect apply().summary() == "indexer=118"
+}
+
+test "the round's survey is from after its writes" {
+  _ = Kernel.spawn("controller", 100)
+  _ = Kernel.spawn("indexer", 10)
+  round = apply("indexer before controller\ncontroller grows 200M")
+  expect round.survey.processes.map(process => Int(process.bias)) == [0, 293]
+}
+
+test "a process that the rules no longer name goes back to its start" {
+  _ = Kernel.spawn("controller", 100)
+  _ = Kernel.spawn("indexer", 10, -20)
+  _ = apply()
+  expect apply("backup before controller").summary() == "indexer=-20"
+}
+
+test "a bias that someone else sets is the new start" {
+  _ = Kernel.spawn("controller", 100)
+  indexer = Kernel.spawn("indexer", 10)
+  _ = apply()
+  Kernel.set_by_hand(indexer, each(-1000, -300, 50, 700))
+  _ = apply()
+  restore()
+  expect Kernel.is_as_it_started()
+}
+
+test "one refusal doesn't stop the other writes" {
+  _ = Kernel.spawn("controller", 200)
+  media = Kernel.spawn("media", 100)
+  Kernel.lock(Kernel.spawn("indexer", 20))
+  expect apply().changes[0].refusal == "permission denied"
+  expect Kernel.bias(media) == 153
+}
+
+test "a process that ends just before its write is neither a change nor a refusal" {
+  _ = Kernel.spawn("controller", 200)
+  _ = Kernel.spawn("indexer", 20)
+  Kernel.set_bias.answer_next(:stale)
+  expect apply().changes.is_empty()
+}
+
+test "nothing is raised if its start can't be saved" {
+  _ = Kernel.spawn("controller", 200)
+  _ = Kernel.spawn("indexer", 20)
+  Fs.free_bytes = 0
+  expect apply() fails io.Error { reason: :full, .. }
+  expect Kernel.is_as_it_started()
+}
+
+test "whatever fails, the starts aren't forgotten" {
+  controller = Kernel.spawn("controller", 200)
+  _ = Kernel.spawn("media", 100, -7)
+  _ = Kernel.spawn("indexer", 20, 5)
+  simulate(
+    () => for mib in [200, 400, 100] {
+      Kernel.resize(controller, mib)
+      sim.with_crashes(() => {
+        _ = apply() catch _ {}
+      })
+    }
+  )
+
+  restore()
+  expect Kernel.is_as_it_started()
+}
+
+type Name = indexer | media | controller | bystander
+type Mib = Int where 0 <= it <= 300
+type Start = Int where -999 <= it <= 300
+type Pid = Int where 101 <= it <= 106
+type Event = spawn(Name, Mib, Start) | resize(Pid, Mib) | end(Pid)
+
+test "through any history, each round leaves the kernel's scores in order" (events: List<Event>) {
+  for event in events {
+    match event {
+      :spawn(name, mib, start) => _ = Kernel.spawn(name.name, mib, start)
+      :resize(pid, mib) => Kernel.resize(pid, mib)
+      :end(pid) => Kernel.end(pid)
+    }
+
+    // A tie is sorted the wrong way, so that it fails.
+    by_score = apply().survey.processes.sorted_by(each => (each.score, -each.matched[0]))
+    expect by_score.map(each => each.matched[0]).is_sorted()
+    expect apply().changes.is_empty()
+  }
+
+  restore()
+  expect Kernel.is_as_it_started()
+}
