@@ -12,7 +12,7 @@ pub type Bias = Int where exempt_bias <= it <= max_bias
 pub type Kib = Int where 0 <= it <= 1 << 54
 
 // `total` is RAM plus swap, and `step` is the badness that one point of bias adds.
-pub data Memory { total: Kib, step: Kib } where total > 0, step > 0
+pub data Memory { total: Kib, step: Kib } where 0 < step <= total / 1000
 
 // Returns none for a machine of under 1,000 pages, where a bias would have no effect.
 pub fn Memory.of(total: Kib, page: Kib) -> Memory? {
@@ -21,6 +21,8 @@ pub fn Memory.of(total: Kib, page: Kib) -> Memory? {
   if step == 0 { return none }
   Memory { total, step }
 }
+
+pub fn Memory.badness(self, size: Kib, bias: Bias) -> Int { size + bias * @step }
 
 // A difference in badness that always shows in /proc/PID/oom_score. That file rounds so coarsely
 // that one score can span three thousandths of the memory.

@@ -45,6 +45,24 @@ pub fn Rules.order(self) -> List<List<Bool>> {
   List.filled_by(@groups.size, first => stated.reached(stated.successors(first).map(n => Int(n))))
 }
 
+// The unstated preferences that link running groups by way of groups that aren't running. With
+// "a before b before c" and no b, that's "a before c".
+pub fn Rules.implied(self, is_running: [Bool]) -> List<Preference> {
+  stated = @graph()
+  var found = List<Preference>()
+  for first in reverse 0..@groups.size {
+    if not is_running[first] { continue }
+    reached = stated.reached_along([first], (from, _) => from == first or not is_running[from])
+    for later in 0..first {
+      if reached[later] and is_running[later] and not stated.successors(first).has(u32(later)) {
+        found.push(Preference { first, later })
+      }
+    }
+  }
+
+  found
+}
+
 // What the lines of a file say, before the groups have numbers.
 type Draft {
   pairs: Set<(Text, Text)> = Set(),

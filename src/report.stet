@@ -1,0 +1,81 @@
+// Puts findings and plans into words.
+import printf
+import unicode
+import ./badness { max_bias }
+import ./keeper { Change }
+import ./kernel { Process, Survey }
+import ./plan { Target }
+import ./rules { Rules }
+import ./verdicts { Closest, Finding, Obstacle, Room }
+
+fn size_text(kib: Int) -> Text { printf.format_size(kib * 1024, :binary) }
+
+fn label(process: Process) -> Text { "{process.name}[{process.id.pid}]" }
+
+// A process chooses its own name, so the name mustn't be able to forge a line or move the cursor.
+fn line(text: Str) -> Text { "{printf.replace_control_chars(text)}\n" }
+
+fn room_text(later: Str, room: Room) -> Text {
+  match room {
+    :unlimited => "the kernel never kills {later}"
+    :enough(kib) => "{later} has room to grow by {size_text(kib)}"
+    :short(kib) => "{later} has room to grow by only {size_text(kib)}"
+  }
+}
+
+fn obstacle_text(closest: Closest, obstacle: Obstacle) -> Text {
+  Closest { first, later } = closest
+  match obstacle {
+    :exempt => "the kernel never kills {label(first)}, which is left that way"
+    :refused(process, why) => "the bias of {label(process)} couldn't be set: {why}"
+    :out_of_range(needed) =>
+      "to pass a size of {size_text(later.size)} and a bias of {later.bias}, "
+        + "{label(first)} would need a bias of {needed}, and the most is {max_bias}"
+    :too_low(needed) => "{label(first)} has a bias of {first.bias}, and needs at least {needed}"
+    :unconfirmed => "their sizes and biases should give the order, but the scores don't show it"
+  }
+}
+
+fn idle_text(wishes: Rules, survey: Survey, group: Size) -> Text {
+  name = wishes.groups[group].name
+  taken = survey.processes.first_where(process => process.matched.has(group))
+    else return "no process matches {name}"
+  "{name} has no process of its own: {label(taken)} counts as {wishes.groups[taken.matched[0]].name}"
+}
+
+pub fn finding_line(wishes: Rules, survey: Survey, finding: Finding) -> Text {
+  first = wishes.groups[finding.preference.first].name
+  later = wishes.groups[finding.preference.later].name
+  subject = "{first} before {later}{if finding.is_implied { " (implied)" } else { "" }}"
+  line(match finding.verdict {
+    :met(pair, room) => "met    {subject}: "
+      + "scores {pair.first.score} > {pair.later.score}; {room_text(later, room)}"
+    :unmet(pair, obstacle) => "UNMET  {subject}: {label(pair.first)} scores {pair.first.score} and "
+      + "{label(pair.later)} scores {pair.later.score}; {obstacle_text(pair, obstacle)}"
+    :idle(group) => "idle   {subject}: {idle_text(wishes, survey, group)}"
+  })
+}
+
+pub fn change_line(change: Change) -> Text {
+  what = "{label(change.process)} from {change.process.bias} to {change.bias}"
+  line(if change.refusal is some(why) { "FAILED to set {what}: {why}" } else { "set    {what}" })
+}
+
+// Lists the processes in the order that the kernel would kill them now.
+pub fn victim_table(wishes: Rules, targets: [Target]) -> Text {
+  var rows: List<List<Text>> = [["GROUP", "PROCESS", "SIZE", "SCORE", "START", "BIAS", "PLANNED"]]
+  for target in targets.sorted_by(each => -each.process.score) {
+    process = target.process
+    rows.push([
+      if process.group() is some(group) { wishes.groups[group].name } else { "-" },
+      label(process),
+      size_text(process.size),
+      "{process.score}",
+      "{target.start}",
+      "{process.bias}",
+      "{target.wanted}",
+    ])
+  }
+
+  unicode.format_table(rows, [:left, :left, :right, :right, :right, :right, :right])
+}

@@ -1,0 +1,79 @@
+// These test the verdicts too, by the words that the owner sees.
+import ./badness { Bias, Memory }
+import ./keeper { Round }
+
+fn process(name: Str, mib: Int, bias: Bias, score: Int, pid: Int = 7) -> Process {
+  matched = copy name.bytes.map(letter => Size(Int('c') - Int(letter)))
+  Process {
+    id: kernel.ProcessId { pid, started: mib },
+    name,
+    matched,
+    size: mib * 1024,
+    bias,
+    score,
+  }
+}
+
+// Each process matches the groups whose letters are in its name.
+fn said(processes: [Process], changes: [Change] = []) -> List<Text> {
+  wishes = rules.parse("a before b before c")
+  survey = Survey { boot: "", memory: Memory { total: 1_024_000, step: 1024 }, processes }
+  found = verdicts.findings(wishes, Round { survey, changes })
+  found.map(finding => copy finding_line(wishes, survey, finding).trim_end())
+}
+
+test "a preference that's met shows its room" {
+  expect said([process("a", 10, 118, 752), process("b", 100, 0, 733)])[0]
+    == "met    a before b: scores 752 > 733; b has room to grow by 28.0 MiB"
+  expect said([process("a", 10, 95, 736), process("b", 100, 0, 733)])[0]
+    == "met    a before b: scores 736 > 733; b has room to grow by only 5.0 MiB"
+  expect said([process("a", 10, 0, 673), process("b", 100, -1000, 0)])[0]
+    == "met    a before b: scores 673 > 0; the kernel never kills b"
+}
+
+test "good biases aren't enough without the scores, and a tie isn't an order" {
+  expect said([process("a", 10, 500, 733), process("b", 100, 0, 733)])[0]
+    == "UNMET  a before b: a[7] scores 733 and b[7] scores 733; "
+      + "their sizes and biases should give the order, but the scores don't show it"
+}
+
+test "one straggler in a group leaves the preference unmet" {
+  expect said([
+    process("a", 500, 0, 1000),
+    process("a", 10, 0, 673, 8),
+    process("b", 100, 0, 733),
+  ])[0].ends_with("; a[8] has a bias of 0, and needs at least 93")
+}
+
+test "a preference that can't be secured is explained" {
+  b = process("b", 100, 950, 1366)
+  expect said([process("a", 10, 0, 673), b])[0].ends_with(
+    "; to pass a size of 100.0 MiB and a bias of 950, a[7] would need a bias of 1043, and the most is 1000"
+  )
+
+  exempt = each(process("a", 10, -1000, 0), process("a", 10, 0, 0, pid: 1))
+  expect said([exempt, b])[0].contains("; the kernel never kills a[")
+
+  a = process("a", 200, 0, 800)
+  expect said([a, b], [Change { process: a, bias: 878, refusal: "denied" }])[0]
+    .ends_with("; the bias of a[7] couldn't be set: denied")
+}
+
+test "the ends of a chain are judged when its middle isn't running" {
+  lines = said([process("a", 10, 0, 673), process("c", 100, 0, 733)])
+  expect lines.size == 3
+  expect lines[0] == "idle   a before b: no process matches b"
+  expect lines[1] == "idle   b before c: no process matches b"
+  expect lines[2].starts_with("UNMET  a before c (implied): ")
+}
+
+test "a process that matches both sides is explained" {
+  expect said([process("ba", 10, 0, 673)])[0]
+    == "idle   a before b: a has no process of its own: ba[7] counts as b"
+}
+
+test "a process's name can't forge a line" {
+  forger = Process { ..process("a", 1, 0, 0), name: "\nmet" }
+  expect change_line(Change { process: forger, bias: 5, refusal: none })
+    == "set    \u{fffd}met[7] from 0 to 5\n"
+}

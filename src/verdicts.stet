@@ -1,0 +1,106 @@
+// Judges each preference by the kernel's scores. Sizes and biases only serve to explain a verdict.
+import ./badness { max_bias }
+import ./keeper { Round }
+import ./kernel { Process, Survey }
+import ./plan
+import ./rules { Preference, Rules }
+
+// The pair that decides a preference: the lowest score that should go first, and the highest that
+// should go later.
+pub data Closest { first: Process, later: Process }
+
+// How many KiB the later group's processes can grow by, and whether that covers their allowance.
+pub type Room = unlimited | enough(Int) | short(Int)
+
+pub type Obstacle =
+  | exempt                  // The kernel never kills the first process.
+  | refused(Process, Text)  // This one's bias couldn't be written.
+  | out_of_range(needed: Int)
+  | too_low(needed: Int)  // The biases haven't been applied, or sizes have changed since.
+  | unconfirmed           // The scores disagree with the sizes and biases.
+
+pub type Verdict =
+  | met(Closest, Room)
+  | unmet(Closest, Obstacle)
+  | idle(group: Size)  // The group has no process.
+
+pub data Finding { preference: Preference, is_implied: Bool, verdict: Verdict }
+
+// Both groups are running, and the kernel scores each process of the first above each of the later.
+pub spec fn is_confirmed(survey: Survey, preference: Preference) -> Bool {
+  (any process in survey.processes { process.group() == preference.first })
+    and (any process in survey.processes { process.group() == preference.later })
+    and every first in survey.processes {
+      every later in survey.processes {
+        if first.group() == preference.first and later.group() == preference.later {
+          first.score > later.score
+        }
+      }
+    }
+}
+
+fn members(survey: Survey, group: Size) -> List<Process> {
+  survey.processes.filter(process => process.group() == group)
+}
+
+fn room(wishes: Rules, survey: Survey, firsts: [Process], laters: [Process]) -> Room {
+  memory = survey.memory
+  limit = firsts.map(each => memory.badness(each.size, each.bias)).min()
+    else panic("a preference that's met has processes")
+  rivals = laters.filter(each => not each.is_exempt())
+  nearest = rivals.map(each => memory.badness(each.size, each.bias)).max() else return :unlimited
+  is_enough =
+    rivals.all(each => memory.badness(plan.grown_size(wishes, memory, each), each.bias) < limit)
+
+  // Sizes are read a moment before scores, so they can disagree about the order.
+  kib = max(limit - nearest, 0)
+  if is_enough { :enough(kib) } else { :short(kib) }
+}
+
+fn obstacle(round: Round, closest: Closest) -> Obstacle {
+  Closest { first, later } = closest
+  if first.is_exempt() { return :exempt }
+  for change in round.changes {
+    if change.refusal is some(why) and [first.id, later.id].has(change.process.id) {
+      return :refused(change.process, why)
+    }
+  }
+
+  needed = later.bias + round.survey.memory.lead_needed(first.size, later.size)
+  if later.is_exempt() or needed <= first.bias { return :unconfirmed }
+  if needed > max_bias { :out_of_range(needed) } else { :too_low(needed) }
+}
+
+fn judge(wishes: Rules, round: Round, preference: Preference) -> Verdict {
+  claim (result is :met(_, _)) == is_confirmed(round.survey, preference)
+
+  firsts = members(round.survey, preference.first)
+  laters = members(round.survey, preference.later)
+  first = firsts.min_by(process => process.score) else return :idle(preference.first)
+  later = laters.max_by(process => process.score) else return :idle(preference.later)
+  closest = Closest { first, later }
+  if first.score > later.score {
+    :met(closest, room(wishes, round.survey, firsts, laters))
+  } else {
+    :unmet(closest, obstacle(round, closest))
+  }
+}
+
+// A finding for each stated preference, and then for each implied one.
+pub fn findings(wishes: Rules, round: Round) -> List<Finding> {
+  claim every finding in result {
+    (finding.verdict is :met(_, _)) == is_confirmed(round.survey, finding.preference)
+  }
+
+  claim result.size >= wishes.preferences.size
+    and every at, preference in wishes.preferences { result[at].preference == preference }
+
+  is_running =
+    List.filled_by(wishes.groups.size, group => not members(round.survey, group).is_empty())
+  preferences = wishes.preferences + wishes.implied(is_running)
+  List.filled_by(preferences.size, at => Finding {
+    preference: preferences[at],
+    is_implied: at >= wishes.preferences.size,
+    verdict: judge(wishes, round, preferences[at]),
+  })
+}
