@@ -1,24 +1,59 @@
 // The command line.
 import cli
+import error
 import io
+import settings
 import system
-import ./rules
+import unix { Process }
+import ./commands
+import ./keeper
+import ./kernel { Kernel }
+import ./linux { Linux }
+import ./rules { Rules }
 
 // Keeps the kernel's out-of-memory victim order in line with your preferences.
-data Options { command: Command }
+data Options {
+  state: cli.File?,  // where to remember the starting biases
+  command: Command,
+}
 
 type Command =
-  | check(rules: cli.File)  // check the rules
+  | check(rules: cli.File)  // show the order and the planned biases, and change nothing
+  | apply(rules: cli.File)  // set the biases once
+  | restore                 // put every bias back where it started
 
-Options is cli.Cli { command as "COMMAND" }
+Options is cli.Cli { state as "--state FOLDER", command as "COMMAND" }
+
+// Every write is covered by the claims on `enforce`.
+claim never uses Kernel.set_bias except [keeper.enforce]
+
+fn read_rules(file: Path) -> Rules {
+  text = io.read_text(file)
+  rules.parse(text) catch mistake {
+    fail error.other("{system.unquoted_line(mistake.message())}")
+  }
+}
+
+// Both defaults are in RAM, which spares an SD card.
+fn default_state_folder() -> Path {
+  if Process.user() == 0 { return "/run/oomorder" }
+  settings.path("XDG_RUNTIME_DIR/oomorder")
+    else fail error.other("XDG_RUNTIME_DIR isn't set, so name a folder with --state")
+}
+
+fn run(options: Options) -> Bool {
+  folder = options.state?.path() else default_state_folder()
+  with Kernel = Linux {} {
+    match options.command {
+      :check(file) => commands.check(read_rules(file.path()), folder)
+      :apply(file) => commands.apply(read_rules(file.path()), folder)
+      :restore => commands.restore(folder)
+    }
+  }
+}
 
 fn main() -> u8 {
   options = cli.read<Options>("oomorder") catch e { return cli.report(e) }
-  :check(file) = options.command
-  text = io.read_text(file.path()) catch e { return io.report(2, "oomorder: {e}") }
-  _ = rules.parse(text) catch mistake {
-    return io.report(2, "oomorder: {system.unquoted_line(mistake.message())}")
-  }
-
-  0
+  is_as_wished = run(options) catch e { return io.report(2, "oomorder: {e}") }
+  if is_as_wished { 0 } else { 1 }
 }

@@ -1,0 +1,53 @@
+// What each command does. Those that end return whether all is as the owner wishes.
+import error
+import io
+import ./keeper { Round }
+import ./kernel { Kernel }
+import ./ledger
+import ./plan
+import ./report
+import ./rules { Rules }
+import ./verdicts
+
+// Two runs at once would take each other's raises for starting points.
+fn lock(folder: Path) -> io.Lock {
+  io.make_private_folders(folder)
+  io.lock("{folder}/", 2s) catch io.Error { reason: :busy, .. } {
+    fail error.other("another oomorder is using {folder.display()}")
+  }
+}
+
+// Returns whether no preference is unmet.
+fn print_findings(wishes: Rules, round: Round) -> Bool {
+  findings = verdicts.findings(wishes, round)
+  for finding in findings {
+    Stdout.write(report.finding_line(wishes, round.survey, finding))
+  }
+
+  not findings.any(finding => finding.verdict is :unmet(_, _))
+}
+
+// Returns whether each change was made.
+fn print_changes(round: Round) -> Bool {
+  for change in round.changes { Stdout.write(report.change_line(change)) }
+  round.changes.all(change => change.refusal is none)
+}
+
+pub fn check(wishes: Rules, folder: Path) -> Bool {
+  claim Kernel.set_bias never called
+  claim never uses files except [files.read]
+
+  saved = ledger.load(folder)
+  survey = keeper.measure(wishes, saved)
+  Console.print(report.victim_table(wishes, plan.targets(wishes, survey, saved)))
+  print_findings(wishes, Round { changes: [], survey })
+}
+
+pub fn apply(wishes: Rules, folder: Path) -> Bool {
+  _lock = lock(folder)
+  round = keeper.enforce(wishes, folder)
+  is_written = print_changes(round)
+  print_findings(wishes, round) and is_written
+}
+
+pub fn restore(folder: Path) -> Bool { apply(Rules.empty(), folder) }

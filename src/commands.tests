@@ -1,0 +1,73 @@
+import clock
+import system { FakeDisk, FakeStdout }
+import tasks
+import ./fake_kernel { FakeKernel }
+
+with Kernel = FakeKernel.new(),
+  Fs, Disk, FileInfo, FileControl = FakeDisk.new(),
+  Stdout, Console = FakeStdout.new(),
+  Random = clock.FakeRandom.new()
+
+fn wishes() -> Rules { rules.parse("indexer before controller") }
+
+// Returns what has been printed since the last call.
+fn printed() -> Text {
+  text = Stdout.out.utf8_lossy()
+  Stdout.out = []
+  text
+}
+
+test "check shows the plan, apply carries it out, and restore undoes it" {
+  _ = Kernel.spawn("controller", 400)
+  _ = Kernel.spawn("indexer", 50, 10)
+  expect not check(wishes(), "state")
+  expect printed() == """
+    GROUP       PROCESS               SIZE  SCORE  START  BIAS  PLANNED
+    controller  controller[101]  400.0 MiB    933      0     0        0
+    indexer     indexer[102]      50.0 MiB    706     10    10      453
+
+    UNMET  indexer before controller: indexer[102] scores 706 and controller[101] scores 933; indexer[102] has a bias of 10, and needs at least 353
+
+    """
+
+  expect apply(wishes(), "state")
+  expect printed() == """
+    set    indexer[102] from 10 to 453
+    met    indexer before controller: scores 1002 > 933; controller has room to grow by 103.0 MiB
+
+    """
+
+  expect restore("state")
+  expect printed() == "set    indexer[102] from 453 to 10\n"
+}
+
+test "a write that claims to have worked isn't taken at its word" {
+  _ = Kernel.spawn("controller", 400)
+  _ = Kernel.spawn("indexer", 50)
+  Kernel.set_bias.answer_next(:done)
+  expect not apply(wishes(), "state")
+  expect printed().contains("UNMET")
+}
+
+test "a restore that's refused says so, and can be tried again" {
+  _ = Kernel.spawn("controller", 400)
+  _ = Kernel.spawn("indexer", 50)
+  expect apply(wishes(), "state")
+  _ = printed()
+
+  Kernel.set_bias.answer_next(:refused("denied"))
+  expect not restore("state")
+  expect printed() == "FAILED to set indexer[102] from 453 to 0: denied\n"
+  expect restore("state") and Kernel.is_as_it_started()
+}
+
+test "runs at the same time don't lose a start" {
+  _ = Kernel.spawn("controller", 400)
+  _ = Kernel.spawn("indexer", 50)
+  outcomes = simulate(only: [], () => tasks.map_index(3, run => {
+    apply(rules.parse("indexer before controller\ncontroller grows {run * 20}%"), "state")
+  }))
+
+  expect outcomes == [true, true, true]
+  expect restore("state") and Kernel.is_as_it_started()
+}

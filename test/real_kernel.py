@@ -1,0 +1,105 @@
+#!/usr/bin/env python3
+"""Runs the built program on child processes of this script, and checks the kernel's own files."""
+import os
+import subprocess
+import sys
+import unittest
+from pathlib import Path
+from tempfile import TemporaryDirectory
+
+# Takes a name, and then holds as many MiB as each line of its input says.
+WORKER = """
+import sys
+with open("/proc/self/comm", "w") as comm:
+    comm.write(sys.argv[1])
+for line in sys.stdin:
+    held = None
+    held = b"x" * (int(line) << 20)
+    print(flush=True)
+"""
+
+# No other process has these names, so no other is touched.
+CONTROLLER, MEDIA, INDEXER = (f"{role}-{os.getpid()}" for role in ("ctl", "media", "index"))
+START = int(Path("/proc/self/oom_score_adj").read_text())
+
+
+class Worker:
+    def __init__(self, name):
+        self.child = subprocess.Popen(
+            [sys.executable, "-c", WORKER, name], stdin=subprocess.PIPE, stdout=subprocess.PIPE, text=True
+        )
+        self.folder = Path(f"/proc/{self.child.pid}")
+
+    def resize(self, mib):
+        print(mib, file=self.child.stdin, flush=True)
+        self.child.stdout.readline()
+
+    def bias(self):
+        return int((self.folder / "oom_score_adj").read_text())
+
+    def set_bias(self, bias):
+        (self.folder / "oom_score_adj").write_text(str(bias))
+
+    def score(self):
+        return int((self.folder / "oom_score").read_text())
+
+
+class RealKernel(unittest.TestCase):
+    def setUp(self):
+        folder = TemporaryDirectory()
+        self.addCleanup(folder.cleanup)
+        self.program = [os.environ["PROGRAM"], "--state", f"{folder.name}/state"]
+        self.rules = Path(folder.name, "rules")
+        self.rules.write_text(f"{INDEXER} before {MEDIA} before {CONTROLLER}\n")
+        self.controller = self.spawn(CONTROLLER, 200)
+        self.indexer = self.spawn(INDEXER, 1)
+
+    def spawn(self, name, mib):
+        worker = Worker(name)
+        self.addCleanup(worker.child.communicate)
+        worker.resize(mib)
+        return worker
+
+    def run_tool(self, code, *arguments):
+        done = subprocess.run([*self.program, *arguments], capture_output=True, text=True, timeout=60)
+        self.assertEqual(done.returncode, code, done)
+        return done.stdout + done.stderr
+
+    def test_check_apply_and_restore(self):
+        media = self.spawn(MEDIA, 50)
+        self.indexer.set_bias(START + 1)
+        workers = [self.indexer, media, self.controller]
+        self.assertIn("UNMET", self.run_tool(1, "check", self.rules))
+        self.assertEqual([worker.bias() for worker in workers], [START + 1, START, START])
+
+        self.assertEqual(self.run_tool(0, "apply", self.rules).count("met  "), 2)
+        self.controller.resize(250)  # This is within its room.
+        self.assertGreater(self.indexer.score(), media.score())
+        self.assertGreater(media.score(), self.controller.score())
+        self.assertEqual(self.controller.bias(), START)
+        self.run_tool(0, "check", self.rules)
+
+        self.run_tool(0, "restore")
+        self.assertEqual([worker.bias() for worker in workers], [START + 1, START, START])
+
+    def test_a_process_is_found_by_its_command_line(self):
+        self.rules.write_text(f"a before {CONTROLLER}\na = command '* {INDEXER}'\n")
+        self.run_tool(0, "apply", self.rules)
+        self.assertGreater(self.indexer.score(), self.controller.score())
+
+    def test_a_hopeless_preference_is_explained(self):
+        self.controller.set_bias(1000)
+        self.assertIn("and the most is 1000", self.run_tool(1, "apply", self.rules))
+        self.assertEqual((self.indexer.bias(), self.controller.bias()), (START, 1000))
+
+    def test_a_cycle_changes_nothing(self):
+        self.rules.write_text(f"{INDEXER} before {CONTROLLER}\na before b before a\n")
+        self.assertIn("circular: a before b before a", self.run_tool(2, "apply", self.rules))
+        self.assertEqual(self.indexer.bias(), START)
+
+    def test_help_and_a_missing_file(self):
+        self.assertIn("usage", self.run_tool(0, "--help"))
+        self.assertIn("no such file", self.run_tool(2, "check", "missing"))
+
+
+unittest.main()
