@@ -1,9 +1,11 @@
 // What each command does. Those that end return whether all is as the owner wishes.
 import error
 import io
+import tasks
 import ./keeper { Round }
 import ./kernel { Kernel }
 import ./ledger
+import ./news { News }
 import ./plan
 import ./report
 import ./rules { Rules }
@@ -51,3 +53,22 @@ pub fn apply(wishes: Rules, folder: Path) -> Bool {
 }
 
 pub fn restore(folder: Path) -> Bool { apply(Rules.empty(), folder) }
+
+// Runs until it's stopped, and leaves the biases in place then. Only the first round can fail it,
+// since later ones are likeliest to fail when memory is short, which is when they're needed.
+pub fn watch(wishes: Rules, folder: Path, interval: Duration) {
+  _lock = lock(folder)
+  var told = News(), last_failure: Text? = none
+  Stdout.write(told.tell(wishes, keeper.enforce(wishes, folder)))
+  while tasks.sleep(interval) is :woke {
+    round = keeper.enforce(wishes, folder) catch e {
+      if last_failure != "{e}" { Log.line("oomorder: the order is unconfirmed for now: {e}") }
+      last_failure = "{e}"
+      told = News()
+      continue
+    }
+
+    last_failure = none
+    Stdout.write(told.tell(wishes, round))
+  }
+}

@@ -71,3 +71,46 @@ test "runs at the same time don't lose a start" {
   expect outcomes == [true, true, true]
   expect restore("state") and Kernel.is_as_it_started()
 }
+
+// Runs a watch that checks every second, for as long as the story lasts.
+fn while_watching(story: concurrent fn()) {
+  tasks.cancel_when(() => watch(wishes(), "state", 1s), story)
+}
+
+// Lets several rounds pass, and returns the first word of each line that they print.
+fn headlines() -> Text {
+  _ = tasks.sleep(5s)
+  printed().lines().map(line => line.cut(' ').0).join(" ")
+}
+
+test "a watch follows the processes, and prints only what's new" {
+  while_watching(() => {
+    expect headlines() == "idle"
+    controller = Kernel.spawn("controller", 100)
+    indexer = Kernel.spawn("indexer", 10)
+    expect headlines() == "set met" and Kernel.bias(indexer) == 118
+    Kernel.resize(controller, 99)
+    expect headlines() == ""
+    Kernel.resize(controller, 200)
+    expect headlines() == "set" and Kernel.bias(indexer) == 243
+
+    Kernel.lock(indexer)
+    Kernel.resize(controller, 220)
+    expect headlines() == "FAILED met"
+    Kernel.resize(controller, 400)
+    expect headlines() == "UNMET"
+    Kernel.end(indexer)
+    expect headlines() == "idle"
+  })
+}
+
+test "a watch outlasts rounds that fail, and then reports afresh" with Log = system.FakeLog.new() {
+  while_watching(() => {
+    expect headlines() == "idle"
+    for _ in 0..3 { Kernel.survey.answer_next(:failed("out of memory")) }
+    expect headlines() == "idle"
+  })
+
+  expect Log.lines.join("\n")
+    == "oomorder: the order is unconfirmed for now: can't measure the processes: out of memory"
+}

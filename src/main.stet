@@ -18,9 +18,16 @@ data Options {
 }
 
 type Command =
-  | check(rules: cli.File)  // show the order and the planned biases, and change nothing
-  | apply(rules: cli.File)  // set the biases once
-  | restore                 // put every bias back where it started
+  | check(rules: cli.File)         // show the order and the planned biases, and change nothing
+  | apply(rules: cli.File)         // set the biases once
+  | watch(rules: cli.File, Watch)  // keep setting them as sizes change
+  | restore                        // put every bias back where it started
+
+data Watch {
+  interval: Interval = 2s,  // the time between checks
+}
+
+type Interval = Duration where it > 0s, "has to be more than zero"
 
 Options is cli.Cli { state as "--state FOLDER", command as "COMMAND" }
 
@@ -47,6 +54,10 @@ fn run(options: Options) -> Bool {
     match options.command {
       :check(file) => commands.check(read_rules(file.path()), folder)
       :apply(file) => commands.apply(read_rules(file.path()), folder)
+      :watch(file, watch) => {
+        commands.watch(read_rules(file.path()), folder, watch.interval)
+        true
+      }
       :restore => commands.restore(folder)
     }
   }

@@ -18,7 +18,7 @@ fn complaint(arguments: Str) -> Text {
 
 test "circular preferences are refused before anything is touched" with scenarios {
   with_tool(
-    () => for command in ["check", "apply"] {
+    () => for command in ["check", "apply", "watch"] {
       expect complaint("{command} circular --state state")
         == "oomorder: the preferences are circular: a before b before a\n"
     }
@@ -31,5 +31,6 @@ test "a run that can't start says why" with scenarios {
     expect complaint("apply rules --state state")
       == "oomorder: can't measure the processes: /proc: no such file or folder\n"
     expect complaint("check rules --state bad").contains(`"bad/ledger.json" is damaged`)
+    expect complaint("watch rules --interval 0s").contains("has to be more than zero")
   })
 }

@@ -3,6 +3,7 @@
 import os
 import subprocess
 import sys
+import time
 import unittest
 from pathlib import Path
 from tempfile import TemporaryDirectory
@@ -64,6 +65,33 @@ class RealKernel(unittest.TestCase):
         done = subprocess.run([*self.program, *arguments], capture_output=True, text=True, timeout=60)
         self.assertEqual(done.returncode, code, done)
         return done.stdout + done.stderr
+
+    def eventually(self, condition):
+        deadline = time.monotonic() + 30
+        while not condition():
+            self.assertLess(time.monotonic(), deadline)
+            time.sleep(0.02)
+
+    def test_watch_follows_sizes_and_survives_a_kill(self):
+        watch = subprocess.Popen([*self.program, "watch", self.rules, "--interval", "50ms"], stdout=subprocess.PIPE)
+        self.addCleanup(watch.communicate)
+        self.addCleanup(watch.kill)
+        self.assertTrue(watch.stdout.readline().startswith(b"set "))
+        self.assertIn("another oomorder", self.run_tool(2, "restore"))
+
+        self.controller.resize(600)
+        media = self.spawn(MEDIA, 20)
+        self.eventually(lambda: self.indexer.score() > media.score() > self.controller.score())
+
+        for worker in (media, self.controller):
+            worker.child.kill()  # It stays as a zombie, which holds no memory.
+        self.eventually(lambda: self.indexer.bias() == START)
+
+        restarted = self.spawn(CONTROLLER, 100)
+        self.eventually(lambda: self.indexer.score() > restarted.score())
+        watch.kill()
+        self.run_tool(0, "restore")
+        self.assertEqual(self.indexer.bias(), START)
 
     def test_check_apply_and_restore(self):
         media = self.spawn(MEDIA, 50)

@@ -1,0 +1,51 @@
+// Picks what a long-running watch prints, so that a quiet machine has a quiet log.
+import ./keeper { Round }
+import ./kernel { ProcessId }
+import ./report
+import ./rules { Preference, Rules }
+import ./verdicts { Verdict }
+
+// A verdict without its numbers, which change all the time.
+type Gist = met | short_of_room | idle | exempt | refused | out_of_range | too_low | unconfirmed
+
+fn gist(verdict: Verdict) -> Gist {
+  match verdict {
+    :met(_, :short(_)) => :short_of_room
+    :met(_, _) => :met
+    :idle(_) => :idle
+    :unmet(_, :exempt) => :exempt
+    :unmet(_, :refused(_, _)) => :refused
+    :unmet(_, :out_of_range(_)) => :out_of_range
+    :unmet(_, :too_low(_)) => :too_low
+    :unmet(_, :unconfirmed) => :unconfirmed
+  }
+}
+
+// How things stood after the last round.
+pub type News { gists: Map<Preference, Gist> = Map(), refused: Set<ProcessId> = Set() }
+
+pub fn News.new() -> News { News {} }
+
+// Returns the lines for what's new in this round.
+pub fn News.tell(edit self, wishes: Rules, round: Round) -> Text {
+  known = replace(edit self, News())
+  var text = ""
+  for change in round.changes {
+    if change.refusal is not none {
+      @refused.add(change.process.id)
+      if known.refused.has(change.process.id) { continue }
+    }
+
+    text += report.change_line(change)
+  }
+
+  for finding in verdicts.findings(wishes, round) {
+    now = gist(finding.verdict)
+    @gists[finding.preference] = now
+    if known.gists.get(finding.preference) != now {
+      text += report.finding_line(wishes, round.survey, finding)
+    }
+  }
+
+  text
+}
