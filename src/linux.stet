@@ -17,20 +17,32 @@ pub Linux is Kernel {
   }
 
   fn set_bias(self, process: Process, bias: Bias) -> Kernel.set_bias {
-    pid = process.id.pid
-    is_same = is_as_measured(process) catch e {
-      return if is_out_of_sight(pid, e) { :stale } else { :refused(e.unquoted()) }
+    is_written = write_bias(process, bias) catch e {
+      return match e {
+        io.Error(failure) if is_out_of_sight(process.id.pid, failure) => :stale
+        io.Error(failure) => :refused(failure.unquoted())
+        exec.RunError(failure) => :refused("can't run {failure}")
+        Complaint(complaint) => :refused(complaint.text)
+      }
     }
 
-    if not is_same { return :stale }
-    run = exec.run("choom -p {pid} --adjust={bias}", timeout: 10s) catch e {
-      return :refused("{e}")
-    }
-
-    if run.status is :exited(0) { return :done }
-    complaint = run.error.trim().utf8_lossy()
-    :refused(if complaint.is_empty() { "choom ended with code {run.code()}" } else { complaint })
+    if is_written { :done } else { :stale }
   }
+}
+
+// What choom said when it failed.
+data Complaint { text: Text }
+
+// Returns false if the process isn't as it was measured.
+fn write_bias(process: Process, bias: Bias) -> Bool {
+  if not is_as_measured(process) { return false }
+  run = exec.run("choom -p {process.id.pid} --adjust={bias}", timeout: 10s)
+  if run.status is :exited(0) { return true }
+
+  // The process may have ended while choom was starting.
+  if not is_as_measured(process) { return false }
+  said = run.error.trim().utf8_lossy()
+  fail Complaint { text: if said.is_empty() { "choom ended with code {run.code()}" } else { said } }
 }
 
 // Names and arguments may have any bytes in them.

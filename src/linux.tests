@@ -1,6 +1,7 @@
 import exec { FakeExec, FakeStreams, Script, Scripts }
 import net
 import system { FakeDisk }
+import tasks
 
 fn add_process(edit disk: FakeDisk, pid: Int, name: Str, rss: Int?) {
   sizes = if rss is some(kib) { "VmRSS: {kib} kB\nVmPTE: 1 kB\nVmSwap: 2 kB\n" } else { "" }
@@ -80,4 +81,21 @@ test "nothing is written to a process that isn't as it was measured" {
   )
   expect Linux {}.set_bias(stale, 9) is :stale
   expect Exec.calls.is_empty()
+}
+
+test "a process that ends while choom starts hasn't refused anything" {
+  Exec.register("choom", Script { code: 1, steps: [:sleep(2s), :stderr("No such process")] })
+  (outcome, _) = tasks.all(
+    () => Linux {}.set_bias(hass(), 9),
+    () => {
+      _ = tasks.sleep(1s)
+      io.remove("/proc/30/stat")
+    },
+  )
+  expect outcome is :stale
+}
+
+test "a missing choom is named" {
+  Exec.only_scripts = true
+  expect Linux {}.set_bias(hass(), 9) is :refused(`can't run "choom": no such file or folder`)
 }
