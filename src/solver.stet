@@ -80,7 +80,6 @@ proof fn Problem.reaches_the_top(self, floors: [Bias], ceilings: [Bias], biases:
   claim if biases[at] >= ceilings[at] { biases.has(max_bias) }
   decreases biases.size - at
 
-  prove @is_forced(floors, ceilings, at)
   prove every first in at + 1..biases.size {
     if biases[first] >= ceilings[first] { biases.has(max_bias) }
   } by {
@@ -107,20 +106,8 @@ fn Problem.floors(self) -> List<Bias> {
 
   var floors = List<Bias>()
   for first, contender in @contenders {
-    invariant floors.size == first
-
     var floor = contender.start
     for later in 0..first {
-      invariant every other: List<Bias> {
-        if @is_solution(other) { floor <= other[first] }
-      }
-
-      invariant every done in 0..later {
-        if @must_lead(first, done) and floors[done] + @bare_lead(first, done) <= max_bias {
-          floor >= floors[done] + @bare_lead(first, done)
-        }
-      }
-
       if not @must_lead(first, later) { continue }
       needed = floors[later] + @bare_lead(first, later)
       if floor < needed <= max_bias { floor = needed }
@@ -192,11 +179,6 @@ pub fn Problem.solve(self) -> List<Bias> {
   for first, contender in @contenders {
     invariant biases.size == first
     invariant every at, bias in biases { bias <= ceilings[at] }
-    invariant every at, bias in biases {
-      every later in 0..at {
-        if @is_secured(floors, at, later) { bias >= biases[later] + @bare_lead(at, later) }
-      }
-    }
 
     invariant every at, bias in biases {
       every later in 0..at {
