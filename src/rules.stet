@@ -42,6 +42,8 @@ fn Rules.graph(self) -> graph.Graph {
 // `result[a][b]` says whether group a goes before group b, directly or by way of others.
 pub fn Rules.order(self) -> List<List<Bool>> {
   stated = @graph()
+
+  // allow(slow-guard): checking the starts costs less than the search.
   List.filled_by(@groups.size, first => stated.reached(stated.successors(first).map(n => Int(n))))
 }
 
@@ -52,6 +54,8 @@ pub fn Rules.implied(self, is_running: [Bool]) -> List<Preference> {
   var found = List<Preference>()
   for first in reverse 0..@groups.size {
     if not is_running[first] { continue }
+
+    // allow(slow-guard): there is only one start to check.
     reached = stated.reached_along([first], (from, _) => from == first or not is_running[from])
     for later in 0..first {
       if reached[later] and is_running[later] and not stated.successors(first).has(u32(later)) {
