@@ -12,3 +12,16 @@
 4. If my order can be secured, it is, with room for growth and with biases no larger than that takes.
 5. A process that I didn't ask to go before anything, or that the kernel would never kill, is never raised.
 6. Stopping or killing the tool never makes it forget where a bias started.
+
+## Other rules
+- Preferences chain. With `a before b before c` and no b running, a still goes before c, and that's reported as implied.
+- A tie in the scores isn't an order, so it's unmet.
+- A pair that even a bias of 1000 can't put in order raises nobody.
+- When the range runs short, room is given up before any preference is, and the most precious processes keep theirs longest. The report then says "only".
+- A raised bias comes down when it's more than 4 above what's needed, and goes back to its start when no raise is needed.
+- One state folder serves one rules file at a time. Applying another puts back the processes that it doesn't name.
+- `apply`, `watch` and `restore` wait 2 s for another run on the same state folder, and then fail. `check` doesn't wait.
+- A damaged ledger is refused, and no bias is written unless the ledger could be saved.
+- A definition or a growth for a name that no preference mentions is refused, as a likely typo.
+- Kernel threads and zombies match nothing, and a `command` pattern never matches the running oomorder itself.
+- `watch` reads the rules once. It prints changes of bias and of verdict, retries refused writes quietly, and carries on after any failed round but the first.
