@@ -19,6 +19,10 @@ fn lock(folder: Path) -> io.Lock {
   }
 }
 
+spec fn is_none_unmet(findings: [verdicts.Finding]) -> Bool {
+  every finding in findings { finding.verdict is not :unmet(_, _) }
+}
+
 // Returns whether no preference is unmet.
 fn print_findings(wishes: Rules, round: Round) -> Bool {
   findings = verdicts.findings(wishes, round)
@@ -38,6 +42,13 @@ fn print_changes(round: Round) -> Bool {
 pub fn check(wishes: Rules, folder: Path) -> Bool {
   claim Kernel.set_bias never called
   claim never uses files except [files.read]
+  claim if succeeds {
+    last keeper.measure returned survey
+      and last verdicts.findings(judged, judged_round) returned findings
+      and judged == wishes
+      and judged_round.survey == survey
+      and result == is_none_unmet(findings)
+  }
 
   saved = ledger.load(folder)
   survey = keeper.measure(wishes, saved)
@@ -46,13 +57,26 @@ pub fn check(wishes: Rules, folder: Path) -> Bool {
 }
 
 pub fn apply(wishes: Rules, folder: Path) -> Bool {
+  // All is well just when no write has failed and no preference is unmet.
+  claim if succeeds {
+    last keeper.enforce returned round
+      and last verdicts.findings(judged, judged_round) returned findings
+      and judged == wishes
+      and judged_round == round
+      and result == (not keeper.has_failed_write() and is_none_unmet(findings))
+  }
+
   _lock = lock(folder)
   round = keeper.enforce(wishes, folder)
   is_written = print_changes(round)
   print_findings(wishes, round) and is_written
 }
 
-pub fn restore(folder: Path) -> Bool { apply(Rules.empty(), folder) }
+pub fn restore(folder: Path) -> Bool {
+  claim if succeeds and result { not keeper.has_failed_write() }
+
+  apply(Rules.empty(), folder)
+}
 
 // Runs until it's stopped, and leaves the biases in place then. Only the first round can fail it,
 // since later ones are likeliest to fail when memory is short, which is when they're needed.

@@ -17,6 +17,9 @@ fn printed() -> Text {
   text
 }
 
+// The first word of each line that has been printed since the last call.
+fn words_printed() -> Text { printed().lines().map(line => line.cut(' ').0).join(" ") }
+
 test "check shows the plan, apply carries it out, and restore undoes it" {
   _ = Kernel.spawn("controller", 400)
   _ = Kernel.spawn("indexer", 50, 10)
@@ -47,6 +50,14 @@ test "a write that claims to have worked isn't taken at its word" {
   Kernel.set_bias.answer_next(:done)
   expect not apply(wishes(), "state")
   expect printed().contains("UNMET")
+}
+
+test "a write that fails spoils an apply, though every preference is met" {
+  _ = Kernel.spawn("controller", 100)
+  _ = Kernel.spawn("indexer", 110)
+  Kernel.set_bias.answer_next(each(:refused("denied"), :malformed))
+  expect not apply(wishes(), "state")
+  expect words_printed() == "FAILED met"
 }
 
 test "a restore that's refused says so, and can be tried again" {
@@ -80,7 +91,7 @@ fn while_watching(story: concurrent fn()) {
 // Lets several rounds pass, and returns the first word of each line that they print.
 fn headlines() -> Text {
   _ = tasks.sleep(5s)
-  printed().lines().map(line => line.cut(' ').0).join(" ")
+  words_printed()
 }
 
 test "a watch follows the processes, and prints only what's new" {

@@ -13,6 +13,11 @@ pub data Change { process: Process, bias: Bias, refusal: Text? }
 // The survey is from after the changes.
 pub data Round { changes: List<Change>, survey: Survey }
 
+// Whether a write has been refused, or has gone unanswered.
+pub spec fn has_failed_write() -> Bool {
+  any Kernel.set_bias(_, _) returned outcome { outcome is not :done | :stale }
+}
+
 pub fn measure(wishes: Rules, saved: Ledger) -> Survey {
   match take Kernel.survey(wishes.selectors, saved.tracked()) {
     :ok(survey) => survey
@@ -29,8 +34,12 @@ fn remember(targets: [Target], boot: Str, saved: Ledger, folder: Path) {
 }
 
 fn write_biases(targets: [Target]) -> List<Change> {
+  claim has_failed_write() == any change in result { change.refusal is not none }
+
   var changes = List<Change>()
   for target in plan.writes(targets) {
+    invariant has_failed_write() == any change in changes { change.refusal is not none }
+
     refusal: Text? = match take Kernel.set_bias(target.process, target.wanted) {
       :done => none
       :stale => continue
@@ -60,6 +69,11 @@ pub fn enforce(wishes: Rules, folder: Path) -> Round {
 
   // A kill at any point leaves a ledger that accounts for each bias.
   claim before Kernel.set_bias(_, _) { remember returned _ }
+
+  // A write that fails is never passed over.
+  claim if succeeds {
+    has_failed_write() == any change in result.changes { change.refusal is not none }
+  }
 
   saved = ledger.load(folder)
   survey = measure(wishes, saved)

@@ -26,6 +26,12 @@ pub type Verdict =
 
 pub data Finding { preference: Preference, is_implied: Bool, verdict: Verdict }
 
+// One of the two groups has no process.
+pub spec fn is_idle(survey: Survey, preference: Preference) -> Bool {
+  (every process in survey.processes { process.group() != preference.first })
+    or (every process in survey.processes { process.group() != preference.later })
+}
+
 // Both groups are running, and the kernel scores each process of the first above each of the later.
 pub spec fn is_confirmed(survey: Survey, preference: Preference) -> Bool {
   (any process in survey.processes { process.group() == preference.first })
@@ -73,6 +79,7 @@ fn obstacle(round: Round, closest: Closest) -> Obstacle {
 
 fn judge(wishes: Rules, round: Round, preference: Preference) -> Verdict {
   claim (result is :met(_, _)) == is_confirmed(round.survey, preference)
+  claim (result is :idle(_)) == is_idle(round.survey, preference)
 
   firsts = members(round.survey, preference.first)
   laters = members(round.survey, preference.later)
@@ -90,6 +97,11 @@ fn judge(wishes: Rules, round: Round, preference: Preference) -> Verdict {
 pub fn findings(wishes: Rules, round: Round) -> List<Finding> {
   claim every finding in result {
     (finding.verdict is :met(_, _)) == is_confirmed(round.survey, finding.preference)
+  }
+
+  // So a preference that's broken can't pass for idle.
+  claim every finding in result {
+    (finding.verdict is :idle(_)) == is_idle(round.survey, finding.preference)
   }
 
   claim result.size >= wishes.preferences.size

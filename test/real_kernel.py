@@ -61,8 +61,8 @@ class RealKernel(unittest.TestCase):
         worker.resize(mib)
         return worker
 
-    def run_tool(self, code, *arguments):
-        done = subprocess.run([*self.program, *arguments], capture_output=True, text=True, timeout=60)
+    def run_tool(self, code, *arguments, env=None):
+        done = subprocess.run([*self.program, *arguments], capture_output=True, text=True, timeout=60, env=env)
         self.assertEqual(done.returncode, code, done)
         return done.stdout + done.stderr
 
@@ -119,6 +119,21 @@ class RealKernel(unittest.TestCase):
         self.controller.set_bias(1000)
         self.assertIn("and the most is 1000", self.run_tool(1, "apply", self.rules))
         self.assertEqual((self.indexer.bias(), self.controller.bias()), (START, 1000))
+
+    def test_a_refused_write_exits_with_1_though_the_order_holds(self):
+        choom = self.rules.with_name("choom")
+        choom.write_text("#!/bin/sh\necho denied >&2\nexit 1\n")
+        choom.chmod(0o755)
+        refusing = {**os.environ, "PATH": str(choom.parent)}
+        self.rules.write_text(f"{INDEXER} before {CONTROLLER}\n")
+        self.run_tool(0, "apply", self.rules)
+
+        self.rules.write_text(f"{INDEXER} before {CONTROLLER}\n{CONTROLLER} grows 100000%\n")
+        said = self.run_tool(1, "apply", self.rules, env=refusing)
+        self.assertEqual([line.split()[0] for line in said.splitlines()], ["FAILED", "met"])
+        self.assertIn(": denied", self.run_tool(1, "restore", env=refusing))
+        self.run_tool(0, "restore")
+        self.assertEqual(self.indexer.bias(), START)
 
     def test_a_cycle_changes_nothing(self):
         self.rules.write_text(f"{INDEXER} before {CONTROLLER}\na before b before a\n")
