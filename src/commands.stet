@@ -43,7 +43,7 @@ pub fn check(wishes: Rules, folder: Path) -> Bool {
   claim Kernel.set_bias never called
   claim never uses files except [files.read]
   claim if succeeds {
-    last keeper.measure returned survey
+    last Kernel.survey returned :ok(survey)
       and last verdicts.findings(judged, judged_round) returned findings
       and judged == wishes
       and judged_round.survey == survey

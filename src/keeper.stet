@@ -33,11 +33,11 @@ fn remember(targets: [Target], boot: Str, saved: Ledger, folder: Path) {
   if next != saved { next.save(folder) }
 }
 
-fn write_biases(targets: [Target]) -> List<Change> {
+fn write_biases(writes: [Target]) -> List<Change> {
   claim has_failed_write() == any change in result { change.refusal is not none }
 
   var changes = List<Change>()
-  for target in plan.writes(targets) {
+  for target in writes {
     invariant has_failed_write() == any change in changes { change.refusal is not none }
 
     refusal: Text? = match take Kernel.set_bias(target.process, target.wanted) {
@@ -70,6 +70,13 @@ pub fn enforce(wishes: Rules, folder: Path) -> Round {
   // A kill at any point leaves a ledger that accounts for each bias.
   claim before Kernel.set_bias(_, _) { remember returned _ }
 
+  // The round is judged by the kernel's latest answer, which comes after every write.
+  claim if succeeds {
+    last Kernel.survey returned :ok(latest) and latest == result.survey
+  }
+
+  claim after Kernel.set_bias(_, _) returned _ { Kernel.survey called }
+
   // A write that fails is never passed over.
   claim if succeeds {
     has_failed_write() == any change in result.changes { change.refusal is not none }
@@ -79,6 +86,10 @@ pub fn enforce(wishes: Rules, folder: Path) -> Round {
   survey = measure(wishes, saved)
   targets = plan.targets(wishes, survey, saved)
   remember(targets, survey.boot, saved, folder)
-  changes = write_biases(targets)
-  Round { survey: if changes.is_empty() { survey } else { measure(wishes, saved) }, changes }
+  writes = plan.writes(targets)
+  if writes.is_empty() { return Round { changes: [], survey } }
+
+  // Even a write that's dropped as stale shows that the first survey is out of date.
+  changes = write_biases(writes)
+  Round { changes, survey: measure(wishes, saved) }
 }

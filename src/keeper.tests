@@ -78,6 +78,17 @@ test "a process that ends just before its write is neither a change nor a refusa
   expect apply().changes.is_empty()
 }
 
+test "a write that finds its process changed is followed by a fresh survey" {
+  _ = Kernel.spawn("controller", 200)
+  indexer = Kernel.spawn("indexer", 20, 200)
+  outdated = measure(rules.parse("indexer before controller"), Ledger(""))
+  Kernel.set_by_hand(indexer, 0)
+  Kernel.survey.answer_next(:ok(outdated))
+  round = apply("indexer before controller")
+  expect round.changes.is_empty()
+  expect round.survey.processes.map(process => Int(process.bias)) == [0, 0]
+}
+
 test "nothing is raised if its start can't be saved" {
   _ = Kernel.spawn("controller", 200)
   _ = Kernel.spawn("indexer", 20)
