@@ -53,6 +53,15 @@ spec fn Problem.has_full_room(self, biases: [Bias]) -> Bool {
   }
 }
 
+// Whether `other` is allowed, and secures every pair that `biases` does.
+spec fn Problem.is_as_good(self, other: [Bias], biases: [Bias]) -> Bool {
+  other.size == @contenders.size and biases.size == other.size and every first, bias in other {
+    bias >= @contenders[first].start and every later in 0..first {
+      if @is_secured(biases, first, later) { @is_secured(other, first, later) }
+    }
+  }
+}
+
 // Whether the ceiling of `later` is the top of the range, or is forced by one that goes before it.
 spec fn Problem.is_forced(self, floors: [Bias], ceilings: [Bias], later: Size) -> Bool {
   later < floors.size
@@ -87,6 +96,23 @@ proof fn Problem.reaches_the_top(self, floors: [Bias], ceilings: [Bias], biases:
   }
 }
 
+// Whether the floor of `first` is its start, or is forced by one that it goes before.
+spec fn Problem.is_held_up(self, floors: [Bias], first: Size) -> Bool {
+  first < floors.size
+    and floors.size <= @contenders.size
+    and (floors[first] == @contenders[first].start or any later in 0..first {
+      @must_lead(first, later) and floors[first] == floors[later] + @bare_lead(first, later)
+    })
+}
+
+proof fn Problem.stays_above_floors(self, floors: [Bias], other: [Bias], count: Size) {
+  require count <= floors.size, @is_as_good(other, floors)
+  require every first in 0..floors.size { @is_held_up(floors, first) }
+  claim every at in 0..count { floors[at] <= other[at] }
+
+  if count > 0 { @stays_above_floors(floors, other, count - 1) }
+}
+
 fn Problem.floors(self) -> List<Bias> {
   claim result.size == @contenders.size
   claim every at, floor in result { floor >= @contenders[at].start }
@@ -103,6 +129,8 @@ fn Problem.floors(self) -> List<Bias> {
       every at, floor in result { floor <= other[at] }
     }
   }
+
+  claim every first in 0..result.size { @is_held_up(result, first) }
 
   var floors = List<Bias>()
   for first, contender in @contenders {
@@ -132,6 +160,12 @@ fn Problem.ceilings(self, floors: [Bias]) -> List<Bias> {
     }
   }
 
+  claim every other: List<Bias> {
+    if @is_as_good(other, floors) {
+      every at, ceiling in result { other[at] <= ceiling }
+    }
+  }
+
   var ceilings = List<Bias>.filled(floors.size, max_bias)
   for later in reverse 0..floors.size {
     var ceiling = max_bias
@@ -156,10 +190,12 @@ pub fn Problem.solve(self) -> List<Bias> {
   claim result.size == @contenders.size
   claim every at, bias in result { bias >= @contenders[at].start }
 
-  // A bias is only raised to lead a rival, and by no more than that rival's growth calls for.
+  // A bias is only raised to lead a rival that it does then lead, so a hopeless pair raises nobody.
+  // It's raised by no more than that rival's growth calls for.
   claim every first, bias in result {
     bias == @contenders[first].start or any later in 0..first {
-      @must_lead(first, later) and bias <= result[later] + @roomy_lead(first, later) + slack
+      @is_secured(result, first, later)
+        and bias <= result[later] + @roomy_lead(first, later) + slack
     }
   }
 
@@ -171,6 +207,25 @@ pub fn Problem.solve(self) -> List<Bias> {
   // They also leave the full room for growth, unless that has taken a bias to the top of the range.
   claim every other: List<Bias> {
     if @is_solution(other) and not result.has(max_bias) { @has_full_room(result) }
+  }
+
+  // A pair is only given up if no biases could add it to those that are secured. So a hopeless pair
+  // never costs another.
+  claim every other: List<Bias> {
+    if @is_as_good(other, result) { @is_as_good(result, other) }
+  }
+
+  // A process is only short of room if it can't go higher without giving up a secured pair.
+  claim every other: List<Bias> {
+    if @is_as_good(other, result) {
+      every first, bias in result {
+        every later in 0..first {
+          if @is_secured(result, first, later) and other[first] > bias {
+            bias >= result[later] + @roomy_lead(first, later)
+          }
+        }
+      }
+    }
   }
 
   floors = @floors()
@@ -196,6 +251,14 @@ pub fn Problem.solve(self) -> List<Bias> {
     }
 
     biases.push(min(contender.steadied(wanted), ceilings[first]))
+  }
+
+  prove every other: List<Bias> {
+    if @is_as_good(other, floors) {
+      every at, floor in floors { floor <= other[at] }
+    }
+  } by {
+    @stays_above_floors(floors, other, floors.size)
   }
 
   prove every at in 0..biases.size {

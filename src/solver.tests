@@ -34,6 +34,10 @@ test "a hopeless pair raises nobody, and the other pairs are still secured" {
   expect chain([process(0, 100, 1000), process(1, 20), process(2, 10)]).solve() == [1000, 0, 18]
 }
 
+test "of two pairs that can't both be secured, the more precious one is" {
+  expect chain([process(0, 100, 900), process(1, 200), process(2, 1)]).solve() == [900, 828, 0]
+}
+
 test "a bias follows a rival that shrinks, but not a flutter" {
   for (current, expected) in [(117, 118), (122, 122), (123, 118)] {
     expect chain([process(0, 100), Contender { ..process(1, 10), current }]).solve()
@@ -64,4 +68,19 @@ test "the kernel's scores show the order after growth, unless the range has run 
       }
     }
   }
+}
+
+test "a rival that nobody can pass makes no difference to the others" (
+  drawn: List<(GroupNumber, Thousandths, Bias)>,
+  group: GroupNumber,
+) {
+  others = drawn.sorted().map(((number, size, start)) => process(number, min(size, 500), start))
+  at = others.count(each => (each.group else 0) < group)
+
+  // It's far enough ahead of the more precious processes to leave them all their room.
+  var contenders = copy others
+  contenders.insert(at, process(group, 1000, 1000))
+  var biases = chain(contenders).solve()
+  expect biases.remove(at) == 1000
+  expect biases == chain(others).solve()
 }
