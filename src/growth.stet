@@ -15,8 +15,18 @@ pub fn parse(text: Str) -> Growth? {
 }
 
 // The size that a process may grow to. Nothing can outgrow the machine.
+pub spec fn Growth.allowed_size(self, size: Int, memory: Memory) -> Int {
+  unlimited = match self {
+    :percent(percent) => (size * (100 + percent)).ceil_div(100)
+    :amount(amount) => size + amount
+  }
+
+  if size > memory.total { size } else { min(unlimited, memory.total) }
+}
+
 pub fn Growth.grown(self, size: Kib, memory: Memory) -> Kib {
   claim result >= size
+  claim result == @allowed_size(size, memory)
 
   extra = match self {
     :percent(percent) => (i128(size) * percent + 99) / 100

@@ -39,12 +39,43 @@ fn Rules.graph(self) -> graph.Graph {
   graph.Graph.from_edges(@groups.size, edges) else panic("each preference names two groups")
 }
 
+// Whether a chain of one or more preferences leads from the group `first` to the group `later`.
+pub spec fn Rules.goes_before(self, first: Size, later: Size) -> Bool {
+  claim if result { later < first < @groups.size and @asks_to_go_first(first) }
+  decreases first
+
+  any each in @preferences {
+    each.first == first and (each.later == later or @goes_before(each.later, later))
+  }
+}
+
+// Whether the group is on the left of some `before`.
+pub spec fn Rules.asks_to_go_first(self, group: Size) -> Bool {
+  any each in @preferences { each.first == group }
+}
+
 // `result[a][b]` says whether group a goes before group b, directly or by way of others.
 pub fn Rules.order(self) -> List<List<Bool>> {
-  stated = @graph()
+  claim result.size == @groups.size
+  claim every first, row in result {
+    row.size == @groups.size
+      and every later, is_before in row { is_before == @goes_before(first, later) }
+  }
 
-  // allow(slow-guard): checking the starts costs less than the search.
-  List.filled_by(@groups.size, first => stated.reached(stated.successors(first).map(n => Int(n))))
+  // A preference leads to a lower number, whose row is complete by then.
+  var rows = List<List<Bool>>()
+  for first in 0..@groups.size {
+    invariant rows.size == first
+
+    stated = @preferences.filter(each => each.first == first)
+    row = List.filled_by(@groups.size, later => {
+      stated.any(each => each.later == later or rows[each.later][later])
+    })
+
+    rows.push(row)
+  }
+
+  rows
 }
 
 // The unstated preferences that link running groups by way of groups that aren't running. With
