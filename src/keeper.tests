@@ -39,6 +39,18 @@ test "the order goes on around a process that's missing or exempt" {
   expect apply().summary() == "indexer=118"
 }
 
+test "each group has room for its own growth, however the processes are listed" {
+  running = [("controller", 100), ("media", 40), ("indexer", 10)]
+  for at in each([0, 1, 2], [2, 1, 0], [1, 2, 0]) { _ = Kernel.spawn(running[at].0, running[at].1) }
+  round = apply("""
+    indexer before media before controller
+    controller grows 10%
+    media grows 200M
+    indexer grows 500M
+    """)
+  expect round.summary() == "indexer=306 media=73"
+}
+
 test "the round's survey is from after its writes" {
   _ = Kernel.spawn("controller", 100)
   _ = Kernel.spawn("indexer", 10)

@@ -1,4 +1,6 @@
 // Turns a survey into the bias that each process should have.
+part proofs/plan
+
 import ./badness { Bias, Kib, Memory }
 import ./kernel { Process, Survey }
 import ./ledger { Ledger }
@@ -7,13 +9,58 @@ import ./solver { Contender, Problem }
 
 pub data Target { process: Process, start: Bias, wanted: Bias }
 
+// The size that the owner's `grows` line, or the default, lets this process reach.
+spec fn allowed_size(wishes: Rules, memory: Memory, process: Process) -> Kib {
+  group = process.matched.first() else return process.size
+  if group >= wishes.groups.size { return process.size }
+  wishes.groups[group].growth.grown(process.size, memory)
+}
+
+// Whether the owner wants `first` killed before `later`, and the kernel could kill either.
+spec fn must_lead(wishes: Rules, first: Process, later: Process) -> Bool {
+  first.matched.first() is some(a)
+    and later.matched.first() is some(b)
+    and wishes.goes_before(a, b)
+    and not first.is_exempt()
+    and not later.is_exempt()
+}
+
+// Whether the plan puts `first` ahead of `later` as the owner wants, by a gap that the scores show.
+spec fn is_secured(wishes: Rules, memory: Memory, first: Target, later: Target) -> Bool {
+  must_lead(wishes, first.process, later.process)
+    and first.wanted >= later.wanted + memory.lead_needed(first.process.size, later.process.size)
+}
+
+// The least bias that keeps `first` ahead once `later` has grown by all that it's allowed.
+spec fn roomy_bias(wishes: Rules, memory: Memory, first: Target, later: Target) -> Int {
+  later.wanted + memory.lead_needed(first.process.size, allowed_size(wishes, memory, later.process))
+}
+
+// Whether `other` is an allowed plan for the same processes, and secures each pair that `plan`
+// does.
+spec fn is_as_good(wishes: Rules, memory: Memory, other: [Target], plan: [Target]) -> Bool {
+  other.size == plan.size and every a, first in plan {
+    other[a].process == first.process
+      and other[a].start == first.start
+      and other[a].wanted >= first.start
+      and every b, later in plan {
+        if is_secured(wishes, memory, first, later) {
+          is_secured(wishes, memory, other[a], other[b])
+        }
+      }
+  }
+}
+
 pub fn grown_size(wishes: Rules, memory: Memory, process: Process) -> Kib {
+  claim result == allowed_size(wishes, memory, process)
+
   group = process.group() else return process.size
   wishes.groups[group].growth.grown(process.size, memory)
 }
 
 // The targets run from the most precious group to the most disposable.
 pub fn targets(wishes: Rules, survey: Survey, saved: Ledger) -> List<Target> {
+  claim is_permutation(result.map(target => target.process), survey.processes)
   claim every target in result {
     target.start == saved.for_boot(survey.boot).start_of(target.process.id, target.process.bias)
       and target.wanted >= target.start
@@ -22,6 +69,34 @@ pub fn targets(wishes: Rules, survey: Survey, saved: Ledger) -> List<Target> {
   claim every target in result {
     if target.process.is_exempt() or target.process.matched.is_empty() {
       target.wanted == target.start
+    }
+  }
+
+  // A bias is only raised to lead a rival that it does then lead, and by no more than that takes.
+  claim every first in result {
+    first.wanted == first.start or any later in result {
+      is_secured(wishes, survey.memory, first, later)
+        and first.wanted <= roomy_bias(wishes, survey.memory, first, later) + 4
+    }
+  }
+
+  // No plan secures these pairs and another too. So if any plan gives the whole order, this does.
+  claim every other: List<Target> {
+    if is_as_good(wishes, survey.memory, other, result) {
+      is_as_good(wishes, survey.memory, result, other)
+    }
+  }
+
+  // A process is only short of room if it can't go higher without giving up a secured pair.
+  claim every other: List<Target> {
+    if is_as_good(wishes, survey.memory, other, result) {
+      every at, first in result {
+        every later in result {
+          if is_secured(wishes, survey.memory, first, later) and other[at].wanted > first.wanted {
+            first.wanted >= roomy_bias(wishes, survey.memory, first, later)
+          }
+        }
+      }
     }
   }
 
@@ -36,10 +111,27 @@ pub fn targets(wishes: Rules, survey: Survey, saved: Ledger) -> List<Target> {
     current: process.bias,
   })
 
-  biases = Problem { memory: survey.memory, order: wishes.order(), contenders }.solve()
-  List.filled_by(processes.size, at => {
+  problem = Problem { memory: survey.memory, order: wishes.order(), contenders }
+  biases = problem.solve()
+  planned = List.filled_by(processes.size, at => {
     Target { process: processes[at], start: contenders[at].start, wanted: biases[at] }
   })
+
+  prove describes(problem, wishes, planned)
+  prove biases_of(planned) == biases
+  prove every other: List<Target> {
+    if is_as_good(wishes, survey.memory, other, planned) {
+      problem.is_as_good(biases_of(other), biases)
+        and is_as_good(wishes, survey.memory, planned, other)
+    }
+  } by {
+    prove describes(problem, wishes, other)
+    compare_as_the_solver_does(problem, wishes, other, planned)
+    prove problem.is_as_good(biases, biases_of(other))
+    compare_as_the_solver_does(problem, wishes, planned, other)
+  }
+
+  planned
 }
 
 // The targets that need a write, ordered so that a preference that holds before and after also

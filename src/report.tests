@@ -15,8 +15,8 @@ fn process(name: Str, mib: Int, bias: Bias, score: Int, pid: Int = 7) -> Process
 }
 
 // Each process matches the groups whose letters are in its name.
-fn said(processes: [Process], changes: [Change] = []) -> List<Text> {
-  wishes = rules.parse("a before b before c")
+fn said(processes: [Process], changes: [Change] = [], growths: Str = "") -> List<Text> {
+  wishes = rules.parse("a before b before c\n{growths}")
   survey = Survey { boot: "", memory: Memory { total: 1_024_000, step: 1024 }, processes }
   found = verdicts.findings(wishes, Round { survey, changes })
   found.map(finding => copy finding_line(wishes, survey, finding).trim_end())
@@ -29,6 +29,12 @@ test "a preference that's met shows its room" {
     == "met    a before b: scores 736 > 733; b has room to grow by only 5.0 MiB"
   expect said([process("a", 10, 0, 673), process("b", 100, -1000, 0)])[0]
     == "met    a before b: scores 673 > 0; the kernel never kills b"
+}
+
+test "room is judged by the later group's own growth, for each of its processes" {
+  processes = [process("a", 10, 118, 752), process("b", 100, 0, 733), process("b", 8, 0, 672, 8)]
+  expect said(processes, growths: "b grows 27M\na grows 1G\nc grows 1G")[0].ends_with("by 28.0 MiB")
+  expect said(processes, growths: "b grows 28M")[0].ends_with("by only 28.0 MiB")
 }
 
 test "good biases aren't enough without the scores, and a tie isn't an order" {

@@ -83,3 +83,27 @@ test "just the circular files are refused, and the others give the whole order" 
     for later, goes_before in row { expect goes_before == leads[digits[first]][digits[later]] }
   }
 }
+
+test "each name keeps its own growth and selectors, wherever it falls in the order" (
+  drawn: List<Digit>,
+  described: Set<Digit>,
+) {
+  names = Set.of(drawn.map(digit => Int(digit)) + [6, 7]).keys()
+  var lines: List<Text> = [names.map(name => "n{name}").join(" before ")]
+  for name in names.filter(each => described.any(digit => digit == each)) {
+    lines = ["n{name} grows {name}%"] + lines + ["n{name} = unit u{name}"]
+  }
+
+  parsed = parse(lines.join("\n"))
+  expect parsed.groups.size == names.size and parsed.selectors.size == names.size
+  for group, name in names.reversed() {
+    (percent, kind, pattern) = if described.any(digit => digit == name) {
+      (name, Kind.unit, "u{name}")
+    } else {
+      (25, Kind.name, "n{name}")
+    }
+
+    expect parsed.groups[group] == Group { name: "n{name}", growth: :percent(u32(percent)) }
+    expect parsed.selectors.has(Selector { group, kind, pattern })
+  }
+}

@@ -18,7 +18,7 @@ pub data Contender { group: Size?, size: Kib, grown: Kib, start: Bias, current: 
 // `order` is a `Rules.order()`, and the contenders are sorted by group.
 pub data Problem { memory: Memory, order: List<List<Bool>>, contenders: List<Contender> }
 
-fn Problem.must_lead(self, first: Size, later: Size) -> Bool {
+pub fn Problem.must_lead(self, first: Size, later: Size) -> Bool {
   @contenders[first].group is some(a)
     and @contenders[later].group is some(b)
     and @order.get(a)?.get(b) == true
@@ -54,7 +54,7 @@ spec fn Problem.has_full_room(self, biases: [Bias]) -> Bool {
 }
 
 // Whether `other` is allowed, and secures every pair that `biases` does.
-spec fn Problem.is_as_good(self, other: [Bias], biases: [Bias]) -> Bool {
+pub spec fn Problem.is_as_good(self, other: [Bias], biases: [Bias]) -> Bool {
   other.size == @contenders.size and biases.size == other.size and every first, bias in other {
     bias >= @contenders[first].start and every later in 0..first {
       if @is_secured(biases, first, later) { @is_secured(other, first, later) }
