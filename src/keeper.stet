@@ -18,6 +18,12 @@ pub spec fn has_failed_write() -> Bool {
   any Kernel.set_bias(_, _) returned outcome { outcome is not :done | :stale }
 }
 
+spec fn is_attempted(target: Target) -> Bool {
+  any Kernel.set_bias(process, bias) returned _ {
+    process == target.process and bias == target.wanted
+  }
+}
+
 pub fn measure(wishes: Rules, saved: Ledger) -> Survey {
   match take Kernel.survey(wishes.selectors, saved.tracked()) {
     :ok(survey) => survey
@@ -34,10 +40,12 @@ fn remember(targets: [Target], boot: Str, saved: Ledger, folder: Path) {
 }
 
 fn write_biases(writes: [Target]) -> List<Change> {
+  claim every target in writes { is_attempted(target) }
   claim has_failed_write() == any change in result { change.refusal is not none }
 
   var changes = List<Change>()
-  for target in writes {
+  for at, target in writes {
+    invariant every done in writes[..at] { is_attempted(done) }
     invariant has_failed_write() == any change in changes { change.refusal is not none }
 
     refusal: Text? = match take Kernel.set_bias(target.process, target.wanted) {
@@ -62,9 +70,37 @@ pub fn enforce(wishes: Rules, folder: Path) -> Round {
       and bias >= was.for_boot(seen.boot).start_of(process.id, process.bias)
   }
 
-  // A bystander is never put in more danger, and nor is a process that the kernel would never kill.
+  // A process is only put in more danger if the owner asked for it to go before something. That
+  // leaves out a bystander, and one that's only on the right of `before`.
   claim before Kernel.set_bias(process, bias) {
-    if process.matched.is_empty() or process.is_exempt() { bias <= process.bias }
+    if bias > process.bias {
+      process.matched.first() is some(group) and wishes.asks_to_go_first(group)
+    }
+  }
+
+  // Nor is a process that the kernel would never kill.
+  claim before Kernel.set_bias(process, bias) {
+    if process.is_exempt() or process.bias == -1000 { bias <= process.bias }
+  }
+
+  // What's written is the plan for the owner's rules, the kernel's survey and the saved ledger.
+  claim before Kernel.set_bias(process, bias) {
+    last plan.targets returned targets
+      and any target in targets { target.process == process and target.wanted == bias }
+  }
+
+  claim before plan.targets(planned_for, survey, saved) {
+    planned_for == wishes
+      and last Kernel.survey returned :ok(seen)
+      and seen == survey
+      and last ledger.load returned was
+      and identical(was, saved)
+  }
+
+  // No write that it calls for is left out, even after another has failed.
+  claim if succeeds {
+    last plan.targets returned targets
+      and every target in targets { target.wanted == target.process.bias or is_attempted(target) }
   }
 
   // A kill at any point leaves a ledger that accounts for each bias.

@@ -58,6 +58,16 @@ test "the round's survey is from after its writes" {
   expect round.survey.processes.map(process => Int(process.bias)) == [0, 293]
 }
 
+test "a process that's only on the right of `before` keeps its start, whatever its rivals do" {
+  controller = Kernel.spawn("controller", 5, -50)
+  _ = Kernel.spawn("controller", 300)
+  _ = Kernel.spawn("backup", 400)
+  _ = Kernel.spawn("indexer", 10, each(-1000, 0, 1000))
+  round = apply("indexer before controller\nindexer before backup")
+  expect round.changes.all(change => change.process.name == "indexer")
+  expect Kernel.bias(controller) == -50
+}
+
 test "a process that the rules no longer name goes back to its start" {
   _ = Kernel.spawn("controller", 100)
   _ = Kernel.spawn("indexer", 10, -20)

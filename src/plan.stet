@@ -72,6 +72,12 @@ pub fn targets(wishes: Rules, survey: Survey, saved: Ledger) -> List<Target> {
     }
   }
 
+  claim every target in result {
+    if target.process.matched.first() is some(group) and not wishes.asks_to_go_first(group) {
+      target.wanted == target.start
+    }
+  }
+
   // A bias is only raised to lead a rival that it does then lead, and by no more than that takes.
   claim every first in result {
     first.wanted == first.start or any later in result {
@@ -137,7 +143,8 @@ pub fn targets(wishes: Rules, survey: Survey, saved: Ledger) -> List<Target> {
 // The targets that need a write, ordered so that a preference that holds before and after also
 // holds in between: raises from the disposable end, and then reductions from the precious end.
 pub fn writes(planned: [Target]) -> List<Target> {
-  claim every target in result { planned.has(target) }
+  claim every target in result { planned.has(target) and target.wanted != target.process.bias }
+  claim every target in planned { target.wanted == target.process.bias or result.has(target) }
 
   raises = planned.filter(target => target.wanted > target.process.bias)
   raises.reversed() + planned.filter(target => target.wanted < target.process.bias)
