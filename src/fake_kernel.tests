@@ -53,6 +53,7 @@ pub FakeKernel is Kernel {
     })
 
     processes.retain(process => not process.matched.is_empty() or tracked.has(process.id))
+    processes.sort_by(process => process.id.pid)
     :ok(Survey { boot: "today", memory: Memory { total: 1_024_000, step: 1024 }, processes })
   }
 

@@ -25,6 +25,12 @@ spec fn is_attempted(target: Target) -> Bool {
 }
 
 pub fn measure(wishes: Rules, saved: Ledger) -> Survey {
+  claim if succeeds {
+    every b, later in result.processes {
+      every a in 0..b { result.processes[a].id != later.id }
+    }
+  }
+
   match take Kernel.survey(wishes.selectors, saved.tracked()) {
     :ok(survey) => survey
     :failed(why) => fail error.other("can't measure the processes: {system.unquoted_line(why)}")
@@ -32,10 +38,41 @@ pub fn measure(wishes: Rules, saved: Ledger) -> Survey {
   }
 }
 
+// Whether a run that loads this ledger finds the target's start, with or without the write.
+spec fn leads_back(saved: Ledger, boot: Str, target: Target) -> Bool {
+  saved.for_boot(boot).start_of(target.process.id, target.process.bias) == target.start
+    and saved.for_boot(boot).start_of(target.process.id, target.wanted) == target.start
+}
+
+spec fn has_no_repeats(targets: [Target]) -> Bool {
+  every b, later in targets {
+    every a in 0..b { targets[a].process.id != later.process.id }
+  }
+}
+
+fn ledger_for(targets: [Target], boot: Str) -> Ledger {
+  proved require has_no_repeats(targets)
+  claim every target in targets { leads_back(result, boot, target) }
+
+  var next = Ledger(boot)
+  for at, target in targets {
+    invariant identical(next.for_boot(boot), next)
+    invariant every done in targets[..at] { leads_back(next, boot, done) }
+
+    next.record(target.process, target.start, target.wanted)
+  }
+
+  next
+}
+
 // Replaces the ledger, which drops the processes that have ended.
 fn remember(targets: [Target], boot: Str, saved: Ledger, folder: Path) {
-  var next = Ledger(boot)
-  for target in targets { next.record(target.process, target.start, target.wanted) }
+  proved require has_no_repeats(targets)
+  claim before Ledger.save(now, _) {
+    every target in targets { leads_back(now, boot, target) }
+  }
+
+  next = ledger_for(targets, boot)
   if next != saved { next.save(folder) }
 }
 
@@ -103,8 +140,19 @@ pub fn enforce(wishes: Rules, folder: Path) -> Round {
       and every target in targets { target.wanted == target.process.bias or is_attempted(target) }
   }
 
-  // A kill at any point leaves a ledger that accounts for each bias.
+  // Before each write, the ledger on disk holds the start of every process in the plan.
   claim before Kernel.set_bias(_, _) { remember returned _ }
+  claim before Kernel.set_bias(_, _) {
+    last ledger.load returned was
+      and last measure returned seen
+      and last plan.targets returned targets
+      and if Ledger.save called {
+        last Ledger.save(now, _) returned _
+          and every target in targets { leads_back(now, seen.boot, target) }
+      } else {
+        every target in targets { leads_back(was, seen.boot, target) }
+      }
+  }
 
   // The round is judged by the kernel's latest answer, which comes after every write.
   claim if succeeds {

@@ -26,6 +26,12 @@ pub data Survey { boot: Text, memory: Memory, processes: List<Process> }
 pub port Kernel {
   // Measures each process that matches a selector or is among `tracked`.
   survey(selectors: [Selector], tracked: [ProcessId]) within forever -> ok(Survey) | failed(Text)
+    // In order of pid, so none is there twice, and each has its own entry in the ledger.
+    guarded claim if result is :ok(survey) {
+      every at in 1..survey.processes.size {
+        survey.processes[at - 1].id.pid < survey.processes[at].id.pid
+      }
+    }
 
   // The result is `:stale`, and nothing is written, if the process has ended or its bias has
   // changed since it was measured.

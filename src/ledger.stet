@@ -50,6 +50,15 @@ pub fn Ledger.for_boot(self, boot: Str) -> Ledger {
 }
 
 pub fn load(folder: Path) -> Ledger {
+  // What was saved reads back, and only a file that's missing counts as an empty ledger.
+  claim every ledger: Ledger {
+    if last io.read returned saved and json.spells(saved, ledger) { succeeds and result == ledger }
+  }
+
+  claim if succeeds {
+    io.read returned _ or io.read failed io.Error { reason: :missing, .. }
+  }
+
   file: Path = "{folder}/ledger.json"
   saved = io.read(file) catch io.Error { reason: :missing, .. } { return Ledger("") }
   json.decode_saved<Ledger>(saved) catch _ {
@@ -59,6 +68,7 @@ pub fn load(folder: Path) -> Ledger {
 
 pub fn Ledger.save(self, folder: Path) {
   claim if succeeds { io.save returned _ }
+  claim before io.save(_, saved, durable) { durable and json.spells(saved, self) }
 
   io.save("{folder}/ledger.json", json.encode(self))
 }

@@ -8,6 +8,7 @@ import unix { Process }
 import ./commands
 import ./keeper
 import ./kernel { Kernel }
+import ./ledger
 import ./linux { Linux }
 import ./rules { Rules }
 
@@ -33,6 +34,10 @@ Options is cli.Cli { state as "--state FOLDER", command as "COMMAND" }
 
 // Every write is covered by the claims on `enforce`.
 claim never uses Kernel.set_bias except [keeper.enforce]
+
+// So is every change to the ledger.
+claim never uses ledger.Ledger.save except [keeper.enforce]
+claim never uses files except [files.read, ledger.Ledger.save, commands.lock, linux.write_bias]
 
 fn read_rules(file: Path) -> Rules {
   text = io.read_text(file)
