@@ -4,19 +4,41 @@ import ./badness { Bias, Memory }
 import ./kernel { Kernel, Process, ProcessId, Survey }
 import ./selectors { Identity, Selector, matching_groups }
 
-// `start` is the last bias that the tool didn't write.
-data Task { name: Text, mib: Int, start: Bias, bias: Bias, is_locked: Bool = false }
+// `start` is the last bias that the tool didn't write, and `started` is the time since the boot.
+pub data Task {
+  name: Text,
+  started: Int,
+  mib: Int,
+  start: Bias,
+  bias: Bias,
+  is_locked: Bool = false,
+}
 
-pub shared type FakeKernel { tasks: Map<Int, Task> = Map(), next_pid: Int = 100 }
+pub fn Task.score(self) -> Int {
+  if @bias == -1000 { 0 } else { (1000 + @mib + @bias) * 2 / 3 }
+}
+
+pub shared type FakeKernel { tasks: Map<Int, Task> = Map(), boots: Int = 0, spawned: Int = 0 }
 
 pub fn FakeKernel.new() -> FakeKernel { FakeKernel {} }
 
-// Returns the pid.
-pub fn FakeKernel.spawn(edit self, name: Str, mib: Int, bias: Bias = 0) -> Int {
-  @next_pid += 1
-  @tasks[@next_pid] = Task { name, mib, start: bias, bias }
-  @next_pid
+// Returns the pid. If one is given, the new process replaces any that has it.
+pub fn FakeKernel.spawn(edit self, name: Str, mib: Int, bias: Bias = 0, pid: Int? = none) -> Int {
+  @spawned += 1
+  chosen = pid else (100 + @spawned)
+  @tasks[chosen] = Task { name, started: @spawned, mib, start: bias, bias }
+  chosen
 }
+
+// The same processes come back with the same pids and start times, and start from these biases.
+pub fn FakeKernel.restart(edit self) {
+  @boots += 1
+  for _, edit task in @tasks { task.start = task.bias }
+}
+
+pub fn FakeKernel.boot(self) -> Text { "boot {@boots}" }
+
+pub fn FakeKernel.running(self) -> Map<Int, Task> { @tasks }
 
 pub fn FakeKernel.end(edit self, pid: Int) { _ = @tasks.swap_remove(pid) }
 
@@ -34,6 +56,10 @@ pub fn FakeKernel.lock(edit self, pid: Int) {
   if edit @tasks.get(pid) is some(task) { task.is_locked = true }
 }
 
+pub fn FakeKernel.unlock_all(edit self) {
+  for _, edit task in @tasks { task.is_locked = false }
+}
+
 pub fn FakeKernel.bias(self, pid: Int) -> Bias? { @tasks.get(pid)?.bias }
 
 pub fn FakeKernel.is_as_it_started(self) -> Bool {
@@ -44,22 +70,23 @@ pub FakeKernel is Kernel {
   fn survey(self, selectors: [Selector], tracked: [ProcessId]) -> Kernel.survey {
     if sim.should_fail("survey") { return :failed("too many open files") }
     var processes = @tasks.map((pid, task) => Process {
-      id: ProcessId { pid, started: 0 },
+      id: ProcessId { pid, started: task.started },
       name: task.name,
       matched: matching_groups(selectors, Identity { name: task.name }),
       size: task.mib * 1024,
       bias: task.bias,
-      score: if task.bias == -1000 { 0 } else { (1000 + task.mib + task.bias) * 2 / 3 },
+      score: task.score(),
     })
 
     processes.retain(process => not process.matched.is_empty() or tracked.has(process.id))
     processes.sort_by(process => process.id.pid)
-    :ok(Survey { boot: "today", memory: Memory { total: 1_024_000, step: 1024 }, processes })
+    :ok(Survey { boot: @boot(), memory: Memory { total: 1_024_000, step: 1024 }, processes })
   }
 
   fn set_bias(edit self, process: Process, bias: Bias) -> Kernel.set_bias {
     edit task = @tasks.get(process.id.pid) else return :stale
-    if task.bias != process.bias { return :stale }
+    if task.started != process.id.started or task.bias != process.bias { return :stale }
+    if sim.should_fail("stale") { return :stale }
     if task.is_locked or sim.should_fail("set_bias") { return :refused("permission denied") }
 
     expect bias >= task.start and task.start != -1000

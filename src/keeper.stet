@@ -8,7 +8,8 @@ import ./plan { Target }
 import ./rules { Rules }
 
 // An attempt to give a process a new bias, and why it failed if it did.
-pub data Change { process: Process, bias: Bias, refusal: Text? }
+// One that wasn't answered may still take effect.
+pub data Change { process: Process, bias: Bias, refusal: Text?, is_answered: Bool = true }
 
 // The survey is from after the changes.
 pub data Round { changes: List<Change>, survey: Survey }
@@ -66,14 +67,35 @@ fn ledger_for(targets: [Target], boot: Str) -> Ledger {
 }
 
 // Replaces the ledger, which drops the processes that have ended.
-fn remember(targets: [Target], boot: Str, saved: Ledger, folder: Path) {
+fn remember(targets: [Target], boot: Str, saved: Ledger, folder: Path) -> Ledger {
   proved require has_no_repeats(targets)
   claim before Ledger.save(now, _) {
     every target in targets { leads_back(now, boot, target) }
   }
 
+  claim if succeeds {
+    every target in targets { leads_back(result, boot, target) }
+  }
+
   next = ledger_for(targets, boot)
   if next != saved { next.save(folder) }
+  next
+}
+
+// Without this, the owner could set a bias that we've just replaced or been refused, and the next
+// run would take it for ours and lower it.
+fn settle(survey: Survey, saved: Ledger, folder: Path) {
+  proved require every b, later in survey.processes {
+    every a in 0..b { survey.processes[a].id != later.id }
+  }
+
+  var next = copy saved
+  next.settle(survey.processes)
+
+  // The ledger that's there holds every start, so a failure needn't cost the round its report.
+  if next != saved {
+    next.save(folder) catch _ {}
+  }
 }
 
 fn write_biases(writes: [Target]) -> List<Change> {
@@ -85,14 +107,15 @@ fn write_biases(writes: [Target]) -> List<Change> {
     invariant every done in writes[..at] { is_attempted(done) }
     invariant has_failed_write() == any change in changes { change.refusal is not none }
 
-    refusal: Text? = match take Kernel.set_bias(target.process, target.wanted) {
-      :done => none
+    made = Change { process: target.process, bias: target.wanted, refusal: none }
+    change = match take Kernel.set_bias(target.process, target.wanted) {
+      :done => made
       :stale => continue
-      :refused(why) => why
-      else => "the kernel didn't answer"
+      :refused(why) => Change { ..made, refusal: why }
+      else => Change { ..made, refusal: "the kernel didn't answer", is_answered: false }
     }
 
-    changes.push(Change { process: target.process, bias: target.wanted, refusal })
+    changes.push(change)
   }
 
   changes
@@ -154,9 +177,20 @@ pub fn enforce(wishes: Rules, folder: Path) -> Round {
       }
   }
 
+  // A save after the writes keeps those starts, whichever of the writes took effect.
+  claim before Ledger.save(now, _) {
+    if Kernel.set_bias called {
+      last remember returned was
+        and last measure returned seen
+        and every process in seen.processes {
+          now.start_of(process.id, process.bias) == was.start_of(process.id, process.bias)
+        }
+    }
+  }
+
   // The round is judged by the kernel's latest answer, which comes after every write.
   claim if succeeds {
-    last Kernel.survey returned :ok(latest) and latest == result.survey
+    last Kernel.survey returned :ok(seen) and seen == result.survey
   }
 
   claim after Kernel.set_bias(_, _) returned _ { Kernel.survey called }
@@ -169,11 +203,13 @@ pub fn enforce(wishes: Rules, folder: Path) -> Round {
   saved = ledger.load(folder)
   survey = measure(wishes, saved)
   targets = plan.targets(wishes, survey, saved)
-  remember(targets, survey.boot, saved, folder)
+  pending = remember(targets, survey.boot, saved, folder)
   writes = plan.writes(targets)
   if writes.is_empty() { return Round { changes: [], survey } }
 
   // Even a write that's dropped as stale shows that the first survey is out of date.
   changes = write_biases(writes)
-  Round { changes, survey: measure(wishes, saved) }
+  latest = measure(wishes, pending)
+  if changes.all(change => change.is_answered) { settle(latest, pending, folder) }
+  Round { changes, survey: latest }
 }

@@ -85,6 +85,36 @@ test "a bias that someone else sets is the new start" {
   expect Kernel.is_as_it_started()
 }
 
+test "a hand-set bias is the new start even if we had set the same one earlier" {
+  controller = Kernel.spawn("controller", 100)
+  indexer = Kernel.spawn("indexer", 10)
+  expect apply().summary() == "indexer=118"
+  Kernel.resize(controller, 200)
+  if each(false, true) { restore() } else { expect apply().summary() == "indexer=243" }
+  Kernel.set_by_hand(indexer, 118)
+  restore()
+  expect Kernel.bias(indexer) == 118
+}
+
+test "a hand-set bias is the new start even if it's the one that we were refused" {
+  _ = Kernel.spawn("controller", 100)
+  indexer = Kernel.spawn("indexer", 10)
+  Kernel.set_bias.answer_next(:refused("denied"))
+  expect apply().summary() == "indexer=118"
+  Kernel.set_by_hand(indexer, 118)
+  restore()
+  expect Kernel.bias(indexer) == 118
+}
+
+test "a raised bias is the start of whatever has it after a restart, or on a reused pid" {
+  _ = Kernel.spawn("controller", 100)
+  indexer = Kernel.spawn("indexer", 10)
+  expect apply().summary() == "indexer=118"
+  if each(false, true) { Kernel.restart() } else { _ = Kernel.spawn("indexer", 10, 118, indexer) }
+  restore()
+  expect Kernel.bias(indexer) == 118
+}
+
 test "one refusal doesn't stop the other writes" {
   _ = Kernel.spawn("controller", 200)
   media = Kernel.spawn("media", 100)
@@ -119,18 +149,61 @@ test "nothing is raised if its start can't be saved" {
   expect Kernel.is_as_it_started()
 }
 
+test "a write that takes effect after it went unanswered is still known to be ours" {
+  _ = Kernel.spawn("controller", 100)
+  _ = Kernel.spawn("indexer", 10)
+  Kernel.set_bias.answer_next(:malformed)
+  change = apply().changes[0]
+  expect Kernel.set_bias(change.process, change.bias) is :done
+  restore()
+  expect Kernel.is_as_it_started()
+}
+
+test "a disk that fills up after the starts are saved doesn't spoil the round" {
+  _ = Kernel.spawn("controller", 100)
+  _ = Kernel.spawn("indexer", 10)
+  wishes = rules.parse("indexer before controller")
+  survey = measure(wishes, Ledger(""))
+  _ = remember(plan.targets(wishes, survey, Ledger("")), survey.boot, Ledger(""), ".")
+  Fs.free_bytes = 0
+  expect enforce(wishes, ".").summary() == "indexer=118"
+
+  Fs.free_bytes = 1 << 20
+  restore()
+  expect Kernel.is_as_it_started()
+}
+
 test "whatever fails, the starts aren't forgotten" {
   controller = Kernel.spawn("controller", 200)
   _ = Kernel.spawn("media", 100, -7)
   _ = Kernel.spawn("indexer", 20, 5)
+
+  // A write that lands after a later run can't be told from the owner's own. A real one never does,
+  // since choom is waited for, and dies with the tool. The next test has late writes.
   simulate(
+    except: [:late_request],
     () => for mib in [200, 400, 100] {
       Kernel.resize(controller, mib)
       sim.with_crashes(() => {
         _ = apply() catch _ {}
       })
-    }
+    },
   )
+
+  restore()
+  expect Kernel.is_as_it_started()
+}
+
+test "a round's writes may land after it has ended, and the starts aren't forgotten" {
+  controller = Kernel.spawn("controller", 200)
+  _ = Kernel.spawn("media", 100, -7)
+  _ = Kernel.spawn("indexer", 20, 5)
+  for mib in [200, 400, 100] {
+    Kernel.resize(controller, mib)
+    simulate(() => {
+      _ = apply() catch _ {}
+    })
+  }
 
   restore()
   expect Kernel.is_as_it_started()

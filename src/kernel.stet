@@ -34,6 +34,6 @@ pub port Kernel {
     }
 
   // The result is `:stale`, and nothing is written, if the process has ended or its bias has
-  // changed since it was measured.
+  // changed since it was measured. Once it has answered, no write is still under way.
   set_bias(process: Process, bias: Bias) within forever -> done | stale | refused(Text)
 }

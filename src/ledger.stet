@@ -42,6 +42,41 @@ pub fn Ledger.record(edit self, process: Process, start: Bias, wanted: Bias) {
   }
 }
 
+// Notes the biases that these processes have once no write is under way.
+pub fn Ledger.settle(edit self, processes: [Process]) {
+  proved require every b, later in processes {
+    every a in 0..b { processes[a].id != later.id }
+  }
+
+  // Each keeps its start, and from now on any other bias that it's found with is someone else's.
+  claim every process in processes { @is_settled(old self, process) }
+  claim every other: ProcessId {
+    if processes.all(process => process.id != other) {
+      @entries.get(other) == (old @entries).get(other)
+    }
+  }
+
+  claim @boot == old @boot
+
+  for at, process in processes {
+    invariant every done in processes[..at] { @is_settled(old self, done) }
+    invariant every other: ProcessId {
+      if processes[..at].all(done => done.id != other) {
+        @entries.get(other) == (old @entries).get(other)
+      }
+    }
+
+    @record(process, @start_of(process.id, process.bias), process.bias)
+  }
+}
+
+spec fn Ledger.is_settled(self, earlier: Ledger, process: Process) -> Bool {
+  every bias: Bias {
+    @start_of(process.id, bias)
+      == if bias == process.bias { earlier.start_of(process.id, bias) } else { bias }
+  }
+}
+
 pub fn Ledger.tracked(self) -> List<ProcessId> { @entries.keys() }
 
 // After the machine restarts, the same ids can name other processes.

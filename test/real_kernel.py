@@ -1,6 +1,7 @@
 #!/usr/bin/env python3
 """Runs the built program on child processes of this script, and checks the kernel's own files."""
 import os
+import shutil
 import subprocess
 import sys
 import time
@@ -66,6 +67,13 @@ class RealKernel(unittest.TestCase):
         self.assertEqual(done.returncode, code, done)
         return done.stdout + done.stderr
 
+    def with_choom(self, script):
+        """Returns an environment in which choom is this shell script."""
+        choom = self.rules.with_name("choom")
+        choom.write_text(f"#!/bin/sh\n{script}\n")
+        choom.chmod(0o755)
+        return {**os.environ, "PATH": f"{choom.parent}:{os.environ['PATH']}"}
+
     def eventually(self, condition):
         deadline = time.monotonic() + 30
         while not condition():
@@ -121,10 +129,7 @@ class RealKernel(unittest.TestCase):
         self.assertEqual((self.indexer.bias(), self.controller.bias()), (START, 1000))
 
     def test_a_refused_write_exits_with_1_though_the_order_holds(self):
-        choom = self.rules.with_name("choom")
-        choom.write_text("#!/bin/sh\necho denied >&2\nexit 1\n")
-        choom.chmod(0o755)
-        refusing = {**os.environ, "PATH": str(choom.parent)}
+        refusing = self.with_choom("echo denied >&2; exit 1")
         self.rules.write_text(f"{INDEXER} before {CONTROLLER}\n")
         self.run_tool(0, "apply", self.rules)
 
@@ -132,6 +137,30 @@ class RealKernel(unittest.TestCase):
         said = self.run_tool(1, "apply", self.rules, env=refusing)
         self.assertEqual([line.split()[0] for line in said.splitlines()], ["FAILED", "met"])
         self.assertIn(": denied", self.run_tool(1, "restore", env=refusing))
+        self.run_tool(0, "restore")
+        self.assertEqual(self.indexer.bias(), START)
+
+    def test_a_kill_in_the_middle_of_a_write_ends_choom_and_keeps_the_start(self):
+        pipe = self.rules.with_name("pipe")
+        os.mkfifo(pipe)
+        reader = os.open(pipe, os.O_RDONLY | os.O_NONBLOCK)
+        self.addCleanup(os.close, reader)
+        hanging = self.with_choom(f'exec >"{pipe}"; "{shutil.which("choom")}" "$@" >&2; echo; exec sleep 60')
+        tool = subprocess.Popen([*self.program, "apply", self.rules], env=hanging)
+        self.addCleanup(tool.wait)
+        self.addCleanup(tool.kill)
+
+        def read_pipe():
+            """Returns b"" if no choom has the pipe open, and None if one does but is silent."""
+            try:
+                return os.read(reader, 1)
+            except BlockingIOError:
+                return None
+
+        self.eventually(lambda: read_pipe() == b"\n")
+        self.assertGreater(self.indexer.bias(), START)
+        tool.kill()
+        self.eventually(lambda: read_pipe() == b"")
         self.run_tool(0, "restore")
         self.assertEqual(self.indexer.bias(), START)
 

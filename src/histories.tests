@@ -1,0 +1,180 @@
+// Drawn histories of a machine, judged by what the fake kernel knows and the tool can't see.
+import clock
+import sim
+import system { FakeDisk, FakeStdout }
+import ./badness { Bias }
+import ./commands
+import ./fake_kernel { FakeKernel, Task }
+import ./kernel { Kernel, ProcessId }
+import ./ledger
+import ./rules
+
+with Kernel = FakeKernel.new(),
+  Fs, Disk, FileInfo, FileControl = FakeDisk.new(),
+  Stdout, Console = FakeStdout.new(),
+  Random = clock.FakeRandom.new()
+
+// `growth` is in percent.
+table Name  | growth: Int {
+  a         | 0
+  b         | 50
+  c         | 10
+  bystander | 0
+}
+
+// `pairs` is the whole order, worked out by hand. With no rules, the command is `restore`.
+table Wishes | text: Str                | pairs: Str {
+  chain      | "a before b before c"    | "ab ac bc"
+  reversed   | "c before b before a"    | "cb ca ba"
+  fork       | "a before b\na before c" | "ab ac"
+  join       | "a before c\nb before c" | "ac bc"
+  nothing    | ""                       | ""
+}
+
+fn Wishes.puts(self, first: Task, later: Task) -> Bool {
+  @pairs.words().has("{first.name}{later.name}")
+}
+
+fn Wishes.run(self) -> Bool {
+  if self is :nothing { return commands.restore("state") }
+  growths = [Name.a, :b, :c].map(name => "{name.name} grows {name.growth}%")
+  commands.apply(rules.parse("{@text}\n{growths.join("\n")}"), "state")
+}
+
+// With these sizes, there's range for the whole order above starts of up to 300.
+type Mib = Int where 0 <= it <= 200
+
+table Start | bias: Bias {
+  usual     | 0
+  raised    | 300
+  sheltered | -900
+  exempt    | -1000
+  doomed    | 1000
+}
+
+type Pid = Int where 101 <= it <= 105
+
+type Event =
+  | spawn(Pid, Name, Mib, Start)
+  | resize(Pid, Mib)
+  | end(Pid)
+  | lock(Pid)
+  | unlock_all
+  | restart
+  | wish(Wishes)
+
+fn begin() -> Wishes {
+  for (name, mib) in [("a", 10), ("b", 60), ("c", 150)] { _ = Kernel.spawn(name, mib) }
+  :chain
+}
+
+fn happen(event: Event, edit wishes: Wishes) {
+  match event {
+    :spawn(pid, name, mib, start) => _ = Kernel.spawn(name.name, mib, start.bias, pid)
+    :resize(pid, mib) => Kernel.resize(pid, mib)
+    :end(pid) => Kernel.end(pid)
+    :lock(pid) => Kernel.lock(pid)
+    :unlock_all => Kernel.unlock_all()
+    :restart => Kernel.restart()
+    :wish(other) => wishes = other
+  }
+}
+
+fn expect_starts_known() {
+  saved = ledger.load("state").for_boot(Kernel.boot())
+  for pid, task in Kernel.running() {
+    expect saved.start_of(ProcessId { pid, started: task.started }, task.bias) == task.start
+  }
+}
+
+fn expect_restored() {
+  Kernel.unlock_all()
+  expect commands.restore("state") and Kernel.is_as_it_started()
+}
+
+fn grown(task: Task) -> Task {
+  name = Name.from_name(task.name) else panic("each task has a Name")
+  Task { ..task, mib: task.mib * (100 + name.growth) / 100 }
+}
+
+// Whether a bias of 1000 would put `first` clearly ahead of where `later` starts.
+fn is_in_reach(first: Task, later: Task) -> Bool {
+  first.start != -1000 and first.mib + 1000 >= later.mib + later.start + 3
+}
+
+fn any_pair(wishes: Wishes, running: [Task], is_found: fn(Task, Task) -> Bool) -> Bool {
+  running.any(first => running.any(later => wishes.puts(first, later) and is_found(first, later)))
+}
+
+fn expect_good_round(wishes: Wishes) {
+  Stdout.out = []
+  is_well = wishes.run()
+  is_refused = Stdout.out.contains("FAILED")
+  running = Kernel.running().values()
+  is_ordered = not any_pair(wishes, running, (first, later) => first.score() <= later.score())
+  expect is_well == (is_ordered and not is_refused)
+  expect_starts_known()
+  for task in running {
+    if not task.is_locked and not running.any(later => wishes.puts(task, later)) {
+      expect task.bias == task.start
+    }
+  }
+
+  if running.any(task => task.is_locked) { return }
+  expect not is_refused
+
+  // Passing a rival that starts high may use up the range. One that's out of reach costs nothing.
+  if any_pair(wishes, running, (first, later) => later.start > 300 and is_in_reach(first, later)) {
+    return
+  }
+
+  expect not any_pair(wishes, running, (first, later) => {
+    is_in_reach(first, later) and first.score() <= grown(later).score()
+  })
+}
+
+type Step = happen(Event) | set_by_hand(Pid, Start) | undo_by_hand(Pid)
+
+test "through any history, each round keeps the starts, the order and its word" (
+  steps: List<Step>,
+) {
+  var wishes = begin(), before_round = Kernel.running()
+  expect_good_round(wishes)
+  for step in steps {
+    match step {
+      :happen(event) => happen(event, edit wishes)
+      :set_by_hand(pid, start) => set_by_hand(pid, start.bias)
+      :undo_by_hand(pid) => if before_round.get(pid) is some(task) { set_by_hand(pid, task.bias) }
+    }
+
+    before_round = Kernel.running()
+    expect_good_round(wishes)
+  }
+
+  expect_restored()
+}
+
+// Nobody could tell that a bias had been set to what it already was.
+fn set_by_hand(pid: Int, bias: Bias) {
+  if Kernel.bias(pid) != bias { Kernel.set_by_hand(pid, bias) }
+}
+
+type FewEvents = List<Event> where it.size <= 6
+
+test "through any history, kills and failures never lose a start" (events: FewEvents) {
+  var wishes = begin()
+
+  // keeper.tests says why late writes are left out.
+  simulate(
+    except: [:late_request],
+    () => for event in events {
+      happen(event, edit wishes)
+      sim.with_crashes(() => {
+        _ = wishes.run() catch _ {}
+      })
+    },
+  )
+
+  expect_starts_known()
+  expect_restored()
+}
