@@ -115,6 +115,22 @@ test "a watch follows the processes, and prints only what's new" {
   })
 }
 
+test "a watch speaks up when a preference stops being met, whatever the reason" {
+  controller = Kernel.spawn("controller", 100)
+  indexer = Kernel.spawn("indexer", 200)
+  while_watching(() => {
+    expect headlines() == "met"
+    Kernel.resize(controller, 300)
+    if each(false, true) {
+      Kernel.set_by_hand(controller, 1000)
+    } else {
+      Kernel.set_by_hand(indexer, -1000)
+    }
+
+    expect headlines() == "UNMET"
+  })
+}
+
 test "a watch outlasts rounds that fail, and then reports afresh" with Log = system.FakeLog.new() {
   while_watching(() => {
     expect headlines() == "idle"

@@ -9,6 +9,10 @@ import ./verdicts { Verdict }
 type Gist = met | short_of_room | idle | exempt | refused | out_of_range | too_low | unconfirmed
 
 fn gist(verdict: Verdict) -> Gist {
+  // So a watch can't stay silent when a preference stops being met.
+  claim (result is :met | :short_of_room) == (verdict is :met(_, _))
+  claim (result is :idle) == (verdict is :idle(_))
+
   match verdict {
     :met(_, :short(_)) => :short_of_room
     :met(_, _) => :met

@@ -63,6 +63,8 @@ test "a preference that can't be secured is explained" {
   a = process("a", 200, 0, 800)
   expect said([a, b], [Change { process: a, bias: 878, refusal: "denied" }])[0]
     .ends_with("; the bias of a[7] couldn't be set: denied")
+  expect said([a, b], [Change { process: b, bias: 0, refusal: "denied" }])[0]
+    .ends_with("; the bias of b[7] couldn't be set: denied")
 }
 
 test "the ends of a chain are judged when its middle isn't running" {

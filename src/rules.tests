@@ -107,3 +107,38 @@ test "each name keeps its own growth and selectors, wherever it falls in the ord
     expect parsed.selectors.has(Selector { group, kind, pattern })
   }
 }
+
+// Whether a chain leads from one group to another, with no running group in between.
+fn is_linked(wishes: Rules, is_running: [Bool], first: Size, later: Size) -> Bool {
+  wishes.preferences.any(each => {
+    each.first == first
+      and (each.later == later
+        or (not is_running[each.later] and is_linked(wishes, is_running, each.later, later)))
+  })
+}
+
+test "in every order of five groups, just the gaps between running groups are implied" {
+  possible = List
+    .filled_by(5, first => List.filled_by(first, later => Preference { first, later }))
+    .flat_map(row => row)
+  groups = List.filled_by(5, number => Group { name: "{number}", growth: :percent(0) })
+  for chosen in 0..1 << possible.size {
+    var preferences = List<Preference>()
+    for at, each in possible {
+      if (chosen >> at) % 2 == 1 { preferences.push(each) }
+    }
+
+    wishes = Rules { groups, preferences }
+    for running in 0..32 {
+      is_running = List.filled_by(5, group => (running >> group) % 2 == 1)
+      expected = possible.filter(each => {
+        is_running[each.first]
+          and is_running[each.later]
+          and not preferences.has(each)
+          and is_linked(wishes, is_running, each.first, each.later)
+      })
+
+      expect wishes.implied(is_running).sorted_by(each => (each.first, each.later)) == expected
+    }
+  }
+}
