@@ -37,3 +37,16 @@ pub port Kernel {
   // changed since it was measured. Once it has answered, no write is still under way.
   set_bias(process: Process, bias: Bias) within forever -> done | stale | refused(Text)
 }
+
+test "only a bias of -1000, or being the machine's init, makes a process exempt" {
+  for (pid, bias, score, is_exempt) in [
+    (7, -1000, 0, true),
+    (1, 0, 0, true),
+    (1, 0, 667, false),
+    (7, -999, 0, false),
+  ] {
+    id = ProcessId { pid, started: 0 }
+    expect Process { id, name: "", matched: [], size: 1, bias: Bias(bias), score }.is_exempt()
+      == is_exempt
+  }
+}

@@ -64,6 +64,27 @@ test "a process that ends during a survey is left out, but a file that makes no 
   expect pids(:name, "*") fails io.Error { path: "/proc/100/oom_score_adj", .. }
 }
 
+test "a process that's there but can't be read fails the survey, or its start would be dropped" {
+  Fs.read.answer_next(:failed(:other))
+  expect pids(:name, "*") fails io.Error { reason: :other, .. }
+}
+
+test "a long name is recovered, though no selector is for a command" {
+  Fs.write_file("/proc/30/stat", "30 (tracker-miner-f) S {"0 ".repeat(18)}77 0\n")
+  Fs.write_file("/proc/30/cmdline", "/opt/tracker-miner-fs-3\0")
+  expect pids(:name, "tracker-miner-fs-3") == [30]
+}
+
+test "a command pattern doesn't match the tool itself" {
+  unix.Process.own_pid = 100
+  expect pids(:command, "*--serve") == [30]
+}
+
+test "a step of bias follows the machine's page size" {
+  Machine.memory_info.page = 16 << 10
+  expect survey_all([], []).memory.step == 992
+}
+
 test "a bias is set by choom, whose complaint is passed on" {
   Exec.register_once("choom", Script {})
   expect Linux {}.set_bias(hass(), -2) is :done
@@ -98,4 +119,20 @@ test "a process that ends while choom starts hasn't refused anything" {
 test "a missing choom is named" {
   Exec.only_scripts = true
   expect Linux {}.set_bias(hass(), 9) is :refused(`can't run "choom": no such file or folder`)
+}
+
+test "a choom that fails silently, or hangs, has refused" {
+  Exec.register_once("choom", Script { code: 3 })
+  expect Linux {}.set_bias(hass(), 9) is :refused("choom ended with code 3")
+
+  Exec.register_once("choom", Script { steps: [:sleep(1h)] })
+  began = Clock.monotonic()
+  expect Linux {}.set_bias(hass(), 9) is :refused(_)
+  expect Clock.monotonic() - began < 15s
+}
+
+test "a bias that can't be read back first is a refusal, and isn't written" {
+  Fs.write_file("/proc/30/oom_score_adj", "?")
+  expect Linux {}.set_bias(hass(), 9) is :refused(_)
+  expect Exec.calls.is_empty()
 }

@@ -34,3 +34,20 @@ test "a run that can't start says why" with scenarios {
     expect complaint("watch rules --interval 0s").contains("has to be more than zero")
   })
 }
+
+test "each of root's runs looks for the same ledger" with scenarios {
+  with_tool(() => {
+    scenarios.write_file("/run/oomorder/ledger.json", "?")
+    for command in ["check rules", "apply rules", "watch rules", "restore"] {
+      expect complaint(command).contains(`"/run/oomorder/ledger.json" is damaged`)
+    }
+  })
+}
+
+test "another user's ledger is in their runtime folder" {
+  var env = system.FakeEnv.new()
+  env.vars["XDG_RUNTIME_DIR"] = "/run/user/1000"
+  with Env = env, Process = unix.FakeProcess { own_user: 1000 } {
+    expect default_state_folder().display() == "/run/user/1000/oomorder"
+  }
+}
