@@ -56,13 +56,7 @@ fn ledger_for(targets: [Target], boot: Str) -> Ledger {
   claim every target in targets { leads_back(result, boot, target) }
 
   var next = Ledger(boot)
-  for at, target in targets {
-    invariant identical(next.for_boot(boot), next)
-    invariant every done in targets[..at] { leads_back(next, boot, done) }
-
-    next.record(target.process, target.start, target.wanted)
-  }
-
+  for target in targets { next.record(target.process, target.start, target.wanted) }
   next
 }
 
@@ -103,8 +97,7 @@ fn write_biases(writes: [Target]) -> List<Change> {
   claim has_failed_write() == any change in result { change.refusal is not none }
 
   var changes = List<Change>()
-  for at, target in writes {
-    invariant every done in writes[..at] { is_attempted(done) }
+  for target in writes {
     invariant has_failed_write() == any change in changes { change.refusal is not none }
 
     made = Change { process: target.process, bias: target.wanted, refusal: none }

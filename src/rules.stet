@@ -65,8 +65,6 @@ pub fn Rules.order(self) -> List<List<Bool>> {
   // A preference leads to a lower number, whose row is complete by then.
   var rows = List<List<Bool>>()
   for first in 0..@groups.size {
-    invariant rows.size == first
-
     stated = @preferences.filter(each => each.first == first)
     row = List.filled_by(@groups.size, later => {
       stated.any(each => each.later == later or rows[each.later][later])

@@ -243,6 +243,20 @@ pub fn Problem.solve(self) -> List<Bias> {
       }
     }
 
+    // The ceilings leave each pair that the floors secure possible, so adding room costs none.
+    invariant every at, bias in biases {
+      bias >= @contenders[at].start and every later in 0..at {
+        if @is_secured(floors, at, later) { bias >= biases[later] + @bare_lead(at, later) }
+      }
+    }
+
+    // Each raise is for a pair that the floors secure, which a hopeless pair isn't.
+    invariant every at, bias in biases {
+      bias == @contenders[at].start or any later in 0..at {
+        @is_secured(floors, at, later) and bias <= biases[later] + @roomy_lead(at, later) + slack
+      }
+    }
+
     var wanted: Int = contender.start
     for later in 0..first {
       if @is_secured(floors, first, later) {
@@ -251,6 +265,12 @@ pub fn Problem.solve(self) -> List<Bias> {
     }
 
     biases.push(min(contender.steadied(wanted), ceilings[first]))
+  }
+
+  // Whatever is as good as these biases lies between the floors and the ceilings.
+  prove @is_as_good(biases, floors)
+  prove every other: List<Bias> {
+    if @is_as_good(other, biases) { @is_as_good(other, floors) }
   }
 
   prove every other: List<Bias> {
