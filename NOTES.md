@@ -2,7 +2,7 @@
 
 ## Open questions
 - **Where does a child process start?** Linux gives it its parent's bias, even one that we raised. We take "never go below where they started" literally, so the child keeps that bias. If a parent has to go before its own children, and they overlap in time, the biases creep upward.
-- **What if someone else changes a bias?** We take their value as the new start, whether it's higher or lower, so that we never undo a protection that the owner has just given.
+- **What if someone else changes a bias?** We take their value as the new start, whether it's higher or lower, so that we never undo a protection that the owner has just given. We can't tell if it's the value that the process already has, or, after a round that was cut short, the value from either side of that round's write. Those count as ours.
 - **May a preference make an exempt process killable?** We say no: a bias of -1000 is left alone, and the preference is explained.
 
 ## Rules that must always hold
@@ -16,12 +16,12 @@
 ## Other rules
 - Preferences chain. With `a before b before c` and no b running, a still goes before c, and that's reported as implied.
 - A tie in the scores isn't an order, so it's unmet.
-- A pair that even a bias of 1000 can't put in order raises nobody.
+- A pair that even a bias of 1000 can't put in order, by 0.3% of the memory, raises nobody. Of two pairs in a chain that can't both be secured, the more precious one is.
 - When the range runs short, room is given up before any preference is, and the most precious processes keep theirs longest. The report then says "only".
-- A raised bias comes down when it's more than 4 above what's needed, and goes back to its start when no raise is needed.
+- A raised bias comes down when it's more than 4 above what's needed, and goes back to its start when no raise is needed. When the range runs short, those 4 can come out of its own room to grow.
 - One state folder serves one rules file at a time. Applying another puts back the processes that it doesn't name.
 - `apply`, `watch` and `restore` wait 2 s for another run on the same state folder, and then fail. `check` doesn't wait.
-- A damaged ledger is refused, and no bias is written unless the ledger could be saved.
+- A damaged ledger is refused, and no bias is written unless the ledger could be saved. A save that fails after the writes doesn't fail the round.
 - A definition or a growth for a name that no preference mentions is refused, as a likely typo.
 - Kernel threads and zombies match nothing, and a `command` pattern never matches the running oomorder itself.
 - `watch` reads the rules once. It prints changes of bias and of verdict, retries refused writes quietly, and carries on after any failed round but the first.
