@@ -2,6 +2,9 @@ import exec { FakeExec, FakeStreams, Script, Scripts }
 import net
 import system { FakeDisk }
 import tasks
+import ./keeper
+import ./ledger
+import ./rules { Rules }
 
 fn add_process(edit disk: FakeDisk, pid: Int, name: Str, rss: Int?) {
   sizes = if rss is some(kib) { "VmRSS: {kib} kB\nVmPTE: 1 kB\nVmSwap: 2 kB\n" } else { "" }
@@ -67,6 +70,21 @@ test "a process that ends during a survey is left out, but a file that makes no 
 test "a process that's there but can't be read fails the survey, or its start would be dropped" {
   Fs.read.answer_next(:failed(:other))
   expect pids(:name, "*") fails io.Error { reason: :other, .. }
+}
+
+test "a running process that a round can't measure keeps its start" with Kernel = Linux {} {
+  var saved = ledger.Ledger("abc")
+  saved.record(hass(), -50, -5)
+  saved.save(".")
+  unix.Process.live_pids = [30]
+  match each("denied", "invisible", "between threads") {
+    "denied" => Fs.denied = ["/proc/30/stat"]
+    "invisible" => io.remove_tree("/proc/30")
+    else => Fs.write_file("/proc/30/status", "Name:\thass\n")
+  }
+
+  expect keeper.enforce(Rules.empty(), ".").survey.processes.is_empty()
+  expect ledger.load(".").start_of(hass().id, -5) == -50
 }
 
 test "a long name is recovered, though no selector is for a command" {
