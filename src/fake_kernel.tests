@@ -12,6 +12,7 @@ pub data Task {
   start: Bias,
   bias: Bias,
   is_locked: Bool = false,
+  is_hidden: Bool = false,
 }
 
 pub fn Task.score(self) -> Int {
@@ -60,6 +61,15 @@ pub fn FakeKernel.unlock_all(edit self) {
   for _, edit task in @tasks { task.is_locked = false }
 }
 
+// Keeps a running process out of the surveys, as /proc may.
+pub fn FakeKernel.hide(edit self, pid: Int) {
+  if edit @tasks.get(pid) is some(task) { task.is_hidden = true }
+}
+
+pub fn FakeKernel.show_all(edit self) {
+  for _, edit task in @tasks { task.is_hidden = false }
+}
+
 pub fn FakeKernel.bias(self, pid: Int) -> Bias? { @tasks.get(pid)?.bias }
 
 pub fn FakeKernel.is_as_it_started(self) -> Bool {
@@ -79,6 +89,7 @@ pub FakeKernel is Kernel {
     })
 
     processes.retain(process => not process.matched.is_empty() or tracked.has(process.id))
+    processes.retain(process => not @tasks[process.id.pid].is_hidden)
     processes.sort_by(process => process.id.pid)
     :ok(Survey { boot: @boot(), memory: Memory { total: 1_024_000, step: 1024 }, processes })
   }

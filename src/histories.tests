@@ -60,6 +60,8 @@ type Event =
   | end(Pid)
   | lock(Pid)
   | unlock_all
+  | hide(Pid)
+  | show_all
   | restart
   | wish(Wishes)
 
@@ -75,6 +77,8 @@ fn happen(event: Event, edit wishes: Wishes) {
     :end(pid) => Kernel.end(pid)
     :lock(pid) => Kernel.lock(pid)
     :unlock_all => Kernel.unlock_all()
+    :hide(pid) => Kernel.hide(pid)
+    :show_all => Kernel.show_all()
     :restart => Kernel.restart()
     :wish(other) => wishes = other
   }
@@ -89,6 +93,7 @@ fn expect_starts_known() {
 
 fn expect_restored() {
   Kernel.unlock_all()
+  Kernel.show_all()
   expect commands.restore("state") and Kernel.is_as_it_started()
 }
 
@@ -109,10 +114,11 @@ fn any_pair(wishes: Wishes, running: [Task], is_found: fn(Task, Task) -> Bool) -
 fn expect_good_round(wishes: Wishes) {
   Stdout.out = []
   is_well = wishes.run()
-  is_refused = Stdout.out.contains("FAILED")
-  running = Kernel.running().values()
+  is_refused = Stdout.out.contains("FAILED to set")
+  running = Kernel.running().values().filter(task => not task.is_hidden)
   is_ordered = not any_pair(wishes, running, (first, later) => first.score() <= later.score())
-  expect is_well == (is_ordered and not is_refused)
+  is_left_raised = wishes is :nothing and not Kernel.is_as_it_started()
+  expect is_well == (is_ordered and not is_refused and not is_left_raised)
   expect_starts_known()
   for task in running {
     if not task.is_locked and not running.any(later => wishes.puts(task, later)) {
@@ -154,8 +160,9 @@ test "through any history, each round keeps the starts, the order and its word" 
   expect_restored()
 }
 
-// Nobody could tell that a bias had been set to what it already was.
+// Nobody could tell that a bias had been set to what it already was, or away and back out of sight.
 fn set_by_hand(pid: Int, bias: Bias) {
+  Kernel.show_all()
   if Kernel.bias(pid) != bias { Kernel.set_by_hand(pid, bias) }
 }
 
