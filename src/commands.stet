@@ -73,9 +73,23 @@ pub fn apply(wishes: Rules, folder: Path) -> Bool {
 }
 
 pub fn restore(folder: Path) -> Bool {
-  claim if succeeds and result { not keeper.has_failed_write() }
+  // All is well just when no write has failed and no raised process is out of sight.
+  claim if succeeds {
+    last keeper.enforce returned round
+      and last ledger.load returned saved
+      and result
+        == (not keeper.has_failed_write() and every id in saved.tracked() {
+          any process in round.survey.processes { process.id == id }
+        })
+  }
 
-  apply(Rules.empty(), folder)
+  _lock = lock(folder)
+  round = keeper.enforce(Rules.empty(), folder)
+  is_written = print_changes(round)
+  tracked = ledger.load(folder).tracked()
+  unseen = tracked.filter(id => round.survey.processes.all(process => process.id != id))
+  for id in unseen { Stdout.write(report.unseen_line(id)) }
+  is_written and unseen.is_empty()
 }
 
 // Runs until it's stopped, and leaves the biases in place then. Only the first round can fail it,

@@ -72,6 +72,19 @@ test "a restore that's refused says so, and can be tried again" {
   expect restore("state") and Kernel.is_as_it_started()
 }
 
+test "a restore that can't see a raised process says so, and can be tried again" {
+  _ = Kernel.spawn("controller", 400)
+  indexer = Kernel.spawn("indexer", 50)
+  expect apply(wishes(), "state")
+  _ = printed()
+
+  Kernel.hide(indexer)
+  expect not restore("state")
+  expect printed() == "FAILED to restore process 102: it's running, but can't be measured\n"
+  Kernel.show_all()
+  expect restore("state") and Kernel.is_as_it_started()
+}
+
 test "runs at the same time don't lose a start" {
   _ = Kernel.spawn("controller", 400)
   _ = Kernel.spawn("indexer", 50)

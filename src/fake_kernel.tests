@@ -91,7 +91,8 @@ pub FakeKernel is Kernel {
     processes.retain(process => not process.matched.is_empty() or tracked.has(process.id))
     processes.retain(process => not @tasks[process.id.pid].is_hidden)
     processes.sort_by(process => process.id.pid)
-    :ok(Survey { boot: @boot(), memory: Memory { total: 1_024_000, step: 1024 }, processes })
+    ended = tracked.filter(id => @tasks.get(id.pid)?.started != id.started)
+    :ok(Survey { boot: @boot(), memory: Memory { total: 1_024_000, step: 1024 }, processes, ended })
   }
 
   fn set_bias(edit self, process: Process, bias: Bias) -> Kernel.set_bias {

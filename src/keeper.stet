@@ -2,7 +2,7 @@
 import error
 import system
 import ./badness { Bias }
-import ./kernel { Kernel, Process, Survey }
+import ./kernel { Kernel, Process, ProcessId, Survey }
 import ./ledger { Ledger }
 import ./plan { Target }
 import ./rules { Rules }
@@ -51,27 +51,42 @@ spec fn has_no_repeats(targets: [Target]) -> Bool {
   }
 }
 
-fn ledger_for(targets: [Target], boot: Str) -> Ledger {
-  proved require has_no_repeats(targets)
-  claim every target in targets { leads_back(result, boot, target) }
+// Whether `now` still has the start of each process that the survey neither found nor saw end.
+spec fn keeps_the_unseen(now: Ledger, was: Ledger, survey: Survey) -> Bool {
+  every id: ProcessId {
+    if not survey.ended.has(id) and survey.processes.all(process => process.id != id) {
+      every bias: Bias {
+        now.for_boot(survey.boot).start_of(id, bias) == was.for_boot(survey.boot).start_of(id, bias)
+      }
+    }
+  }
+}
 
-  var next = Ledger(boot)
+fn ledger_for(targets: [Target], survey: Survey, saved: Ledger) -> Ledger {
+  proved require has_no_repeats(targets),
+    every target in targets { survey.processes.has(target.process) }
+  claim every target in targets { leads_back(result, survey.boot, target) }
+  claim keeps_the_unseen(result, saved, survey)
+
+  var next = saved.for_boot(survey.boot)
+  next.forget(survey.ended)
   for target in targets { next.record(target.process, target.start, target.wanted) }
   next
 }
 
-// Replaces the ledger, which drops the processes that have ended.
-fn remember(targets: [Target], boot: Str, saved: Ledger, folder: Path) -> Ledger {
-  proved require has_no_repeats(targets)
+fn remember(targets: [Target], survey: Survey, saved: Ledger, folder: Path) -> Ledger {
+  proved require has_no_repeats(targets),
+    every target in targets { survey.processes.has(target.process) }
   claim before Ledger.save(now, _) {
-    every target in targets { leads_back(now, boot, target) }
+    keeps_the_unseen(now, saved, survey)
+      and every target in targets { leads_back(now, survey.boot, target) }
   }
 
   claim if succeeds {
-    every target in targets { leads_back(result, boot, target) }
+    every target in targets { leads_back(result, survey.boot, target) }
   }
 
-  next = ledger_for(targets, boot)
+  next = ledger_for(targets, survey, saved)
   if next != saved { next.save(folder) }
   next
 }
@@ -82,6 +97,8 @@ fn settle(survey: Survey, saved: Ledger, folder: Path) {
   proved require every b, later in survey.processes {
     every a in 0..b { survey.processes[a].id != later.id }
   }
+
+  claim before Ledger.save(now, _) { keeps_the_unseen(now, saved, survey) }
 
   var next = copy saved
   next.settle(survey.processes)
@@ -170,6 +187,16 @@ pub fn enforce(wishes: Rules, folder: Path) -> Round {
       }
   }
 
+  // Each save keeps the start of a process that's out of sight.
+  claim before Ledger.save(now, _) {
+    last measure returned seen
+      and if remember returned _ {
+        last remember returned was and keeps_the_unseen(now, was, seen)
+      } else {
+        last ledger.load returned was and keeps_the_unseen(now, was, seen)
+      }
+  }
+
   // A save after the writes keeps those starts, whichever of the writes took effect.
   claim before Ledger.save(now, _) {
     if Kernel.set_bias called {
@@ -196,7 +223,7 @@ pub fn enforce(wishes: Rules, folder: Path) -> Round {
   saved = ledger.load(folder)
   survey = measure(wishes, saved)
   targets = plan.targets(wishes, survey, saved)
-  pending = remember(targets, survey.boot, saved, folder)
+  pending = remember(targets, survey, saved, folder)
   writes = plan.writes(targets)
   if writes.is_empty() { return Round { changes: [], survey } }
 

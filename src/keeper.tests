@@ -115,6 +115,15 @@ test "a raised bias is the start of whatever has it after a restart, or on a reu
   expect Kernel.bias(indexer) == 118
 }
 
+test "the ledger drops a process that has ended" {
+  _ = Kernel.spawn("controller", 100)
+  indexer = Kernel.spawn("indexer", 10)
+  _ = apply()
+  Kernel.end(indexer)
+  _ = apply()
+  expect ledger.load(".").tracked() == []
+}
+
 test "one refusal doesn't stop the other writes" {
   _ = Kernel.spawn("controller", 200)
   media = Kernel.spawn("media", 100)
@@ -164,7 +173,7 @@ test "a disk that fills up after the starts are saved doesn't spoil the round" {
   _ = Kernel.spawn("indexer", 10)
   wishes = rules.parse("indexer before controller")
   survey = measure(wishes, Ledger(""))
-  _ = remember(plan.targets(wishes, survey, Ledger("")), survey.boot, Ledger(""), ".")
+  _ = remember(plan.targets(wishes, survey, Ledger("")), survey, Ledger(""), ".")
   Fs.free_bytes = 0
   expect enforce(wishes, ".").summary() == "indexer=118"
 

@@ -20,11 +20,15 @@ pub fn Process.group(self) -> Size? { @matched.first() }
 // The machine's init is exempt whatever its bias. A container's pid 1 isn't, and has a score.
 pub fn Process.is_exempt(self) -> Bool { @bias == exempt_bias or (@id.pid == 1 and @score == 0) }
 
-// `boot` is different each time the machine starts.
-pub data Survey { boot: Text, memory: Memory, processes: List<Process> }
+pub data Survey {
+  boot: Text,  // This is different each time the machine starts.
+  memory: Memory,
+  processes: List<Process>,
+  ended: List<ProcessId> = [],  // The tracked ones that are gone, and not just out of sight.
+}
 
 pub port Kernel {
-  // Measures each process that matches a selector or is among `tracked`.
+  // Measures each process that matches a selector or is among `tracked`, if it's in sight.
   survey(selectors: [Selector], tracked: [ProcessId]) within forever -> ok(Survey) | failed(Text)
     // In order of pid, so none is there twice, and each has its own entry in the ledger.
     guarded claim if result is :ok(survey) {

@@ -77,6 +77,16 @@ spec fn Ledger.is_settled(self, earlier: Ledger, process: Process) -> Bool {
   }
 }
 
+pub fn Ledger.forget(edit self, ended: [ProcessId]) {
+  claim every id: ProcessId {
+    @entries.get(id) == if ended.has(id) { none } else { (old @entries).get(id) }
+  }
+
+  claim @boot == old @boot
+
+  for id in ended { _ = @entries.swap_remove(id) }
+}
+
 pub fn Ledger.tracked(self) -> List<ProcessId> { @entries.keys() }
 
 // After the machine restarts, the same ids can name other processes.

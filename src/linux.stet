@@ -120,6 +120,17 @@ fn survey_one(pid: Int, selectors: [Selector], tracked: [ProcessId]) -> Process?
   Process { id, name: stat.name, matched, size: thread.size, bias, score }
 }
 
+fn has_ended(id: ProcessId) -> Bool {
+  stat = read_stat(id.pid) catch e {
+    if not is_out_of_sight(id.pid, e) { fail e }
+
+    // With the mount option hidepid, /proc may not show a running process at all.
+    return id.pid <= 0 or not unix.Process.is_alive(id.pid)
+  }
+
+  stat.started != id.started or stat.is_zombie
+}
+
 fn read_memory() -> Memory {
   page = match Machine.memory() {
     :ok(memory) => memory.page
@@ -142,5 +153,11 @@ fn survey_all(selectors: [Selector], tracked: [ProcessId]) -> Survey {
     if found is some(process) { processes.push(process) }
   }
 
-  Survey { boot: read("/proc/sys/kernel/random/boot_id").trim(), memory: read_memory(), processes }
+  measured = Set.of(processes.map(process => process.id))
+  Survey {
+    boot: read("/proc/sys/kernel/random/boot_id").trim(),
+    memory: read_memory(),
+    processes,
+    ended: tracked.filter(id => not measured.has(id) and has_ended(id)),
+  }
 }

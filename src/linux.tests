@@ -54,6 +54,18 @@ test "a tracked process is measured though it doesn't match, unless its pid has 
   expect pids(:name, "x", [hass().id, ProcessId { pid: 100, started: 5 }]) == [30]
 }
 
+test "a tracked process has ended if its pid is free or reused, or if it's a zombie" {
+  ids = [(30, 77), (31, 77), (100, 5), (40, 77), (0, 77)].map(((pid, started)) => ProcessId {
+    pid,
+    started,
+  })
+
+  for (threads, ended) in [(1, "31 100 40 0"), (2, "31 100 0")] {
+    Fs.write_file("/proc/40/stat", "40 (server) Z {"0 ".repeat(16)}{threads} 0 77 0\n")
+    expect survey_all([], ids).ended.map(id => "{id.pid}").join(" ") == ended
+  }
+}
+
 test "a process whose main thread has exited is measured by another" {
   Fs.write_file("/proc/40/task/30/comm", "worker")
   expect pids(:name, "server") == [40]

@@ -1,14 +1,18 @@
 // The formats of the files in /proc. See proc(5).
 import ./badness { Kib }
 
-pub data Stat { name: Text, started: Int }
+pub data Stat { name: Text, started: Int, is_zombie: Bool = false }
 
 // Reads /proc/PID/stat. A process chooses its own name, which may have spaces and parentheses.
 pub fn parse_stat(text: Str) -> Stat? {
   (_, some(after_pid)) = text.cut('(') else return none
   (name, some(fields)) = after_pid.cut_last(')') else return none
-  start_time = try fields.words().get(19)
-  Stat { name, started: try start_time.to_int() }
+  words = fields.words().list()
+  start_time = try words.get(19)
+  (state, thread_count) = (words[0], words[17])
+
+  // The state is the main thread's, which the others may outlive.
+  Stat { name, started: try start_time.to_int(), is_zombie: state == "Z" and thread_count == "1" }
 }
 
 // Adds up the lines with these labels, which look like "VmRSS:  1764 kB".

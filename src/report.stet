@@ -3,7 +3,7 @@ import printf
 import unicode
 import ./badness { max_bias }
 import ./keeper { Change }
-import ./kernel { Process, Survey }
+import ./kernel { Process, ProcessId, Survey }
 import ./plan { Target }
 import ./rules { Rules }
 import ./verdicts { Closest, Finding, Obstacle, Room }
@@ -59,6 +59,10 @@ pub fn finding_line(wishes: Rules, survey: Survey, finding: Finding) -> Text {
 pub fn change_line(change: Change) -> Text {
   what = "{label(change.process)} from {change.process.bias} to {change.bias}"
   line(if change.refusal is some(why) { "FAILED to set {what}: {why}" } else { "set    {what}" })
+}
+
+pub fn unseen_line(id: ProcessId) -> Text {
+  line("FAILED to restore process {id.pid}: it's running, but can't be measured")
 }
 
 // Lists the processes in the order that the kernel would kill them now.
