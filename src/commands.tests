@@ -144,6 +144,18 @@ test "a watch speaks up when a preference stops being met, whatever the reason" 
   })
 }
 
+test "a watch carries on after its state folder is removed" with Log = system.FakeLog.new() {
+  controller = Kernel.spawn("controller", 100)
+  indexer = Kernel.spawn("indexer", 10)
+  while_watching(() => {
+    expect headlines() == "set met"
+    io.remove_tree("state")
+    Kernel.resize(controller, 200)
+    _ = headlines()
+    expect Kernel.bias(indexer) == 243
+  })
+}
+
 test "a watch outlasts rounds that fail, and then reports afresh" with Log = system.FakeLog.new() {
   while_watching(() => {
     expect headlines() == "idle"
