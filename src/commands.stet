@@ -1,6 +1,7 @@
 // What each command does. Those that end return whether all is as the owner wishes.
 import error
 import io
+import system { Disk }
 import tasks
 import ./keeper { Round }
 import ./kernel { Kernel }
@@ -17,6 +18,18 @@ fn lock(folder: Path) -> io.Lock {
   io.lock("{folder}/", 2s) catch io.Error { reason: :busy, .. } {
     fail error.other("another oomorder is using {folder.display()}")
   }
+}
+
+// A user's runtime folder is removed when they log out, and a lock doesn't carry over to a new one.
+fn renew_lock(edit held: io.Lock, folder: Path) {
+  if io.stat(folder) is some(now)
+      and Disk.stat_file(held.file) is :ok(locked)
+      and locked.is_same_file(now) {
+    return
+  }
+
+  held = lock(folder)
+  Log.line("oomorder: {folder.display()} was removed, and with it the starting biases")
 }
 
 spec fn is_none_unmet(findings: [verdicts.Finding]) -> Bool {
@@ -95,11 +108,13 @@ pub fn restore(folder: Path) -> Bool {
 // Runs until it's stopped, and leaves the biases in place then. Only the first round can fail it,
 // since later ones are likeliest to fail when memory is short, which is when they're needed.
 pub fn watch(wishes: Rules, folder: Path, interval: Duration) {
-  _lock = lock(folder)
-  var told = News(), last_failure: Text? = none
+  var held = lock(folder), told = News(), last_failure: Text? = none
   Stdout.write(told.tell(wishes, keeper.enforce(wishes, folder)))
   while tasks.sleep(interval) is :woke {
-    round = keeper.enforce(wishes, folder) catch e {
+    round = {
+      renew_lock(edit held, folder)
+      keeper.enforce(wishes, folder)
+    } catch e {
       if last_failure != "{e}" { Log.line("oomorder: the order is unconfirmed for now: {e}") }
       last_failure = "{e}"
       told = News()

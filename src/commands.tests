@@ -154,6 +154,8 @@ test "a watch carries on after its state folder is removed" with Log = system.Fa
     _ = headlines()
     expect Kernel.bias(indexer) == 243
   })
+
+  expect Log.lines.join("\n") == "oomorder: state was removed, and with it the starting biases"
 }
 
 type Mishap = remove_ledger | remove_folder | remove_parent | move_folder | replace_folder
