@@ -29,6 +29,13 @@ test "a long name is recovered from the command line, and not guessed from its s
   expect picks(:name, "musik-index-größe", split)
 }
 
+test "a long name is recovered from a command line that's been rewritten as one text" {
+  title = each("/usr/lib/chromium-browser --type=renderer", "chromium-browser --dir=/tmp/x")
+  browser = Identity { name: "chromium-browse", arguments: [title] }
+  expect picks(:name, "chromium-browser", browser)
+  expect not picks(:name, "*renderer", browser)
+}
+
 test "a command beats a name, a name beats a unit, and then the earlier selector wins" {
   selectors = [
     Selector { group: 0, kind: :unit, pattern: "hass.service" },
