@@ -36,6 +36,39 @@ test "a long name is recovered from a command line that's been rewritten as one 
   expect not picks(:name, "*renderer", browser)
 }
 
+type Letters = Int where 1 <= it <= 30
+
+table Launch | prefix: List<Text> {
+  bare       | [""]
+  by_path    | ["/opt/My Tools/"]
+  as_script  | ["python3", "-u", "./"]
+}
+
+table Argument | text: Str {
+  flag         | "--quiet"
+  word         | "worker"
+  path         | "--data=/var/lib/other"
+}
+
+test "however a program is started, its name matches it and its arguments don't" (
+  letters: Letters,
+  launch: Launch,
+  rest: List<Argument>,
+  is_rewritten: Bool,
+) {
+  name = "abcdefghijklmnopqrstuvwxyz0123".first_bytes(letters)
+  var arguments = copy launch.prefix
+  arguments[arguments.size - 1] += name
+  for argument in rest { arguments.push(argument.text) }
+  identity = Identity {
+    name: name.first_bytes(15),
+    arguments: if is_rewritten { [arguments.join(" ")] } else { arguments },
+  }
+
+  expect picks(:name, name, identity)
+  expect not ["{name}?*", "*quiet", "*worker", "*other"].any(other => picks(:name, other, identity))
+}
+
 test "a command beats a name, a name beats a unit, and then the earlier selector wins" {
   selectors = [
     Selector { group: 0, kind: :unit, pattern: "hass.service" },
