@@ -24,5 +24,6 @@
 - A damaged ledger is refused, and no bias is written unless the ledger could be saved. A save that fails after the writes doesn't fail the round.
 - A definition or a growth for a name that no preference mentions is refused, as a likely typo.
 - A running process that can't be measured, as when /proc hides it, is left out of that round's plan and verdicts. It keeps its bias and its start, and `restore` fails until it's back in sight or its pid is free.
+- The kernel keeps 15 bytes of a name, and those always match. The rest is taken from the command line, and if that's a single text and the 15 have no space, it ends at the next space.
 - Kernel threads and zombies match nothing, and a `command` pattern never matches the running oomorder itself.
 - `watch` reads the rules once. It prints changes of bias and of verdict, retries refused writes quietly, and carries on after any failed round but the first. If its state folder is removed, it makes and locks a new one as soon as it can, and says so.

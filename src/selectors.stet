@@ -13,12 +13,19 @@ pub data Identity { name: Text, arguments: List<Text> = [], units: List<Text> = 
 // The kernel cuts a process's name to this many bytes.
 pub const max_name_bytes = 15
 
+// The parts of the command line that may name the program. Some programs, such as Chromium, rewrite
+// the line as one text, in which a space ends the name unless the name is known to have spaces.
+fn Identity.words(self) -> List<Str> {
+  if @arguments is [title] and not @name.has(' ') { return title.split(' ').list() }
+  @arguments.map(argument => argument[..])
+}
+
 // Recovers a name that the kernel has cut short, from the path of the program or its script.
 fn Identity.full_name(self) -> Str {
   if @name.size >= max_name_bytes {
     start = @name.trim_suffix("\u{fffd}")  // The cut may have split a character.
-    for argument in @arguments {
-      (whole, after_slash) = argument.cut_last('/')
+    for word in @words() {
+      (whole, after_slash) = word.cut_last('/')
       file = after_slash else whole
       if file.starts_with(start) { return file }
     }

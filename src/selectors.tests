@@ -25,6 +25,9 @@ test "a long name is recovered from the command line, and not guessed from its s
   expect not picks(:name, "tracker-miner-flickr", miner)
   expect not picks(:name, "vimrc", Identity { name: "vi", arguments: ["editor", "vimrc"] })
 
+  plex = Identity { name: "Plex Media Serv", arguments: ["/opt/Plex Media Server"] }
+  expect picks(:name, "Plex Media Server", plex)
+
   split = Identity { name: "musik-index-gr\u{fffd}", arguments: ["musik-index-größe"] }
   expect picks(:name, "musik-index-größe", split)
 }
