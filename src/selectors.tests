@@ -82,3 +82,21 @@ test "a command beats a name, a name beats a unit, and then the earlier selector
   ]
   expect matching_groups(selectors, controller()) == [2, 4, 1, 0]
 }
+
+const punctuation = `\[]{}!^$.+-(|)/ é`
+
+test "only * and ? are special in a pattern" {
+  for kind in Kind.all {
+    for one in punctuation.chars {
+      for other in punctuation.chars {
+        text = "a{one}{other}b"
+        identity = Identity { name: text, arguments: [text], units: [text] }
+        for pattern in [text, "a{one}*", "a{one}?b", "*{other}b", "a?{other}b"] {
+          expect picks(kind, pattern, identity)
+        }
+
+        expect not picks(kind, "a{one}{one}{other}b", identity)
+      }
+    }
+  }
+}
