@@ -34,12 +34,16 @@ fn Identity.full_name(self) -> Str {
   @name
 }
 
+// A backslash stands for itself, as in the unit machine-qemu\x2d1.scope. To glob, it's an escape.
+fn Selector.fits(self, text: Str) -> Bool {
+  glob.matches_wildcard(@pattern.replace(`\`, `\\`), text)
+}
+
 fn Selector.matches(self, identity: Identity) -> Bool {
   match @kind {
-    :command => glob.matches_wildcard(@pattern, identity.arguments.join(" "))
-    :name => glob.matches_wildcard(@pattern, identity.name)
-      or glob.matches_wildcard(@pattern, identity.full_name())
-    :unit => identity.units.any(unit => glob.matches_wildcard(@pattern, unit))
+    :command => @fits(identity.arguments.join(" "))
+    :name => @fits(identity.name) or @fits(identity.full_name())
+    :unit => identity.units.any(unit => @fits(unit))
   }
 }
 
