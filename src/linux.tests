@@ -108,6 +108,7 @@ test "a long name is recovered, though no selector is for a command" {
 test "a command pattern doesn't match the tool itself" {
   unix.Process.own_pid = 100
   expect pids(:command, "*--serve") == [30]
+  expect pids(:command, "*") == [30]
 }
 
 test "a step of bias follows the machine's page size" {
