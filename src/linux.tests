@@ -111,6 +111,22 @@ test "a command pattern doesn't match the tool itself" {
   expect pids(:command, "*") == [30]
 }
 
+test "whatever the command pattern, the tool is left out and nothing else is" {
+  pieces = ["", "*", "?", "indexer", "--serve"]
+  for a in pieces {
+    for b in pieces {
+      for c in pieces {
+        unix.Process.own_pid = 1
+        others = pids(:command, "{a}{b}{c}").filter(pid => pid != 100)
+        unix.Process.own_pid = 100
+        expect pids(:command, "{a}{b}{c}") == others
+      }
+    }
+  }
+
+  expect pids(:name, "indexer") == [100] and pids(:unit, "indexer.service") == [100]
+}
+
 test "a step of bias follows the machine's page size" {
   Machine.memory_info.page = 16 << 10
   expect survey_all([], []).memory.step == 992
