@@ -95,9 +95,7 @@ fn find_live_thread(pid: Int) -> LiveThread? {
 fn identify(thread: Int, name: Str, selectors: [Selector]) -> Identity {
   var identity = Identity { name }
   needs_arguments = name.size >= max_name_bytes or selectors.any(each => each.kind is :command)
-
-  // Our own command line names the rules file, which a pattern such as *indexer* might match.
-  if needs_arguments and thread != unix.Process.pid() {
+  if needs_arguments {
     identity.arguments = procfs.parse_arguments(read("/proc/{thread}/cmdline"))
   }
 
@@ -112,7 +110,15 @@ fn survey_one(pid: Int, selectors: [Selector], tracked: [ProcessId]) -> Process?
   stat = read_stat(pid)
   id = ProcessId { pid, started: stat.started }
   thread = try find_live_thread(pid)
-  matched = matching_groups(selectors, identify(thread.id, stat.name, selectors))
+  identity = identify(thread.id, stat.name, selectors)
+
+  // Our own command line names the rules file, which a pattern such as *indexer* might match.
+  matched = if pid == unix.Process.pid() {
+    matching_groups(selectors.filter(each => each.kind is not :command), identity)
+  } else {
+    matching_groups(selectors, identity)
+  }
+
   if matched.is_empty() and not tracked.has(id) { return none }
 
   bias = read_bias(pid)
