@@ -39,7 +39,7 @@ pub fn Growth.grown(self, size: Kib, memory: Memory) -> Kib {
 test "growth is a percentage, or a size with its unit" {
   expect parse("50%") == :percent(50) and parse("0%") == :percent(0)
   expect parse("200M") == :amount(204_800) and parse("1.5GiB") == :amount(1_572_864)
-  expect parse(each("", "%", "50", "-5%", "-5M", "lots", "99999999999%")) is none
+  expect parse(each("", "%", "50", "50.", "50 ", "-5%", "-5M", "lots", "99999999999%")) is none
 }
 
 test "a process grows by its allowance, up to the whole memory" {
