@@ -48,3 +48,17 @@ test "a process grows by its allowance, up to the whole memory" {
   expect Growth.amount(500).grown(1000, memory) == 1500
   expect default_growth.grown(900_000, memory) == 1_000_000
 }
+
+test "whatever follows a number, it's only a growth if that gives its unit" {
+  endings = List.filled_by(128, code => "{Char(u8(code))}")
+  for one in endings {
+    for other in endings {
+      text = "5{one}{other}"
+      if parse(text) is not none {
+        expect text.bytes.any(byte => "%bkmgtpe".has(byte.lower_ascii()))
+      }
+    }
+  }
+
+  expect parse(each("5e3", "5e3.", "5e3 ")) is none
+}
