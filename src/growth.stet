@@ -9,7 +9,7 @@ pub const default_growth: Growth = :percent(25)
 // Reads a text such as "50%" or "200M". A bare number is refused, since it could mean either.
 pub fn parse(text: Str) -> Growth? {
   if text.strip_suffix("%") is some(digits) { return :percent(try u32.of(try digits.to_u64())) }
-  if (try text.bytes.last()).is_digit() { return none }
+  if not (try text.bytes.last()).is_letter() { return none }
   bytes = try settings.SizeBase.binary.parse_size(text)
   :amount(bytes.ceil_div(1024))
 }
