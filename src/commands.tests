@@ -161,6 +161,19 @@ test "a watch carries on after its state folder is removed" with Log = system.Fa
 type Mishap = remove_ledger | remove_folder | remove_parent | move_folder | replace_folder
 type FewMishaps = List<Mishap> where it.size <= 4
 
+fn befall(mishap: Mishap, elsewhere: Path) {
+  match mishap {
+    :remove_ledger => io.remove("run/state/ledger.json")
+    :remove_folder => io.remove_tree("run/state")
+    :remove_parent => io.remove_tree("run")
+    :move_folder => io.rename("run/state", elsewhere)
+    :replace_folder => {
+      io.remove_tree("run/state")
+      io.make_private_folders("run/state")
+    }
+  }
+}
+
 test "whatever befalls its folder, a watch keeps the order and keeps other runs out" (
   mishaps: FewMishaps,
 ) with Log = system.FakeLog.new() {
@@ -168,23 +181,15 @@ test "whatever befalls its folder, a watch keeps the order and keeps other runs 
   indexer = Kernel.spawn("indexer", 10)
   tasks.cancel_when(
     () => watch(wishes(), "run/state", 1s),
-    () => for at, mishap in mishaps {
-      _ = headlines()
-      match mishap {
-        :remove_ledger => io.remove("run/state/ledger.json")
-        :remove_folder => io.remove_tree("run/state")
-        :remove_parent => io.remove_tree("run")
-        :move_folder => io.rename("run/state", "run/moved{at}")
-        :replace_folder => {
-          io.remove_tree("run/state")
-          io.make_private_folders("run/state")
-        }
+    () => {
+      expect headlines() == "set met"
+      for at, mishap in mishaps {
+        befall(mishap, "run/moved{at}")
+        Kernel.resize(controller, 200 + 100 * at)
+        _ = headlines()
+        expect Kernel.bias(indexer) == 243 + 125 * at
+        expect restore("run/state") fails error.Error { .. }
       }
-
-      Kernel.resize(controller, 200 + 100 * at)
-      _ = headlines()
-      expect Kernel.bias(indexer) == 243 + 125 * at
-      expect restore("run/state") fails error.Error { .. }
     },
   )
 }
