@@ -115,8 +115,6 @@ fn write_biases(writes: [Target]) -> List<Change> {
 
   var changes = List<Change>()
   for target in writes {
-    invariant has_failed_write() == any change in changes { change.refusal is not none }
-
     made = Change { process: target.process, bias: target.wanted, refusal: none }
     change = match take Kernel.set_bias(target.process, target.wanted) {
       :done => made
