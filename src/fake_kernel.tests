@@ -31,6 +31,14 @@ pub fn FakeKernel.spawn(edit self, name: Str, mib: Int, bias: Bias = 0, pid: Int
   chosen
 }
 
+// Starts a child, which gets its parent's bias. Any raise in that is still the tool's doing.
+pub fn FakeKernel.fork(edit self, parent: Int, name: Str, mib: Int) -> Int {
+  Task { start, bias, .. } = @tasks[parent]
+  child = @spawn(name, mib, bias)
+  @tasks[child].start = start
+  child
+}
+
 // The same processes come back with the same pids and start times, and start from these biases.
 pub fn FakeKernel.restart(edit self) {
   @boots += 1

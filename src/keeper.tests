@@ -115,6 +115,36 @@ test "a raised bias is the start of whatever has it after a restart, or on a reu
   expect Kernel.bias(indexer) == 118
 }
 
+test "a controller that its supervisor restarts doesn't keep the supervisor's raise" {
+  supervisor = Kernel.spawn("supervisor", 10)
+  var controller = Kernel.fork(supervisor, "controller", 50)
+  expect apply("supervisor before controller").summary() == "supervisor=56"
+  for _ in 0..5 {
+    Kernel.end(controller)
+    controller = Kernel.fork(supervisor, "controller", 50)
+    expect apply("supervisor before controller").summary() == "controller=0"
+  }
+
+  restore()
+  expect Kernel.bias(supervisor) == 0 and Kernel.bias(controller) == 0
+}
+
+test "only a child that began with our raise, and still has it, takes its parent's start" {
+  _ = Kernel.spawn("controller", 48)
+  indexer = Kernel.spawn("indexer", 13)
+  elder = Kernel.fork(indexer, "helper", 1)
+  expect apply().summary() == "indexer=50"
+  Kernel.set_by_hand(elder, 50)
+  willful = Kernel.fork(indexer, "helper", 1)
+  Kernel.set_by_hand(willful, 300)
+  heir = Kernel.fork(indexer, "helper", 1)
+  grandchild = Kernel.fork(heir, "helper", 1)
+
+  restore()
+  expect Kernel.bias(elder) == 50 and Kernel.bias(willful) == 300
+  expect [indexer, heir, grandchild].all(pid => Kernel.bias(pid) == 0)
+}
+
 test "the ledger drops a process that has ended" {
   _ = Kernel.spawn("controller", 100)
   indexer = Kernel.spawn("indexer", 10)

@@ -9,32 +9,53 @@ import unittest
 from pathlib import Path
 from tempfile import TemporaryDirectory
 
-# Takes a name, and then holds as many MiB as each line of its input says.
+# Takes a name, and then carries out each line of its input, which it answers with its pid.
 WORKER = """
-import sys
-with open("/proc/self/comm", "w") as comm:
-    comm.write(sys.argv[1])
-for line in sys.stdin:
-    held = None
-    held = b"x" * (int(line) << 20)
-    print(flush=True)
+import os, signal, sys
+signal.signal(signal.SIGCHLD, signal.SIG_IGN)
+
+def serve(name, orders, answers):
+    with open("/proc/self/comm", "w") as comm:
+        comm.write(name)
+    print(os.getpid(), file=answers, flush=True)
+    for line in orders:
+        verb, *words = line.split()
+        if verb == "hold":
+            held = None
+            held = b"x" * (int(words[0]) << 20)
+        elif verb == "fork" and os.fork() == 0:
+            held = None
+            answers.close()
+            serve(words[0], open(words[1]), open(words[2], "w"))
+        print(os.getpid(), file=answers, flush=True)
+    os._exit(0)
+
+serve(sys.argv[1], sys.stdin, sys.stdout)
 """
 
 # No other process has these names, so no other is touched.
-CONTROLLER, MEDIA, INDEXER = (f"{role}-{os.getpid()}" for role in ("ctl", "media", "index"))
+CONTROLLER, MEDIA, INDEXER, HELPER = (f"{role}-{os.getpid()}" for role in ("ctl", "media", "index", "help"))
 START = int(Path("/proc/self/oom_score_adj").read_text())
 
 
 class Worker:
-    def __init__(self, name):
-        self.child = subprocess.Popen(
-            [sys.executable, "-c", WORKER, name], stdin=subprocess.PIPE, stdout=subprocess.PIPE, text=True
-        )
-        self.folder = Path(f"/proc/{self.child.pid}")
+    def __init__(self, orders, answers):
+        self.orders, self.answers = orders, answers
+        self.pid = int(answers.readline())
+        self.folder = Path(f"/proc/{self.pid}")
+
+    def tell(self, *words):
+        print(*words, file=self.orders, flush=True)
+        self.answers.readline()
 
     def resize(self, mib):
-        print(mib, file=self.child.stdin, flush=True)
-        self.child.stdout.readline()
+        self.tell("hold", mib)
+
+    def end(self):
+        self.orders.close()
+        if not self.answers.closed:
+            self.answers.read()
+            self.answers.close()
 
     def bias(self):
         return int((self.folder / "oom_score_adj").read_text())
@@ -57,8 +78,22 @@ class RealKernel(unittest.TestCase):
         self.indexer = self.spawn(INDEXER, 1)
 
     def spawn(self, name, mib):
-        worker = Worker(name)
-        self.addCleanup(worker.child.communicate)
+        child = subprocess.Popen(
+            [sys.executable, "-c", WORKER, name], stdin=subprocess.PIPE, stdout=subprocess.PIPE, text=True
+        )
+        self.addCleanup(child.wait)
+        return self.take_on(Worker(child.stdin, child.stdout), mib)
+
+    def fork(self, parent, name, mib=0):
+        (its_orders, orders), (answers, its_answers) = os.pipe(), os.pipe()
+        parent.tell("fork", name, *(f"/proc/{os.getpid()}/fd/{end}" for end in (its_orders, its_answers)))
+        worker = Worker(open(orders, "w"), open(answers))
+        os.close(its_orders)
+        os.close(its_answers)
+        return self.take_on(worker, mib)
+
+    def take_on(self, worker, mib):
+        self.addCleanup(worker.end)
         worker.resize(mib)
         return worker
 
@@ -92,7 +127,7 @@ class RealKernel(unittest.TestCase):
         self.eventually(lambda: self.indexer.score() > media.score() > self.controller.score())
 
         for worker in (media, self.controller):
-            worker.child.kill()  # It stays as a zombie, which holds no memory.
+            worker.end()  # It stays as a zombie, which holds no memory.
         self.eventually(lambda: self.indexer.bias() == START)
 
         restarted = self.spawn(CONTROLLER, 100)
@@ -117,6 +152,35 @@ class RealKernel(unittest.TestCase):
 
         self.run_tool(0, "restore")
         self.assertEqual([worker.bias() for worker in workers], [START + 1, START, START])
+
+    def test_a_restarted_controller_does_not_keep_its_supervisors_raise(self):
+        self.controller.end()
+        supervisor = self.indexer
+        controller = self.fork(supervisor, CONTROLLER, 200)
+        self.run_tool(0, "apply", self.rules)
+        raised = supervisor.bias()
+        self.assertGreater(raised, START)
+        for _ in range(5):
+            controller.end()
+            controller = self.fork(supervisor, CONTROLLER, 199)  # A few pages more could take another point.
+            self.run_tool(0, "apply", self.rules)
+            self.assertEqual((supervisor.bias(), controller.bias()), (raised, START))
+
+        self.run_tool(0, "restore")
+        self.assertEqual((supervisor.bias(), controller.bias()), (START, START))
+
+    def test_restore_takes_back_only_the_raises_that_were_inherited(self):
+        elder = self.fork(self.indexer, HELPER)
+        self.run_tool(0, "apply", self.rules)
+        raised = self.indexer.bias()
+        elder.set_bias(raised)
+        willful, heir = self.fork(self.indexer, HELPER), self.fork(self.indexer, HELPER)
+        willful.set_bias(START + 300)
+        grandchild = self.fork(heir, HELPER)
+
+        self.run_tool(0, "restore")
+        workers = [elder, willful, self.indexer, heir, grandchild]
+        self.assertEqual([worker.bias() for worker in workers], [raised, START + 300, START, START, START])
 
     def test_a_process_is_found_by_its_command_line(self):
         self.rules.write_text(f"a before {CONTROLLER}\na = command '* {INDEXER}'\n")
