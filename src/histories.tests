@@ -185,3 +185,82 @@ test "through any history, kills and failures never lose a start" (events: FewEv
   expect_starts_known()
   expect_restored()
 }
+
+// A `Member` picks one of the running processes.
+type Member = Int where 0 <= it <= 7
+
+type FamilyStep =
+  | fork(Member, Name, Mib)
+  | resize(Member, Mib)
+  | end(Member)
+  | lock(Member)
+  | shelter(Member)            // It's set by hand to a bias that the tool never raises to.
+  | copy_bias(Member, Member)  // After a round, the first is set by hand to the second's bias.
+  | round(Wishes)
+  | round_without(Member)  // After a round, there's another that can't see it.
+
+// `parents` has the parent of each process that began since the last round.
+type Family { wishes: Wishes, parents: Map<Int, Int> = Map() }
+
+fn pid_of(member: Member) -> Int {
+  pids = Kernel.running().keys()
+  pids[member % pids.size]
+}
+
+fn Family.round(edit self) {
+  expect_good_round(@wishes)
+  @parents = Map()
+}
+
+// Nothing is left to show where the biases of these new children came from.
+fn Family.disown(self, parent: Int) {
+  for child, its_parent in @parents {
+    if its_parent == parent and Kernel.bias(child) is some(bias) {
+      Kernel.set_by_hand(child, bias)
+      @disown(child)
+    }
+  }
+}
+
+fn Family.step(edit self, step: FamilyStep) {
+  match step {
+    :fork(member, name, mib) => {
+      parent = pid_of(member)
+      @parents[Kernel.fork(parent, name.name, mib)] = parent
+    }
+    :resize(member, mib) => Kernel.resize(pid_of(member), mib)
+    :end(member) => if Kernel.running().size > 1 {
+      @disown(pid_of(member))
+      Kernel.end(pid_of(member))
+    }
+    :lock(member) => Kernel.lock(pid_of(member))
+    :shelter(member) => {
+      if @parents.has(pid_of(member)) { @disown(pid_of(member)) }
+      set_by_hand(pid_of(member), -900)
+    }
+    :copy_bias(member, model) => {
+      @round()
+      set_by_hand(pid_of(member), Kernel.running()[pid_of(model)].bias)
+    }
+    :round(wishes) => {
+      @wishes = wishes
+      @round()
+    }
+    :round_without(member) => {
+      @round()
+      Kernel.hide(pid_of(member))
+      @round()
+      Kernel.show_all()
+    }
+  }
+}
+
+test "through any family's history, our raises are taken back and nobody else's are" (
+  steps: List<FamilyStep>,
+) {
+  var family = Family { wishes: begin() }
+  family.round()
+  for step in steps { family.step(step) }
+  family.round()
+  expect_restored()
+}
