@@ -1,7 +1,6 @@
 # Notes
 
 ## Open questions
-- **Where does a child process start?** Linux gives it its parent's bias, even one that we raised. We take "never go below where they started" literally, so the child keeps that bias. If a parent has to go before its own child, both creep upward each time the child is restarted, unless a round falls between the two. A 1 GB controller on a 24 GB machine gained 56 a restart, and `restore` left it at 280, worse off than without the tool. We could count an inherited raise as ours and lower it, or refuse to raise the parent.
 - **Should memory that the kernel can take back count toward a lead?** We use the size that the kernel scores now, which includes mapped files. But those are evicted before anything is killed, so an indexer that leads only by its mapped database gets no bias, and falls behind just when it matters, until the next round. We could leave those pages out of the first process's size, at the cost of larger biases.
 - **Should a preference that can't be met still cost another?** We secure pairs of processes. With `a before b before c` and two c's, one out of reach and one just in reach, b is raised past the second, even if a then can't pass b. Both preferences are then unmet, where giving up the whole of `b before c` would have met one.
 - **Should a refused write change the plan?** We make the other writes anyway. If a's raise is refused, b's can put it ahead of a, even if it was only for room and the whole order held before. That's reported as unmet. We could plan again around the bias that's stuck.
@@ -11,7 +10,7 @@
 - **May a preference make an exempt process killable?** We say no: a bias of -1000 is left alone, and the preference is explained. Nor is anything raised to pass an exempt process, so a small one at -999 ties with it at a score of 0, and is reported as unmet.
 
 ## Rules that must always hold
-1. No process is given a bias below the one it started with, or outside -1000 to 1000.
+1. No process is given a bias below the one it started with, or outside -1000 to 1000. Only a raise that the tool made is ever taken back, in the process that got it or in one that inherited it.
 2. I'm told that a preference is met only if the kernel's own scores say so.
 3. Circular preferences are refused, I'm shown the cycle, and nothing is changed.
 4. If my order can be secured, and no write is refused, it is, with room for growth and with biases no larger than that takes.
@@ -24,6 +23,8 @@
 - A pair that even a bias of 1000 can't put in order, by 0.3% of the memory, raises nobody. Of two pairs in a chain that can't both be secured, the more precious one is.
 - When the range runs short, room is given up before any preference is, and the most precious processes keep theirs longest. The report then says "only".
 - A raised bias comes down when it's more than 4 above what's needed, and goes back to its start when no raise is needed. When the range runs short, those 4 can come out of its own room to grow. Along a chain, they add up.
+- Whether a process inherited a raise is settled by the first round that sees it. So if I give a child its parent's bias by hand after that, it's the child's start. If I've set the parent by hand since the child began, the child still takes the start that the parent had.
+- `check` lists a process that no rule names only while it's raised.
 - One state folder serves one rules file at a time. Applying another puts back the processes that it doesn't name.
 - `apply`, `watch` and `restore` wait 2 s for another run on the same state folder, and then fail. `check` doesn't wait.
 - A damaged ledger is refused, and no bias is written unless the ledger could be saved. A save that fails after the writes doesn't fail the round.

@@ -4,7 +4,7 @@ import io
 import system { Disk }
 import tasks
 import ./keeper { Round }
-import ./kernel { Kernel }
+import ./kernel { Kernel, ProcessId }
 import ./ledger
 import ./news { News }
 import ./plan
@@ -48,8 +48,25 @@ fn print_findings(wishes: Rules, round: Round) -> Bool {
 
 // Returns whether each change was made.
 fn print_changes(round: Round) -> Bool {
+  claim result == not any change in round.changes { change.refusal is not none }
+
   for change in round.changes { Stdout.write(report.change_line(change)) }
   round.changes.all(change => change.refusal is none)
+}
+
+spec fn is_in_sight(ids: [ProcessId], round: Round) -> Bool {
+  every id in ids {
+    any process in round.survey.processes { process.id == id }
+  }
+}
+
+// Returns whether the round could measure each of these processes.
+fn print_unseen(raised: [ProcessId], round: Round) -> Bool {
+  claim result == is_in_sight(raised, round)
+
+  unseen = raised.filter(id => round.survey.processes.all(process => process.id != id))
+  for id in unseen { Stdout.write(report.unseen_line(id)) }
+  unseen.is_empty()
 }
 
 pub fn check(wishes: Rules, folder: Path) -> Bool {
@@ -90,19 +107,24 @@ pub fn restore(folder: Path) -> Bool {
   claim if succeeds {
     last keeper.enforce returned round
       and last ledger.load returned saved
-      and result
-        == (not keeper.has_failed_write() and every id in saved.tracked() {
-          any process in round.survey.processes { process.id == id }
-        })
+      and result == (not keeper.has_failed_write() and is_in_sight(saved.raised(), round))
   }
 
   _lock = lock(folder)
-  round = keeper.enforce(Rules.empty(), folder)
-  is_written = print_changes(round)
-  tracked = ledger.load(folder).tracked()
-  unseen = tracked.filter(id => round.survey.processes.all(process => process.id != id))
-  for id in unseen { Stdout.write(report.unseen_line(id)) }
-  is_written and unseen.is_empty()
+  var known = Set.of(ledger.load(folder).raised())
+  loop {
+    invariant not keeper.has_failed_write()
+
+    round = keeper.enforce(Rules.empty(), folder)
+    is_written = print_changes(round)
+    raised = ledger.load(folder).raised()
+    if not is_written or raised.all(id => known.has(id)) {
+      return print_unseen(raised, round) and is_written
+    }
+
+    // An heir that began just before its parent was lowered is only found afterward.
+    known.extend(raised)
+  }
 }
 
 // Runs until it's stopped, and leaves the biases in place then. Only the first round can fail it,

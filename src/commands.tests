@@ -47,7 +47,7 @@ test "check shows the plan, apply carries it out, and restore undoes it" {
 test "a write that claims to have worked isn't taken at its word" {
   _ = Kernel.spawn("controller", 400)
   _ = Kernel.spawn("indexer", 50)
-  Kernel.set_bias.answer_next(:done)
+  Kernel.set_bias.answer_next(:done(none))
   expect not apply(wishes(), "state")
   expect printed().contains("UNMET")
 }
@@ -83,6 +83,45 @@ test "a restore that can't see a raised process says so, and can be tried again"
   expect printed() == "FAILED to restore process 102: it's running, but can't be measured\n"
   Kernel.show_all()
   expect restore("state") and Kernel.is_as_it_started()
+}
+
+test "check shows an heir's start, and leaves out a child that's none of our business" {
+  _ = Kernel.spawn("controller", 400)
+  indexer = Kernel.spawn("indexer", 50, 10)
+  _ = Kernel.fork(indexer, "elder", 1)
+  expect apply(wishes(), "state")
+  _ = Kernel.fork(indexer, "heir", 2)
+  _ = printed()
+
+  expect check(wishes(), "state")
+  expect printed().starts_with("""
+    GROUP       PROCESS               SIZE  SCORE  START  BIAS  PLANNED
+    indexer     indexer[102]      50.0 MiB   1002     10   453      453
+    -           heir[104]          2.0 MiB    970     10   453       10
+    controller  controller[101]  400.0 MiB    933      0     0        0
+
+    met
+    """)
+}
+
+test "restore reaches the children that began while biases were being written" {
+  controller = Kernel.spawn("controller", 100)
+  _ = Kernel.spawn("media", 50)
+  Kernel.keep_busy(Kernel.spawn("indexer", 10))
+  for mib in [100, 200, 50] {
+    Kernel.resize(controller, mib)
+    expect apply(rules.parse("indexer before media before controller"), "state")
+  }
+
+  expect restore("state") and Kernel.is_as_it_started()
+}
+
+test "a hidden child that was never raised doesn't fail a restore" {
+  _ = Kernel.spawn("controller", 400)
+  elder = Kernel.fork(Kernel.spawn("indexer", 50), "helper", 1)
+  expect apply(wishes(), "state")
+  Kernel.hide(elder)
+  expect restore("state")
 }
 
 test "runs at the same time don't lose a start" {

@@ -1,7 +1,7 @@
 // A kernel for tests, with 1,000 MiB of memory, so that a point of bias is worth 1 MiB.
 import sim
 import ./badness { Bias, Memory }
-import ./kernel { Kernel, Process, ProcessId, Survey }
+import ./kernel { Instant, Kernel, Process, ProcessId, Survey }
 import ./selectors { Identity, Selector, matching_groups }
 
 // `start` is the last bias that the tool didn't write, and `started` is the time since the boot.
@@ -11,8 +11,10 @@ pub data Task {
   mib: Int,
   start: Bias,
   bias: Bias,
+  parent: Int = 0,
   is_locked: Bool = false,
   is_hidden: Bool = false,
+  is_busy: Bool = false,
 }
 
 pub fn Task.score(self) -> Int {
@@ -36,6 +38,7 @@ pub fn FakeKernel.fork(edit self, parent: Int, name: Str, mib: Int) -> Int {
   Task { start, bias, .. } = @tasks[parent]
   child = @spawn(name, mib, bias)
   @tasks[child].start = start
+  @tasks[child].parent = parent
   child
 }
 
@@ -49,7 +52,12 @@ pub fn FakeKernel.boot(self) -> Text { "boot {@boots}" }
 
 pub fn FakeKernel.running(self) -> Map<Int, Task> { @tasks }
 
-pub fn FakeKernel.end(edit self, pid: Int) { _ = @tasks.swap_remove(pid) }
+pub fn FakeKernel.end(edit self, pid: Int) {
+  _ = @tasks.swap_remove(pid)
+  for _, edit task in @tasks {
+    if task.parent == pid { task.parent = 1 }
+  }
+}
 
 pub fn FakeKernel.resize(edit self, pid: Int, mib: Int) {
   if edit @tasks.get(pid) is some(task) { task.mib = mib }
@@ -69,6 +77,11 @@ pub fn FakeKernel.unlock_all(edit self) {
   for _, edit task in @tasks { task.is_locked = false }
 }
 
+// Has a process start a helper just before each write to any process.
+pub fn FakeKernel.keep_busy(edit self, pid: Int) {
+  if edit @tasks.get(pid) is some(task) { task.is_busy = true }
+}
+
 // Keeps a running process out of the surveys, as /proc may.
 pub fn FakeKernel.hide(edit self, pid: Int) {
   if edit @tasks.get(pid) is some(task) { task.is_hidden = true }
@@ -84,11 +97,20 @@ pub fn FakeKernel.is_as_it_started(self) -> Bool {
   @tasks.all((_, task) => task.bias == task.start)
 }
 
+// Each process begins in a tick of its own.
+fn FakeKernel.now(self) -> Instant { Instant { tick: @spawned, last_pid: Int.max_value() } }
+
+fn FakeKernel.is_followed(self, pid: Int, tracked: [ProcessId]) -> Bool {
+  task = @tasks.get(pid) else return false
+  tracked.has(ProcessId { pid, started: task.started }) or @is_followed(task.parent, tracked)
+}
+
 pub FakeKernel is Kernel {
   fn survey(self, selectors: [Selector], tracked: [ProcessId]) -> Kernel.survey {
     if sim.should_fail("survey") { return :failed("too many open files") }
     var processes = @tasks.map((pid, task) => Process {
       id: ProcessId { pid, started: task.started },
+      parent: task.parent,
       name: task.name,
       matched: matching_groups(selectors, Identity { name: task.name }),
       size: task.mib * 1024,
@@ -96,14 +118,26 @@ pub FakeKernel is Kernel {
       score: task.score(),
     })
 
-    processes.retain(process => not process.matched.is_empty() or tracked.has(process.id))
+    processes.retain(
+      process => not process.matched.is_empty() or @is_followed(process.id.pid, tracked)
+    )
     processes.retain(process => not @tasks[process.id.pid].is_hidden)
     processes.sort_by(process => process.id.pid)
     ended = tracked.filter(id => @tasks.get(id.pid)?.started != id.started)
-    :ok(Survey { boot: @boot(), memory: Memory { total: 1_024_000, step: 1024 }, processes, ended })
+    :ok(Survey {
+      boot: @boot(),
+      at: @now(),
+      memory: Memory { total: 1_024_000, step: 1024 },
+      processes,
+      ended,
+    })
   }
 
   fn set_bias(edit self, process: Process, bias: Bias) -> Kernel.set_bias {
+    for pid in @tasks.keys() {
+      if @tasks[pid].is_busy { _ = @fork(pid, "helper", 1) }
+    }
+
     edit task = @tasks.get(process.id.pid) else return :stale
     if task.started != process.id.started or task.bias != process.bias { return :stale }
     if sim.should_fail("stale") { return :stale }
@@ -111,6 +145,6 @@ pub FakeKernel is Kernel {
 
     expect bias >= task.start and task.start != -1000
     task.bias = bias
-    :done
+    :done(@now())
   }
 }

@@ -2,21 +2,27 @@
 import error
 import system
 import ./badness { Bias }
-import ./kernel { Kernel, Process, ProcessId, Survey }
+import ./kernel { Instant, Kernel, Process, ProcessId, Survey }
 import ./ledger { Ledger }
 import ./plan { Target }
 import ./rules { Rules }
 
 // An attempt to give a process a new bias, and why it failed if it did.
 // One that wasn't answered may still take effect.
-pub data Change { process: Process, bias: Bias, refusal: Text?, is_answered: Bool = true }
+pub data Change {
+  process: Process,
+  bias: Bias,
+  refusal: Text?,
+  is_answered: Bool = true,
+  made_by: Instant? = none,
+}
 
 // The survey is from after the changes.
 pub data Round { changes: List<Change>, survey: Survey }
 
 // Whether a write has been refused, or has gone unanswered.
 pub spec fn has_failed_write() -> Bool {
-  any Kernel.set_bias(_, _) returned outcome { outcome is not :done | :stale }
+  any Kernel.set_bias(_, _) returned outcome { outcome is not :done(_) | :stale }
 }
 
 spec fn is_attempted(target: Target) -> Bool {
@@ -68,7 +74,7 @@ fn ledger_for(targets: [Target], survey: Survey, saved: Ledger) -> Ledger {
   claim every target in targets { leads_back(result, survey.boot, target) }
   claim keeps_the_unseen(result, saved, survey)
 
-  var next = saved.for_boot(survey.boot)
+  var next = saved.as_of(survey)
   next.forget(survey.ended)
   for target in targets { next.record(target.process, target.start, target.wanted) }
   next
@@ -91,6 +97,24 @@ fn remember(targets: [Target], survey: Survey, saved: Ledger, folder: Path) -> L
   next
 }
 
+spec fn has_starts_of(now: Ledger, was: Ledger, survey: Survey) -> Bool {
+  every process in survey.processes {
+    now.start_of(process.id, process.bias) == was.start_of(process.id, process.bias)
+  }
+}
+
+// Adds when each of these changes was made.
+fn dated(saved: Ledger, changes: [Change]) -> Ledger {
+  claim result.has_same_starts(saved)
+
+  var next = copy saved
+  for change in changes {
+    if change.made_by is some(instant) { next.date(change.process.id, change.bias, instant) }
+  }
+
+  next
+}
+
 // Without this, the owner could set a bias that we've just replaced or been refused, and the next
 // run would take it for ours and lower it.
 fn settle(survey: Survey, saved: Ledger, folder: Path) {
@@ -99,8 +123,9 @@ fn settle(survey: Survey, saved: Ledger, folder: Path) {
   }
 
   claim before Ledger.save(now, _) { keeps_the_unseen(now, saved, survey) }
+  claim before Ledger.save(now, _) { has_starts_of(now, saved.with_heirs(survey), survey) }
 
-  var next = copy saved
+  var next = saved.with_heirs(survey)
   next.settle(survey.processes)
 
   // The ledger that's there holds every start, so a failure needn't cost the round its report.
@@ -117,7 +142,7 @@ fn write_biases(writes: [Target]) -> List<Change> {
   for target in writes {
     made = Change { process: target.process, bias: target.wanted, refusal: none }
     change = match take Kernel.set_bias(target.process, target.wanted) {
-      :done => made
+      :done(instant) => Change { ..made, made_by: instant }
       :stale => continue
       :refused(why) => Change { ..made, refusal: why }
       else => Change { ..made, refusal: "the kernel didn't answer", is_answered: false }
@@ -135,7 +160,7 @@ pub fn enforce(wishes: Rules, folder: Path) -> Round {
   claim before Kernel.set_bias(process, bias) {
     last ledger.load returned was
       and last measure returned seen
-      and bias >= was.for_boot(seen.boot).start_of(process.id, process.bias)
+      and bias >= was.as_of(seen).start_of(process.id, process.bias)
   }
 
   // A process is only put in more danger if the owner asked for it to go before something. That
@@ -195,14 +220,15 @@ pub fn enforce(wishes: Rules, folder: Path) -> Round {
       }
   }
 
-  // A save after the writes keeps those starts, whichever of the writes took effect.
+  // A save after the writes keeps those starts, whichever of the writes took effect, and only adds
+  // those of heirs.
   claim before Ledger.save(now, _) {
     if Kernel.set_bias called {
       last remember returned was
         and last measure returned seen
-        and every process in seen.processes {
-          now.start_of(process.id, process.bias) == was.start_of(process.id, process.bias)
-        }
+        and last dated returned timed
+        and timed.has_same_starts(was)
+        and has_starts_of(now, timed.with_heirs(seen), seen)
     }
   }
 
@@ -228,6 +254,6 @@ pub fn enforce(wishes: Rules, folder: Path) -> Round {
   // Even a write that's dropped as stale shows that the first survey is out of date.
   changes = write_biases(writes)
   latest = measure(wishes, pending)
-  if changes.all(change => change.is_answered) { settle(latest, pending, folder) }
+  if changes.all(change => change.is_answered) { settle(latest, dated(pending, changes), folder) }
   Round { changes, survey: latest }
 }

@@ -145,6 +145,47 @@ test "only a child that began with our raise, and still has it, takes its parent
   expect [indexer, heir, grandchild].all(pid => Kernel.bias(pid) == 0)
 }
 
+test "an orphan keeps the bias that it's found with, unless a round had met it already" {
+  _ = Kernel.spawn("controller", 100)
+  indexer = Kernel.spawn("indexer", 10)
+  _ = apply()
+  met = Kernel.fork(indexer, "helper", 1)
+  Kernel.lock(met)
+  _ = apply()
+  unmet = Kernel.fork(indexer, "helper", 1)
+  Kernel.end(indexer)
+
+  Kernel.unlock_all()
+  restore()
+  expect Kernel.bias(met) == 0 and Kernel.bias(unmet) == 118
+}
+
+test "an heir that we've lowered keeps its parent's bias if the owner gives it that again" {
+  _ = Kernel.spawn("controller", 100)
+  indexer = Kernel.spawn("indexer", 10)
+  _ = apply()
+  helper = Kernel.fork(indexer, "helper", 1)
+  expect apply().summary() == "helper=0"
+  Kernel.set_by_hand(helper, 118)
+  expect apply().summary() == ""
+  restore()
+  expect Kernel.bias(helper) == 118
+}
+
+test "an old ledger opens, and its raises are passed on from the first round that sees them" {
+  _ = Kernel.spawn("controller", 100)
+  indexer = Kernel.spawn("indexer", 10)
+  _ = apply()
+  entry = `[{"pid":102,"started":2},{"start":0,"was":118,"wanted":118}]`
+  io.save("ledger.json", `{"boot":"boot 0","entries":[` + entry + "]}")
+  doubtful = Kernel.fork(indexer, "helper", 1)
+  expect apply().summary() == ""
+  heir = Kernel.fork(indexer, "helper", 1)
+
+  restore()
+  expect Kernel.bias(indexer) == 0 and Kernel.bias(heir) == 0 and Kernel.bias(doubtful) == 118
+}
+
 test "the ledger drops a process that has ended" {
   _ = Kernel.spawn("controller", 100)
   indexer = Kernel.spawn("indexer", 10)
@@ -193,7 +234,7 @@ test "a write that takes effect after it went unanswered is still known to be ou
   _ = Kernel.spawn("indexer", 10)
   Kernel.set_bias.answer_next(:malformed)
   change = apply().changes[0]
-  expect Kernel.set_bias(change.process, change.bias) is :done
+  expect Kernel.set_bias(change.process, change.bias) is :done(_)
   restore()
   expect Kernel.is_as_it_started()
 }
@@ -228,6 +269,20 @@ test "whatever fails, the starts aren't forgotten" {
       })
     },
   )
+
+  restore()
+  expect Kernel.is_as_it_started()
+}
+
+test "whatever fails while their elders' biases change, the heirs' starts aren't forgotten" {
+  controller = Kernel.spawn("controller", 100)
+  indexer = Kernel.spawn("indexer", 20, 5)
+  _ = apply()
+  _ = Kernel.fork(Kernel.fork(indexer, "media", 10), "helper", 1)
+  Kernel.resize(controller, 200)
+  simulate(except: [:late_request], () => sim.with_crashes(() => {
+    _ = apply() catch _ {}
+  }))
 
   restore()
   expect Kernel.is_as_it_started()

@@ -4,10 +4,23 @@ import error
 import io
 import json { Json }
 import ./badness { Bias }
-import ./kernel { Process, ProcessId }
+import ./kernel { Instant, Process, ProcessId, Survey }
 
 // An entry is saved before its bias is written, so the process may have either `was` or `wanted`.
-data Entry { start: Bias, was: Bias, wanted: Bias } where start <= was, start <= wanted
+// Each of those has an instant by which the process had got it, if it's a raise and that's known.
+data Entry {
+  start: Bias,
+  was: Bias,
+  wanted: Bias,
+  was_since: Instant? = none,
+  wanted_since: Instant? = none,
+} where start <= was, start <= wanted
+
+fn Entry.is_raised(self) -> Bool { @was > @start or @wanted > @start }
+
+fn Entry.since(self, bias: Bias) -> Instant? {
+  if bias == @was { @was_since } else if bias == @wanted { @wanted_since } else { none }
+}
 
 pub type Ledger { boot: Text, entries: Map<ProcessId, Entry> }
 
@@ -35,11 +48,102 @@ pub fn Ledger.record(edit self, process: Process, start: Bias, wanted: Bias) {
     }
   }
 
-  if process.bias == start and wanted == start {
-    _ = @entries.swap_remove(process.id)
+  was_since = @entries.get(process.id)?.since(process.bias)
+  entry = Entry { start, was: process.bias, wanted, was_since }
+
+  // The child of a raised process has an entry even at its start. Without one, it would pass for a
+  // new heir if the owner gave it its parent's bias.
+  if entry.is_raised()
+      or @entries.any((id, each) => id.pid == process.parent and each.is_raised()) {
+    @entries[process.id] = entry
   } else {
-    @entries[process.id] = Entry { start, was: process.bias, wanted }
+    _ = @entries.swap_remove(process.id)
   }
+}
+
+pub spec fn Ledger.has_same_starts(self, other: Ledger) -> Bool {
+  @boot == other.boot and every id: ProcessId {
+    @entries.has(id) == other.entries.has(id)
+      and every bias: Bias { @start_of(id, bias) == other.start_of(id, bias) }
+  }
+}
+
+// Notes that a process had this bias by `instant`, if it's our raise and has no instant yet.
+pub fn Ledger.date(edit self, id: ProcessId, bias: Bias, instant: Instant) {
+  claim @has_same_starts(old self)
+
+  edit entry = @entries.get(id) else return
+  if bias == entry.start or entry.since(bias) is not none { return }
+  if bias == entry.was {
+    entry.was_since = instant
+  } else if bias == entry.wanted {
+    entry.wanted_since = instant
+  }
+}
+
+// Whether `child` has the bias that we gave `parent`, began after the parent got it, and has the
+// parent's start.
+spec fn Ledger.is_heir(self, child: Process, parent: ProcessId) -> Bool {
+  child.parent == parent.pid
+    and @entries.get(parent) is some(given)
+    and given.since(child.bias) is some(since)
+    and child.id.began_after(since)
+    and @start_of(child.id, child.bias) == given.start
+}
+
+// Whether each start is as it was in `earlier`, apart from those of heirs that had no entry there.
+spec fn Ledger.only_adds_heirs(self, earlier: Ledger, processes: [Process]) -> Bool {
+  every id: ProcessId {
+    every bias: Bias {
+      @start_of(id, bias) == earlier.start_of(id, bias)
+        or (not earlier.entries.has(id) and any child in processes {
+          child.id == id
+            and child.bias == bias
+            and any parent in processes { @is_heir(child, parent.id) }
+        })
+    }
+  }
+}
+
+// Gives its parent's start to each new process that has inherited a raise of ours.
+pub fn Ledger.with_heirs(self, survey: Survey) -> Ledger {
+  claim result.only_adds_heirs(self, survey.processes)
+  claim result.boot == @boot
+
+  // A raise has no instant if an older version made it, or its round was cut short.
+  var next = copy self
+  for process in survey.processes { next.date(process.id, process.bias, survey.at) }
+
+  // Parents come first, so that an heir can pass its start on.
+  var elders = Map<Int, ProcessId>()
+  for process in survey.processes.sorted_by(each => (each.id.started, each.id.pid)) {
+    invariant next.only_adds_heirs(self, survey.processes)
+    invariant every id: ProcessId {
+      if @entries.has(id) { next.entries.has(id) }
+    }
+
+    invariant every pid, id in elders {
+      id.pid == pid and any each in survey.processes { each.id == id }
+    }
+
+    if not next.entries.has(process.id)
+        and elders.get(process.parent) is some(parent)
+        and next.entries.get(parent) is some(given)
+        and given.since(process.bias) is some(since)
+        and process.id.began_after(since) {
+      next.entries[process.id] = Entry {
+        start: given.start,
+        was: process.bias,
+        wanted: process.bias,
+        was_since: since,
+        wanted_since: none,
+      }
+    }
+
+    elders[process.id.pid] = process.id
+  }
+
+  next
 }
 
 // Notes the biases that these processes have once no write is under way.
@@ -89,10 +193,16 @@ pub fn Ledger.forget(edit self, ended: [ProcessId]) {
 
 pub fn Ledger.tracked(self) -> List<ProcessId> { @entries.keys() }
 
+// The processes that may be above their starts.
+pub fn Ledger.raised(self) -> List<ProcessId> { @tracked().filter(id => @entries[id].is_raised()) }
+
 // After the machine restarts, the same ids can name other processes.
 pub fn Ledger.for_boot(self, boot: Str) -> Ledger {
   if boot == @boot { self } else { Ledger(boot) }
 }
+
+// The ledger that gives the starts of the processes in this survey.
+pub fn Ledger.as_of(self, survey: Survey) -> Ledger { @for_boot(survey.boot).with_heirs(survey) }
 
 pub fn load(folder: Path) -> Ledger {
   // What was saved reads back, and only a file that's missing counts as an empty ledger.

@@ -4,9 +4,11 @@ import exec
 import io
 import unix { Machine }
 import ./badness { Bias, Kib, Memory }
-import ./kernel { Kernel, Process, ProcessId, Survey }
+import ./kernel { Instant, Kernel, Process, ProcessId, Survey }
 import ./procfs
 import ./selectors { Identity, Kind, Selector, matching_groups, max_name_bytes }
+
+const nanoseconds_per_tick = 10_000_000
 
 pub data Linux {}
 
@@ -26,7 +28,11 @@ pub Linux is Kernel {
       }
     }
 
-    if is_written { :done } else { :stale }
+    if not is_written { return :stale }
+
+    // The write was made either way, and the next survey gives a later instant in its place.
+    now = read_instant() catch _ { return :done(none) }
+    :done(now)
   }
 }
 
@@ -56,6 +62,12 @@ fn read_stat(pid: Int) -> procfs.Stat { read_as("/proc/{pid}/stat", procfs.parse
 
 fn read_bias(pid: Int) -> Bias {
   read_as<Bias>("/proc/{pid}/oom_score_adj", text => Bias.of(try text.to_int()))
+}
+
+// This is the clock by which /proc gives start times.
+fn read_instant() -> Instant {
+  tick = unix.Process.read_clock(:since_boot) / nanoseconds_per_tick
+  Instant { tick, last_pid: read_as("/proc/loadavg", procfs.parse_last_pid) }
 }
 
 fn is_as_measured(process: Process) -> Bool {
@@ -106,9 +118,7 @@ fn identify(thread: Int, name: Str, selectors: [Selector]) -> Identity {
   identity
 }
 
-fn survey_one(pid: Int, selectors: [Selector], tracked: [ProcessId]) -> Process? {
-  stat = read_stat(pid)
-  id = ProcessId { pid, started: stat.started }
+fn survey_one(pid: Int, stat: procfs.Stat, selectors: [Selector], is_followed: Bool) -> Process? {
   thread = try find_live_thread(pid)
   identity = identify(thread.id, stat.name, selectors)
 
@@ -119,11 +129,12 @@ fn survey_one(pid: Int, selectors: [Selector], tracked: [ProcessId]) -> Process?
     matching_groups(selectors, identity)
   }
 
-  if matched.is_empty() and not tracked.has(id) { return none }
+  if matched.is_empty() and not is_followed { return none }
 
   bias = read_bias(pid)
   score = read_as("/proc/{pid}/oom_score", text => text.to_int())
-  Process { id, name: stat.name, matched, size: thread.size, bias, score }
+  id = ProcessId { pid, started: stat.started }
+  Process { id, parent: stat.parent, name: stat.name, matched, size: thread.size, bias, score }
 }
 
 fn has_ended(id: ProcessId) -> Bool {
@@ -148,10 +159,42 @@ fn read_memory() -> Memory {
   })
 }
 
-fn survey_all(selectors: [Selector], tracked: [ProcessId]) -> Survey {
-  var processes = List<Process>()
+// The result is in order of pid.
+fn read_stats() -> Map<Int, procfs.Stat> {
+  var stats = Map<Int, procfs.Stat>()
   for pid in io.list_names("/proc").filter_map(name => name.to_int()).sorted() {
-    found = survey_one(pid, selectors, tracked) catch e {
+    stat = read_stat(pid) catch e {
+      if is_out_of_sight(pid, e) { continue }
+      fail e
+    }
+
+    stats[pid] = stat
+  }
+
+  stats
+}
+
+// The pids of the tracked processes, and of all that descend from them.
+fn with_descendants(tracked: [ProcessId], stats: Map<Int, procfs.Stat>) -> Set<Int> {
+  running = tracked.filter(id => stats.get(id.pid)?.started == id.started)
+  var pids = Set.of(running.map(id => id.pid))
+  loop {
+    count = pids.size
+    for pid, stat in stats {
+      if pids.has(stat.parent) { pids.add(pid) }
+    }
+
+    if pids.size == count { return pids }
+  }
+}
+
+fn survey_all(selectors: [Selector], tracked: [ProcessId]) -> Survey {
+  stats = read_stats()
+  at = read_instant()
+  followed = with_descendants(tracked, stats)
+  var processes = List<Process>()
+  for pid, stat in stats {
+    found = survey_one(pid, stat, selectors, followed.has(pid)) catch e {
       if is_out_of_sight(pid, e) { continue }
       fail e
     }
@@ -162,6 +205,7 @@ fn survey_all(selectors: [Selector], tracked: [ProcessId]) -> Survey {
   measured = Set.of(processes.map(process => process.id))
   Survey {
     boot: read("/proc/sys/kernel/random/boot_id").trim(),
+    at,
     memory: read_memory(),
     processes,
     ended: tracked.filter(id => not measured.has(id) and has_ended(id)),

@@ -1,5 +1,6 @@
 import exec { FakeExec, FakeStreams, Script, Scripts }
 import net
+import sim
 import system { FakeDisk }
 import tasks
 import ./keeper
@@ -20,6 +21,7 @@ fn add_process(edit disk: FakeDisk, pid: Int, name: Str, rss: Int?) {
 fn machine() -> FakeDisk {
   var disk = FakeDisk.new()
   disk.write_file("/proc/meminfo", "MemTotal: 900000 kB\nSwapTotal: 100000 kB\n")
+  disk.write_file("/proc/loadavg", "0.06 0.57 0.35 1/148 150\n")
   disk.write_file("/proc/sys/kernel/random/boot_id", "abc\n")
   add_process(edit disk, 20, "kworker", none)
   add_process(edit disk, 30, "hass", 500)
@@ -44,14 +46,32 @@ fn hass() -> Process {
 }
 
 test "a survey measures the machine and the processes that match" {
-  expect survey_all([Selector { group: 3, kind: :name, pattern: "hass" }], [])
-    == Survey { boot: "abc", memory: Memory { total: 1_000_000, step: 1000 }, processes: [hass()] }
+  sim.set_max_delay(0ms)
+  unix.Process.time_asleep = 2.5s
+  expect survey_all([Selector { group: 3, kind: :name, pattern: "hass" }], []) == Survey {
+    boot: "abc",
+    at: Instant { tick: 250, last_pid: 150 },
+    memory: Memory { total: 1_000_000, step: 1000 },
+    processes: [hass()],
+  }
+
   expect pids(:name, "*") == [30, 100]
   expect pids(:command, "*/indexer --serve") == [100] and pids(:unit, "hass.service") == [30]
 }
 
 test "a tracked process is measured though it doesn't match, unless its pid has been reused" {
   expect pids(:name, "x", [hass().id, ProcessId { pid: 100, started: 5 }]) == [30]
+}
+
+test "the descendants of a tracked process are measured too, whatever their pids" {
+  Fs.write_file("/proc/20/status", "VmRSS: 5 kB\nVmPTE: 1 kB\nVmSwap: 2 kB\n")
+  for (pid, parent) in [(20, 100), (100, 30)] {
+    Fs.write_file("/proc/{pid}/stat", "{pid} (helper) S {parent} {"0 ".repeat(17)}77 0\n")
+  }
+
+  expect survey_all([], [hass().id]).processes.map(each => each.parent) == [100, 0, 30]
+  expect pids(:name, "x", [ProcessId { pid: 100, started: 77 }]) == [20, 100]
+  expect pids(:name, "hass", [ProcessId { pid: 30, started: 5 }]) == [30]
 }
 
 test "a tracked process has ended if its pid is free or reused, or if it's a zombie" {
@@ -134,11 +154,18 @@ test "a step of bias follows the machine's page size" {
 
 test "a bias is set by choom, whose complaint is passed on" {
   Exec.register_once("choom", Script {})
-  expect Linux {}.set_bias(hass(), -2) is :done
+  expect Linux {}.set_bias(hass(), -2) is :done(_)
   expect Exec.calls[0].join(" ") == "choom -p 30 --adjust=-2"
 
   Exec.register_once("choom", Script { code: 1, steps: [:stderr("choom: denied\n")] })
   expect Linux {}.set_bias(hass(), 9) is :refused("choom: denied")
+}
+
+test "a write that was made stays made, though its instant can't be read" {
+  Exec.register("choom", Script {})
+  expect Linux {}.set_bias(hass(), -2) is :done(some(Instant { last_pid: 150, .. }))
+  io.remove("/proc/loadavg")
+  expect Linux {}.set_bias(hass(), -2) is :done(none)
 }
 
 test "nothing is written to a process that isn't as it was measured" {

@@ -62,7 +62,7 @@ pub fn grown_size(wishes: Rules, memory: Memory, process: Process) -> Kib {
 pub fn targets(wishes: Rules, survey: Survey, saved: Ledger) -> List<Target> {
   claim is_permutation(result.map(target => target.process), survey.processes)
   claim every target in result {
-    target.start == saved.for_boot(survey.boot).start_of(target.process.id, target.process.bias)
+    target.start == saved.as_of(survey).start_of(target.process.id, target.process.bias)
       and target.wanted >= target.start
   }
 
@@ -106,7 +106,7 @@ pub fn targets(wishes: Rules, survey: Survey, saved: Ledger) -> List<Target> {
     }
   }
 
-  starts = saved.for_boot(survey.boot)
+  starts = saved.as_of(survey)
   processes = survey.processes.sorted_by(process => process.group() else 0)
   contenders = processes.map(process => Contender {
     // An exempt process stays exempt, and every other is ahead of it already.

@@ -1,7 +1,7 @@
 // The formats of the files in /proc. See proc(5).
 import ./badness { Kib }
 
-pub data Stat { name: Text, started: Int, is_zombie: Bool = false }
+pub data Stat { name: Text, parent: Int, started: Int, is_zombie: Bool = false }
 
 // Reads /proc/PID/stat. A process chooses its own name, which may have spaces and parentheses.
 pub fn parse_stat(text: Str) -> Stat? {
@@ -9,10 +9,15 @@ pub fn parse_stat(text: Str) -> Stat? {
   (name, some(fields)) = after_pid.cut_last(')') else return none
   words = fields.words().list()
   start_time = try words.get(19)
-  (state, thread_count) = (words[0], words[17])
+  (state, parent, thread_count) = (words[0], words[1], words[17])
 
   // The state is the main thread's, which the others may outlive.
-  Stat { name, started: try start_time.to_int(), is_zombie: state == "Z" and thread_count == "1" }
+  Stat {
+    name,
+    parent: try parent.to_int(),
+    started: try start_time.to_int(),
+    is_zombie: state == "Z" and thread_count == "1",
+  }
 }
 
 // Adds up the lines with these labels, which look like "VmRSS:  1764 kB".
@@ -32,6 +37,9 @@ fn sum_of(text: Str, labels: [Str]) -> Kib? {
 pub fn parse_size(status: Str) -> Kib? { sum_of(status, ["VmRSS:", "VmSwap:", "VmPTE:"]) }
 
 pub fn parse_total_memory(meminfo: Str) -> Kib? { sum_of(meminfo, ["MemTotal:", "SwapTotal:"]) }
+
+// Reads /proc/loadavg, which looks like "0.06 0.57 0.35 1/148 2626".
+pub fn parse_last_pid(loadavg: Str) -> Int? { (try loadavg.words().get(4)).to_int() }
 
 // A process that rewrites its command line may pad it with any number of zero bytes.
 pub fn parse_arguments(cmdline: Str) -> List<Text> {
@@ -54,7 +62,7 @@ pub fn parse_units(cgroup: Str) -> List<Text> {
 test "a name can't pose as other fields" {
   name = each("cat", "", "a) S 1 (b", "two\nlines")
   fields = "R 1899 1899 1418 0 -1 4194304 105 0 0 0 0 0 0 0 20 0 1 0 3747 3133440 413"
-  expect parse_stat("1903 ({name}) {fields}\n") == Stat { name, started: 3747 }
+  expect parse_stat("1903 ({name}) {fields}\n") == Stat { name, parent: 1899, started: 3747 }
   expect parse_stat("1903 ({name}) R 1899") is none
 }
 

@@ -65,11 +65,12 @@ pub fn unseen_line(id: ProcessId) -> Text {
   line("FAILED to restore process {id.pid}: it's running, but can't be measured")
 }
 
-// Lists the processes in the order that the kernel would kill them now.
+// Lists the processes that are named or raised, in the order that the kernel would kill them now.
 pub fn victim_table(wishes: Rules, targets: [Target]) -> Text {
   var rows: List<List<Text>> = [["GROUP", "PROCESS", "SIZE", "SCORE", "START", "BIAS", "PLANNED"]]
   for target in targets.sorted_by(each => -each.process.score) {
     process = target.process
+    if process.matched.is_empty() and process.bias == target.start { continue }
     rows.push([
       if process.group() is some(group) { wishes.groups[group].name } else { "-" },
       label(process),

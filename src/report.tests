@@ -17,7 +17,13 @@ fn process(name: Str, mib: Int, bias: Bias, score: Int, pid: Int = 7) -> Process
 // Each process matches the groups whose letters are in its name.
 fn said(processes: [Process], changes: [Change] = [], growths: Str = "") -> List<Text> {
   wishes = rules.parse("a before b before c\n{growths}")
-  survey = Survey { boot: "", memory: Memory { total: 1_024_000, step: 1024 }, processes }
+  survey = Survey {
+    boot: "",
+    at: kernel.Instant { tick: 0, last_pid: 0 },
+    memory: Memory { total: 1_024_000, step: 1024 },
+    processes,
+  }
+
   found = verdicts.findings(wishes, Round { survey, changes })
   found.map(finding => copy finding_line(wishes, survey, finding).trim_end())
 }
