@@ -5,12 +5,14 @@ import ./kernel { Instant, Kernel, Process, ProcessId, Survey }
 import ./selectors { Identity, Selector, matching_groups }
 
 // `start` is the last bias that the tool didn't write, and `started` is the time since the boot.
+// `mapped` is how many of its MiB are pages of files.
 pub data Task {
   name: Text,
   started: Int,
   mib: Int,
   start: Bias,
   bias: Bias,
+  mapped: Int = 0,
   parent: Int = 0,
   is_locked: Bool = false,
   is_hidden: Bool = false,
@@ -60,7 +62,14 @@ pub fn FakeKernel.end(edit self, pid: Int) {
 }
 
 pub fn FakeKernel.resize(edit self, pid: Int, mib: Int) {
-  if edit @tasks.get(pid) is some(task) { task.mib = mib }
+  if edit @tasks.get(pid) is some(task) { task.mib = mib + task.mapped }
+}
+
+// Sets how much a process has in mapped files, on top of its own memory.
+pub fn FakeKernel.map_files(edit self, pid: Int, mib: Int) {
+  if edit @tasks.get(pid) is some(task) {
+    (task.mib, task.mapped) = (task.mib - task.mapped + mib, mib)
+  }
 }
 
 // Sets a bias as the owner or the process itself would.

@@ -51,6 +51,12 @@ test "each group has room for its own growth, however the processes are listed" 
   expect round.summary() == "indexer=306 media=73"
 }
 
+test "a lead that's made of mapped files gets the bias that it would need without them" {
+  _ = Kernel.spawn("controller", 100)
+  Kernel.map_files(Kernel.spawn("indexer", 10), each(0, 500))
+  expect apply().summary() == "indexer=118"
+}
+
 test "the round's survey is from after its writes" {
   _ = Kernel.spawn("controller", 100)
   _ = Kernel.spawn("indexer", 10)

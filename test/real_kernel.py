@@ -1,6 +1,7 @@
 #!/usr/bin/env python3
 """Runs the built program on child processes of this script, and checks the kernel's own files."""
 import os
+import re
 import shutil
 import subprocess
 import sys
@@ -11,7 +12,7 @@ from tempfile import TemporaryDirectory
 
 # Takes a name, and then carries out each line of its input, which it answers with its pid.
 WORKER = """
-import os, signal, sys
+import mmap, os, signal, sys
 signal.signal(signal.SIGCHLD, signal.SIG_IGN)
 
 def serve(name, orders, answers):
@@ -23,6 +24,11 @@ def serve(name, orders, answers):
         if verb == "hold":
             held = None
             held = b"x" * (int(words[0]) << 20)
+        elif verb == "map":
+            with open(words[0], "rb") as file:
+                mapped = mmap.mmap(file.fileno(), 0, mmap.MAP_SHARED | mmap.MAP_POPULATE, mmap.PROT_READ)
+        elif verb == "evict":
+            mapped.madvise(mmap.MADV_DONTNEED)
         elif verb == "fork" and os.fork() == 0:
             held = None
             answers.close()
@@ -181,6 +187,23 @@ class RealKernel(unittest.TestCase):
         self.run_tool(0, "restore")
         workers = [elder, willful, self.indexer, heir, grandchild]
         self.assertEqual([worker.bias() for worker in workers], [raised, START + 300, START, START, START])
+
+    def test_a_lead_outlasts_the_eviction_of_mapped_files(self):
+        self.run_tool(0, "apply", self.rules)
+        unmapped = self.indexer.bias()
+        self.run_tool(0, "restore")
+
+        database = self.rules.with_name("database")
+        with database.open("wb") as file:
+            file.truncate(400 << 20)
+        self.indexer.tell("map", database)
+        if int(re.search(r"RssFile:\s*(\d+)", (self.indexer.folder / "status").read_text())[1]) < 400 << 10:
+            self.skipTest("the temporary folder is in memory, so its files count as shared memory")
+
+        self.run_tool(0, "apply", self.rules)
+        self.assertAlmostEqual(self.indexer.bias(), unmapped, delta=1)
+        self.indexer.tell("evict")
+        self.assertGreater(self.indexer.score(), self.controller.score())
 
     def test_a_process_is_found_by_its_command_line(self):
         self.rules.write_text(f"a before {CONTROLLER}\na = command '* {INDEXER}'\n")
