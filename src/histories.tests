@@ -43,6 +43,7 @@ fn Wishes.run(self) -> Bool {
 
 // With these sizes, there's range for the whole order above starts of up to 300.
 type Mib = Int where 0 <= it <= 200
+type Mapped = Int where 0 <= it <= 50
 
 table Start | bias: Bias {
   usual     | 0
@@ -56,6 +57,7 @@ type Pid = Int where 101 <= it <= 105
 
 type Event =
   | spawn(Pid, Name, Mib, Start)
+  | map_files(Pid, Mapped)
   | resize(Pid, Mib)
   | end(Pid)
   | lock(Pid)
@@ -74,6 +76,7 @@ fn happen(event: Event, edit wishes: Wishes) {
   match event {
     :spawn(pid, name, mib, start) => _ = Kernel.spawn(name.name, mib, start.bias, pid)
     :resize(pid, mib) => Kernel.resize(pid, mib)
+    :map_files(pid, mib) => Kernel.map_files(pid, mib)
     :end(pid) => Kernel.end(pid)
     :lock(pid) => Kernel.lock(pid)
     :unlock_all => Kernel.unlock_all()
@@ -101,6 +104,8 @@ fn grown(task: Task) -> Task {
   name = Name.from_name(task.name) else panic("each task has a Name")
   Task { ..task, mib: task.mib * (100 + name.growth) / 100 }
 }
+
+fn evicted(task: Task) -> Task { Task { ..task, mib: task.mib - task.mapped, mapped: 0 } }
 
 // Whether a bias of 1000 would put `first` clearly ahead of where `later` starts.
 fn is_in_reach(first: Task, later: Task) -> Bool {
@@ -135,7 +140,7 @@ fn expect_good_round(wishes: Wishes) {
   }
 
   expect not any_pair(wishes, running, (first, later) => {
-    is_in_reach(first, later) and first.score() <= grown(later).score()
+    is_in_reach(first, later) and evicted(first).score() <= grown(later).score()
   })
 }
 
