@@ -1,7 +1,6 @@
 # Notes
 
 ## Open questions
-- **Should memory that the kernel can take back count toward a lead?** We use the size that the kernel scores now, which includes mapped files. But those are evicted before anything is killed, so an indexer that leads only by its mapped database gets no bias, and falls behind just when it matters, until the next round. We could leave those pages out of the first process's size, at the cost of larger biases.
 - **Should a preference that can't be met still cost another?** We secure pairs of processes. With `a before b before c` and two c's, one out of reach and one just in reach, b is raised past the second, even if a then can't pass b. Both preferences are then unmet, where giving up the whole of `b before c` would have met one.
 - **Should a refused write change the plan?** We make the other writes anyway. If a's raise is refused, b's can put it ahead of a, even if it was only for room and the whole order held before. That's reported as unmet. We could plan again around the bias that's stuck.
 - **Which name gets a process that matches both sides?** We go by README.md's order of kinds and lines, and a name with no `=` line comes last in its kind. So `rest = name *` takes the controller and raises it. That's only pointed out if a name is left with no process. We could prefer the more precious name, or warn every time.
@@ -21,6 +20,7 @@
 - Preferences chain. With `a before b before c` and no b running, a still goes before c, and that's reported as implied.
 - A tie in the scores isn't an order, so it's unmet.
 - A pair that even a bias of 1000 can't put in order, by 0.3% of the memory, raises nobody. Of two pairs in a chain that can't both be secured, the more precious one is.
+- Room is planned and reported as if the process that goes first had lost its mapped file pages, and the later one had kept its own. Shared memory and swap count. The report never gives less than 0. Verdicts and SIZE go by the whole size.
 - When the range runs short, room is given up before any preference is, and the most precious processes keep theirs longest. The report then says "only".
 - A raised bias comes down when it's more than 4 above what's needed, and goes back to its start when no raise is needed. When the range runs short, those 4 can come out of its own room to grow. Along a chain, they add up.
 - Whether a process inherited a raise is settled by the first round that sees it. So if I give a child its parent's bias by hand after that, it's the child's start. If I've set the parent by hand since the child began, the child still takes the start that the parent had.

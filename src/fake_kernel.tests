@@ -123,6 +123,7 @@ pub FakeKernel is Kernel {
       name: task.name,
       matched: matching_groups(selectors, Identity { name: task.name }),
       size: task.mib * 1024,
+      mapped: task.mapped * 1024,
       bias: task.bias,
       score: task.score(),
     })

@@ -20,11 +20,15 @@ pub data Process {
   name: Text,
   matched: List<Size>,  // The groups that it matches, best first.
   size: Kib,            // What the kernel counts against it: RAM, swap and page tables.
+  mapped: Kib = 0,      // The part of that which is pages of files.
   bias: Bias,
   score: Int,  // The kernel's own /proc/PID/oom_score.
-}
+} where mapped <= size
 
 pub fn Process.group(self) -> Size? { @matched.first() }
+
+// The kernel evicts mapped files before it kills anything, so a lead can't count on them.
+pub fn Process.evicted_size(self) -> Kib { @size - @mapped }
 
 // The machine's init is exempt whatever its bias. A container's pid 1 isn't, and has a score.
 pub fn Process.is_exempt(self) -> Bool { @bias == exempt_bias or (@id.pid == 1 and @score == 0) }

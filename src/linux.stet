@@ -81,12 +81,12 @@ fn is_out_of_sight(pid: Int, failure: io.Error) -> Bool {
 }
 
 // A thread that shows its process's memory and command line.
-data LiveThread { id: Int, size: Kib }
+data LiveThread { id: Int, footprint: procfs.Footprint }
 
 // A process lives on after its main thread has exited, and only the other threads then show a size.
 fn find_live_thread(pid: Int) -> LiveThread? {
-  if procfs.parse_size(read("/proc/{pid}/status")) is some(size) {
-    return LiveThread { id: pid, size }
+  if procfs.parse_footprint(read("/proc/{pid}/status")) is some(footprint) {
+    return LiveThread { id: pid, footprint }
   }
 
   for name in io.list_names("/proc/{pid}/task") {
@@ -97,7 +97,7 @@ fn find_live_thread(pid: Int) -> LiveThread? {
       fail e
     }
 
-    if procfs.parse_size(status) is some(size) { return LiveThread { id, size } }
+    if procfs.parse_footprint(status) is some(footprint) { return LiveThread { id, footprint } }
   }
 
   none
@@ -134,7 +134,8 @@ fn survey_one(pid: Int, stat: procfs.Stat, selectors: [Selector], is_followed: B
   bias = read_bias(pid)
   score = read_as("/proc/{pid}/oom_score", text => text.to_int())
   id = ProcessId { pid, started: stat.started }
-  Process { id, parent: stat.parent, name: stat.name, matched, size: thread.size, bias, score }
+  procfs.Footprint { size, mapped } = thread.footprint
+  Process { id, parent: stat.parent, name: stat.name, matched, size, mapped, bias, score }
 }
 
 fn has_ended(id: ProcessId) -> Bool {

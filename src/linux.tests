@@ -8,7 +8,12 @@ import ./ledger
 import ./rules { Rules }
 
 fn add_process(edit disk: FakeDisk, pid: Int, name: Str, rss: Int?) {
-  sizes = if rss is some(kib) { "VmRSS: {kib} kB\nVmPTE: 1 kB\nVmSwap: 2 kB\n" } else { "" }
+  sizes = if rss is some(kib) {
+    "VmRSS: {kib} kB\nRssFile: 4 kB\nVmPTE: 1 kB\nVmSwap: 2 kB\n"
+  } else {
+    ""
+  }
+
   disk.write_file("/proc/{pid}/stat", "{pid} ({name}) S {"0 ".repeat(18)}77 0\n")
   disk.write_file("/proc/{pid}/status", "Name:\t{name}\n{sizes}")
   disk.write_file("/proc/{pid}/task/{pid}/comm", name)
@@ -42,7 +47,7 @@ fn pids(kind: Kind, pattern: Str, tracked: [ProcessId] = []) -> List<Int> {
 
 fn hass() -> Process {
   id = ProcessId { pid: 30, started: 77 }
-  Process { id, name: "hass", matched: [3], size: 503, bias: -5, score: 670 }
+  Process { id, name: "hass", matched: [3], size: 503, mapped: 4, bias: -5, score: 670 }
 }
 
 test "a survey measures the machine and the processes that match" {
@@ -64,7 +69,7 @@ test "a tracked process is measured though it doesn't match, unless its pid has 
 }
 
 test "the descendants of a tracked process are measured too, whatever their pids" {
-  Fs.write_file("/proc/20/status", "VmRSS: 5 kB\nVmPTE: 1 kB\nVmSwap: 2 kB\n")
+  Fs.write_file("/proc/20/status", "VmRSS: 5 kB\nRssFile: 4 kB\nVmPTE: 1 kB\nVmSwap: 2 kB\n")
   for (pid, parent) in [(20, 100), (100, 30)] {
     Fs.write_file("/proc/{pid}/stat", "{pid} (helper) S {parent} {"0 ".repeat(17)}77 0\n")
   }

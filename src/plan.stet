@@ -31,9 +31,11 @@ spec fn is_secured(wishes: Rules, memory: Memory, first: Target, later: Target) 
     and first.wanted >= later.wanted + memory.lead_needed(first.process.size, later.process.size)
 }
 
-// The least bias that keeps `first` ahead once `later` has grown by all that it's allowed.
+// The least bias that keeps `first` ahead without its mapped files, once `later` has grown by all
+// that it's allowed.
 spec fn roomy_bias(wishes: Rules, memory: Memory, first: Target, later: Target) -> Int {
-  later.wanted + memory.lead_needed(first.process.size, allowed_size(wishes, memory, later.process))
+  own_size = first.process.size - first.process.mapped
+  later.wanted + memory.lead_needed(own_size, allowed_size(wishes, memory, later.process))
 }
 
 // Whether `other` is an allowed plan for the same processes, and secures each pair that `plan`
@@ -112,6 +114,7 @@ pub fn targets(wishes: Rules, survey: Survey, saved: Ledger) -> List<Target> {
     // An exempt process stays exempt, and every other is ahead of it already.
     group: if process.is_exempt() { none } else { process.group() },
     size: process.size,
+    evicted: process.evicted_size(),
     grown: grown_size(wishes, survey.memory, process),
     start: starts.start_of(process.id, process.bias),
     current: process.bias,

@@ -33,8 +33,15 @@ fn sum_of(text: Str, labels: [Str]) -> Kib? {
   total
 }
 
+// `mapped` is the part of the size that's pages of files, which leaves out shared memory.
+pub data Footprint { size: Kib, mapped: Kib } where mapped <= size
+
 // Reads /proc/PID/status. A kernel thread, or a thread that has exited, has no size.
-pub fn parse_size(status: Str) -> Kib? { sum_of(status, ["VmRSS:", "VmSwap:", "VmPTE:"]) }
+pub fn parse_footprint(status: Str) -> Footprint? {
+  size = try sum_of(status, ["VmRSS:", "VmSwap:", "VmPTE:"])
+  mapped = try sum_of(status, ["RssFile:"])
+  if mapped <= size { Footprint { size, mapped } } else { none }
+}
 
 pub fn parse_total_memory(meminfo: Str) -> Kib? { sum_of(meminfo, ["MemTotal:", "SwapTotal:"]) }
 
@@ -66,9 +73,11 @@ test "a name can't pose as other fields" {
   expect parse_stat("1903 ({name}) R 1899") is none
 }
 
-test "sizes count swap" {
-  expect parse_size("VmHWM:\t 9000 kB\nVmRSS:\t 1700 kB\nVmPTE:\t 44 kB\nVmSwap:\t 8 kB\n") == 1752
-  expect parse_size("Name:\tVmRSS: 1 kB\nState:\tZ (zombie)\n") is none
+test "sizes count swap, and shared memory isn't a mapped file" {
+  resident = "VmHWM:\t 9000 kB\nVmRSS:\t 1700 kB\nRssFile:\t 600 kB\nRssShmem:\t 900 kB\n"
+  expect parse_footprint("{resident}VmPTE:\t 44 kB\nVmSwap:\t 8 kB\n")
+    == Footprint { size: 1752, mapped: 600 }
+  expect parse_footprint("Name:\tVmRSS: 1 kB\nState:\tZ (zombie)\n") is none
   expect parse_total_memory("MemTotal: 900 kB\nMemFree: 5 kB\nSwapTotal: 100 kB\n") == 1000
 }
 

@@ -43,6 +43,19 @@ test "room is judged by the later group's own growth, for each of its processes"
   expect said(processes, growths: "b grows 28M")[0].ends_with("by only 28.0 MiB")
 }
 
+test "room is what's left without the first's mapped files, and the later keeps its own" {
+  b = Process { ..process("b", 100, 0, 733), mapped: 90 * 1024 }
+  for (mapped, room) in [
+    (0, "400.0 MiB"),
+    (300, "100.0 MiB"),
+    (390, "only 10.0 MiB"),
+    (490, "only 0 B"),
+  ] {
+    a = Process { ..process("a", 500, 0, 1000), mapped: mapped * 1024 }
+    expect said([a, b])[0] == "met    a before b: scores 1000 > 733; b has room to grow by {room}"
+  }
+}
+
 test "good biases aren't enough without the scores, and a tie isn't an order" {
   expect said([process("a", 10, 500, 733), process("b", 100, 0, 733)])[0]
     == "UNMET  a before b: a[7] scores 733 and b[7] scores 733; "

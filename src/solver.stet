@@ -4,16 +4,17 @@
 // 1. From the precious end, find the lowest biases that give the order at today's sizes. A pair
 //    that even the highest bias can't secure is given up, and raises nobody.
 // 2. From the disposable end, find the highest biases that leave the secured pairs possible.
-// 3. From the precious end again, add room for growth, as far as those ceilings allow. So room for
-//    one preference never costs another.
+// 3. From the precious end again, add room for growth and eviction, as far as those ceilings allow.
+//    So room for one preference never costs another.
 import ./badness { Bias, Kib, Memory, max_bias }
 
 // A raised bias isn't lowered by this little, or it would follow every flutter in size.
 const slack = 4
 
-// A process, which may grow from `size` to `grown`. With no group, it just goes back to its start.
-pub data Contender { group: Size?, size: Kib, grown: Kib, start: Bias, current: Bias }
-  where size <= grown
+// A process, which may grow from `size` to `grown`, or lose its mapped files and shrink to
+// `evicted`. With no group, it just goes back to its start.
+pub data Contender { group: Size?, size: Kib, evicted: Kib, grown: Kib, start: Bias, current: Bias }
+  where evicted <= size <= grown
 
 // `order` is a `Rules.order()`, and the contenders are sorted by group.
 pub data Problem { memory: Memory, order: List<List<Bool>>, contenders: List<Contender> }
@@ -29,7 +30,7 @@ fn Problem.bare_lead(self, first: Size, later: Size) -> Int {
 }
 
 fn Problem.roomy_lead(self, first: Size, later: Size) -> Int {
-  @memory.lead_needed(@contenders[first].size, @contenders[later].grown)
+  @memory.lead_needed(@contenders[first].evicted, @contenders[later].grown)
 }
 
 fn Problem.is_secured(self, biases: [Bias], first: Size, later: Size) -> Bool {
@@ -191,7 +192,7 @@ pub fn Problem.solve(self) -> List<Bias> {
   claim every at, bias in result { bias >= @contenders[at].start }
 
   // A bias is only raised to lead a rival that it does then lead, so a hopeless pair raises nobody.
-  // It's raised by no more than that rival's growth calls for.
+  // It's raised by no more than that rival's growth and its own eviction call for.
   claim every first, bias in result {
     bias == @contenders[first].start or any later in 0..first {
       @is_secured(result, first, later)

@@ -1,6 +1,13 @@
 // Sizes here are in thousandths of the memory, so that one of them is worth one point of bias.
 fn process(group: Size, size: Int, start: Bias = 0) -> Contender {
-  Contender { group, size: size * 1000, grown: size * 1250, start, current: start }
+  Contender {
+    group,
+    size: size * 1000,
+    evicted: size * 1000,
+    grown: size * 1250,
+    start,
+    current: start,
+  }
 }
 
 // Each group goes before all those with lower numbers.
@@ -28,6 +35,12 @@ test "each member of a group gets its own bias, against the worst rival" {
 
 test "room is given up before a preference is" {
   expect chain([process(0, 800), process(1, 10), process(2, 5)]).solve() == [0, 992, 1000]
+}
+
+test "room for an eviction is given up before a preference is" {
+  mapper = Contender { ..process(1, 600), evicted: 10_000 }
+  expect chain([process(0, 500), mapper]).solve() == [0, 618]
+  expect chain([process(0, 500), mapper, process(2, 5)]).solve() == [0, 402, 1000]
 }
 
 test "a hopeless pair raises nobody, and the other pairs are still secured" {

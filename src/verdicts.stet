@@ -9,7 +9,8 @@ import ./rules { Preference, Rules }
 // should go later.
 pub data Closest { first: Process, later: Process }
 
-// How many KiB the later group's processes can grow by, and whether that covers their allowance.
+// How many KiB the later group's processes can grow by once the first's have lost their mapped
+// files, and whether that covers their allowance.
 pub type Room = unlimited | enough(Int) | short(Int)
 
 pub type Obstacle =
@@ -51,14 +52,15 @@ fn members(survey: Survey, group: Size) -> List<Process> {
 
 fn room(wishes: Rules, survey: Survey, firsts: [Process], laters: [Process]) -> Room {
   memory = survey.memory
-  limit = firsts.map(each => memory.badness(each.size, each.bias)).min()
+  limit = firsts.map(each => memory.badness(each.evicted_size(), each.bias)).min()
     else panic("a preference that's met has processes")
   rivals = laters.filter(each => not each.is_exempt())
   nearest = rivals.map(each => memory.badness(each.size, each.bias)).max() else return :unlimited
   is_enough =
     rivals.all(each => memory.badness(plan.grown_size(wishes, memory, each), each.bias) < limit)
 
-  // Sizes are read a moment before scores, so they can disagree about the order.
+  // The lead may be all mapped files. And sizes are read a moment before scores, so they can
+  // disagree about the order.
   kib = max(limit - nearest, 0)
   if is_enough { :enough(kib) } else { :short(kib) }
 }
