@@ -60,6 +60,25 @@ test "a write that fails spoils an apply, though every preference is met" {
   expect words_printed() == "FAILED met"
 }
 
+test "the other writes are planned around one that's refused, and the next round tries it again" {
+  _ = Kernel.spawn("controller", 20)
+  _ = Kernel.spawn("media", 40)
+  Kernel.lock(Kernel.spawn("indexer", 60))
+  chain = rules.parse("indexer before media before controller\ncontroller grows 200M")
+  expect not apply(chain, "state")
+  expect printed() == """
+    FAILED to set indexer[103] from 0 to 176: permission denied
+    set    media[102] from 0 to 17
+    met    indexer before media: scores 706 > 704; media has room to grow by only 3.0 MiB
+    met    media before controller: scores 704 > 680; controller has room to grow by only 37.0 MiB
+
+    """
+
+  Kernel.unlock_all()
+  expect apply(chain, "state")
+  expect Kernel.bias(103) == 176 and Kernel.bias(102) == 183
+}
+
 test "a restore that's refused says so, and can be tried again" {
   _ = Kernel.spawn("controller", 400)
   _ = Kernel.spawn("indexer", 50)

@@ -227,6 +227,20 @@ class RealKernel(unittest.TestCase):
         self.run_tool(0, "restore")
         self.assertEqual(self.indexer.bias(), START)
 
+    def test_the_other_writes_are_planned_around_a_refused_one(self):
+        sizes = re.findall(r"(?:Mem|Swap)Total:\s*(\d+)", Path("/proc/meminfo").read_text())
+        if not 4 << 20 <= sum(map(int, sizes)) <= 24 << 20:
+            self.skipTest("these sizes are for a machine of 4 to 24 GiB")
+
+        self.indexer.resize(600)
+        media = self.spawn(MEDIA, 400)
+        self.rules.write_text(f"{INDEXER} before {MEDIA} before {CONTROLLER}\n{CONTROLLER} grows 2G\n")
+        refusing = self.with_choom(f'[ "$2" != {self.indexer.pid} ] && exec "{shutil.which("choom")}" "$@"')
+        said = self.run_tool(1, "apply", self.rules, env=refusing)
+        self.assertEqual([line.split()[0] for line in said.splitlines()], ["FAILED", "set", "met", "met"])
+        self.assertEqual(said.count(" only "), 2)
+        self.assertGreater(self.indexer.score(), media.score())
+
     def test_a_kill_in_the_middle_of_a_write_ends_choom_and_keeps_the_start(self):
         pipe = self.rules.with_name("pipe")
         os.mkfifo(pipe)
