@@ -116,6 +116,24 @@ fn any_pair(wishes: Wishes, running: [Task], is_found: fn(Task, Task) -> Bool) -
   running.any(first => running.any(later => wishes.puts(first, later) and is_found(first, later)))
 }
 
+// Whether some biases put each first process clearly ahead, and leave the locked ones as they are.
+// It starts from the lowest, and pushes up whichever is behind.
+fn can_be_secured(wishes: Wishes, running: [Task]) -> Bool {
+  var tried =
+    running.map(task => Task { ..task, bias: if task.is_locked { task.bias } else { task.start } })
+  for _ in 0..tried.size {
+    for at in 0..tried.size {
+      rivals = tried.filter(later => wishes.puts(tried[at], later))
+      needed = rivals.map(later => later.mib + later.bias + 3 - tried[at].mib).max() else continue
+      if needed <= tried[at].bias { continue }
+      if tried[at].is_locked or needed > 1000 { return false }
+      tried[at].bias = needed
+    }
+  }
+
+  true
+}
+
 fn expect_good_round(wishes: Wishes) {
   Stdout.out = []
   is_well = wishes.run()
@@ -129,6 +147,11 @@ fn expect_good_round(wishes: Wishes) {
     if not task.is_locked and not running.any(later => wishes.puts(task, later)) {
       expect task.bias == task.start
     }
+  }
+
+  killable = running.filter(task => task.start != -1000)
+  if can_be_secured(wishes, killable) {
+    expect not any_pair(wishes, killable, (first, later) => first.score() <= later.score())
   }
 
   if running.any(task => task.is_locked) { return }
@@ -169,6 +192,27 @@ test "through any history, each round keeps the starts, the order and its word" 
 fn set_by_hand(pid: Int, bias: Bias) {
   Kernel.show_all()
   if Kernel.bias(pid) != bias { Kernel.set_by_hand(pid, bias) }
+}
+
+// Each round gives a, b and c new sizes, and says which of them refuse writes.
+type Resized { mib: Mib, is_locked: Bool }
+
+test "whichever raises and reductions are refused, an order that can be secured is" (
+  wishes: Wishes,
+  rounds: List<[Resized; 3]>,
+) {
+  _ = begin()
+  for round in rounds {
+    Kernel.unlock_all()
+    for at, resized in round {
+      Kernel.resize(101 + at, resized.mib)
+      if resized.is_locked { Kernel.lock(101 + at) }
+    }
+
+    expect_good_round(wishes)
+  }
+
+  expect_restored()
 }
 
 type FewEvents = List<Event> where it.size <= 6
