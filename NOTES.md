@@ -2,7 +2,6 @@
 
 ## Open questions
 - **Should a preference that can't be met still cost another?** We secure pairs of processes. With `a before b before c` and two c's, one out of reach and one just in reach, b is raised past the second, even if a then can't pass b. Both preferences are then unmet, where giving up the whole of `b before c` would have met one.
-- **Should a refused write change the plan?** We make the other writes anyway. If a's raise is refused, b's can put it ahead of a, even if it was only for room and the whole order held before. That's reported as unmet. We could plan again around the bias that's stuck.
 - **Which name gets a process that matches both sides?** We go by README.md's order of kinds and lines, and a name with no `=` line comes last in its kind. So `rest = name *` takes the controller and raises it. That's only pointed out if a name is left with no process. We could prefer the more precious name, or warn every time.
 - **Should a watch wait for its output?** It does, so a full pipe or a paused terminal stops its rounds. We could drop lines instead.
 - **What if someone else changes a bias?** We take their value as the new start, whether it's higher or lower, so that we never undo a protection that the owner has just given. We can't tell if it's the value that the process already has, or, after a round that was cut short, the value from either side of that round's write. Those count as ours.
@@ -12,7 +11,7 @@
 1. No process is given a bias below the one it started with, or outside -1000 to 1000. Only a raise that the tool made is ever taken back, in the process that got it or in one that inherited it.
 2. I'm told that a preference is met only if the kernel's own scores say so.
 3. Circular preferences are refused, I'm shown the cycle, and nothing is changed.
-4. If my order can be secured, and no write is refused, it is, with room for growth and with biases no larger than that takes.
+4. If my order can be secured with the refused biases left as they are, it is, with room for growth and with biases no larger than that takes.
 5. A process that I didn't ask to go before anything, or that the kernel would never kill, is never raised.
 6. Stopping or killing the tool never makes it forget where a bias started.
 
@@ -22,12 +21,15 @@
 - A pair that even a bias of 1000 can't put in order, by 0.3% of the memory, raises nobody. Of two pairs in a chain that can't both be secured, the more precious one is.
 - Room is planned and reported as if the process that goes first had lost its mapped file pages, and the later one had kept its own. Shared memory and swap count. The report never gives less than 0. Verdicts and SIZE go by the whole size.
 - When the range runs short, room is given up before any preference is, and the most precious processes keep theirs longest. The report then says "only".
+- A refused bias is stuck for the rest of its round, which plans the other writes again around it, and the next round tries it again. A process that begins in the meantime may wait for that round too.
+- If a stuck process is ahead of another by less than the 0.3%, the other gets no room. It's still raised to secure a more precious pair.
+- A process that goes before a refused one may be raised for it and then brought back. Only a round's net change is printed.
 - A raised bias comes down when it's more than 4 above what's needed, and goes back to its start when no raise is needed. When the range runs short, those 4 can come out of its own room to grow. Along a chain, they add up.
 - Whether a process inherited a raise is settled by the first round that sees it. So if I give a child its parent's bias by hand after that, it's the child's start. If I've set the parent by hand since the child began, the child still takes the start that the parent had.
 - `check` lists a process that no rule names only while it's raised.
 - One state folder serves one rules file at a time. Applying another puts back the processes that it doesn't name.
 - `apply`, `watch` and `restore` wait 2 s for another run on the same state folder, and then fail. `check` doesn't wait.
-- A damaged ledger is refused, and no bias is written unless the ledger could be saved. A save that fails after the writes doesn't fail the round.
+- A damaged ledger is refused, and no bias is written unless the ledger could be saved. A save that fails after the last write doesn't fail the round.
 - A definition or a growth for a name that no preference mentions is refused, as a likely typo.
 - A running process that can't be measured, as when /proc hides it, is left out of that round's plan and verdicts. It keeps its bias and its start, and `restore` fails until it's back in sight or its pid is free.
 - The kernel keeps 15 bytes of a name, and those always match. The rest is taken from the command line, and if that's a single text and the 15 have no space, it ends at the next space.

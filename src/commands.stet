@@ -50,7 +50,7 @@ fn print_findings(wishes: Rules, round: Round) -> Bool {
 fn print_changes(round: Round) -> Bool {
   claim result == not any change in round.changes { change.refusal is not none }
 
-  for change in round.changes { Stdout.write(report.change_line(change)) }
+  for change in round.net_changes() { Stdout.write(report.change_line(change)) }
   round.changes.all(change => change.refusal is none)
 }
 
@@ -82,7 +82,7 @@ pub fn check(wishes: Rules, folder: Path) -> Bool {
 
   saved = ledger.load(folder)
   survey = keeper.measure(wishes, saved)
-  Console.print(report.victim_table(wishes, plan.targets(wishes, survey, saved)))
+  Console.print(report.victim_table(wishes, plan.targets(wishes, survey, saved, [])))
   print_findings(wishes, Round { changes: [], survey })
 }
 

@@ -186,6 +186,25 @@ test "a watch follows the processes, and prints only what's new" {
   })
 }
 
+test "a watch stays quiet while a bias in the middle of a chain is stuck" {
+  _ = Kernel.spawn("controller", 100)
+  Kernel.lock(Kernel.spawn("media", 110))
+  _ = Kernel.spawn("indexer", 10)
+  tasks.cancel_when(
+    () => watch(rules.parse("indexer before media before controller"), "state", 1s),
+    () => {
+      _ = tasks.sleep(5s)
+      expect printed() == """
+        set    indexer[103] from 0 to 131
+        FAILED to set media[102] from 0 to 18: permission denied
+        met    indexer before media: scores 760 > 740; media has room to grow by 31.0 MiB
+        met    media before controller: scores 740 > 733; controller has room to grow by only 10.0 MiB
+
+        """
+    },
+  )
+}
+
 test "a watch speaks up when a preference stops being met, whatever the reason" {
   controller = Kernel.spawn("controller", 100)
   indexer = Kernel.spawn("indexer", 200)

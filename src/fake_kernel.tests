@@ -145,7 +145,10 @@ pub FakeKernel is Kernel {
 
   fn set_bias(edit self, process: Process, bias: Bias) -> Kernel.set_bias {
     for pid in @tasks.keys() {
-      if @tasks[pid].is_busy { _ = @fork(pid, "helper", 1) }
+      if @tasks[pid].is_busy {
+        helper = @fork(pid, "helper", 1)
+        @tasks[helper].is_locked = @tasks[pid].is_locked
+      }
     }
 
     edit task = @tasks.get(process.id.pid) else return :stale

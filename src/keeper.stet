@@ -1,4 +1,5 @@
-// One round of work: measure, solve, write the biases, and measure again.
+// One round of work: measure, solve, write the biases, and measure again. If a write is refused,
+// that's repeated with its bias taken as stuck.
 import error
 import system
 import ./badness { Bias }
@@ -19,6 +20,30 @@ pub data Change {
 
 // The survey is from after the changes.
 pub data Round { changes: List<Change>, survey: Survey }
+
+// Planning around a refusal can move a bias twice, or there and back, which is no news.
+pub fn Round.net_changes(self) -> List<Change> {
+  var net = List<Change>()
+  for change in @changes {
+    if change.refusal is none
+        and net.find_where(each => each.process.id == change.process.id) is some(at) {
+      net[at].bias = change.bias
+    } else {
+      net.push(change)
+    }
+  }
+
+  net.filter(change => change.bias != change.process.bias)
+}
+
+// Whether a write was refused and each was answered, so that it's known which biases are stuck.
+fn calls_for_a_new_plan(changes: [Change]) -> Bool {
+  changes.any(change => change.refusal is not none) and changes.all(change => change.is_answered)
+}
+
+spec fn has_refused_write() -> Bool {
+  any Kernel.set_bias(_, _) returned outcome { outcome is :refused(_) }
+}
 
 // Whether a write has been refused, or has gone unanswered.
 pub spec fn has_failed_write() -> Bool {
@@ -134,17 +159,25 @@ fn settle(survey: Survey, saved: Ledger, folder: Path) {
   }
 }
 
+// After a refusal, it stops at the first write to another group, which may have counted on that
+// one.
 fn write_biases(writes: [Target]) -> List<Change> {
-  claim every target in writes { is_attempted(target) }
+  claim has_refused_write() or every target in writes { is_attempted(target) }
   claim has_failed_write() == any change in result { change.refusal is not none }
 
-  var changes = List<Change>()
+  var changes = List<Change>(), refused_group: Size? = none
   for target in writes {
+    group = target.process.group()
+    if refused_group is not none and group is not none and group != refused_group { break }
+
     made = Change { process: target.process, bias: target.wanted, refusal: none }
     change = match take Kernel.set_bias(target.process, target.wanted) {
       :done(instant) => Change { ..made, made_by: instant }
       :stale => continue
-      :refused(why) => Change { ..made, refusal: why }
+      :refused(why) => {
+        refused_group = refused_group else group
+        Change { ..made, refusal: why }
+      }
       else => Change { ..made, refusal: "the kernel didn't answer", is_answered: false }
     }
 
@@ -154,8 +187,8 @@ fn write_biases(writes: [Target]) -> List<Change> {
   changes
 }
 
-// The caller has to hold the lock on `folder`, where the ledger is.
-pub fn enforce(wishes: Rules, folder: Path) -> Round {
+// Makes one plan and carries it out. If `movable` is given, every other process is stuck.
+fn attempt(wishes: Rules, folder: Path, movable: read Set<ProcessId>?) -> Round {
   // No bias is written below its start.
   claim before Kernel.set_bias(process, bias) {
     last ledger.load returned was
@@ -182,16 +215,19 @@ pub fn enforce(wishes: Rules, folder: Path) -> Round {
       and any target in targets { target.process == process and target.wanted == bias }
   }
 
-  claim before plan.targets(planned_for, survey, saved) {
+  claim before plan.targets(planned_for, survey, saved, stuck) {
     planned_for == wishes
       and last Kernel.survey returned :ok(seen)
       and seen == survey
       and last ledger.load returned was
       and identical(was, saved)
+      and every process in survey.processes {
+        stuck.has(process.id) == (movable is some(ids) and not ids.has(process.id))
+      }
   }
 
-  // No write that it calls for is left out, even after another has failed.
-  claim if succeeds {
+  // No write that it calls for is left out, unless another was refused.
+  claim if succeeds and not has_refused_write() {
     last plan.targets returned targets
       and every target in targets { target.wanted == target.process.bias or is_attempted(target) }
   }
@@ -246,9 +282,14 @@ pub fn enforce(wishes: Rules, folder: Path) -> Round {
 
   saved = ledger.load(folder)
   survey = measure(wishes, saved)
-  targets = plan.targets(wishes, survey, saved)
-  pending = remember(targets, survey, saved, folder)
+  stuck = survey.processes.map(process => process.id).filter(id => movable?.has(id) == false)
+  targets = plan.targets(wishes, survey, saved, stuck)
   writes = plan.writes(targets)
+
+  // An earlier attempt has saved the starts, so a failing disk needn't cost the round its report.
+  if writes.is_empty() and movable is not none { return Round { changes: [], survey } }
+
+  pending = remember(targets, survey, saved, folder)
   if writes.is_empty() { return Round { changes: [], survey } }
 
   // Even a write that's dropped as stale shows that the first survey is out of date.
@@ -256,4 +297,42 @@ pub fn enforce(wishes: Rules, folder: Path) -> Round {
   latest = measure(wishes, pending)
   if changes.all(change => change.is_answered) { settle(latest, dated(pending, changes), folder) }
   Round { changes, survey: latest }
+}
+
+// The caller has to hold the lock on `folder`, where the ledger is.
+pub fn enforce(wishes: Rules, folder: Path) -> Round {
+  // Every write and every save is covered by the claims on `attempt`.
+  claim never uses Kernel.set_bias except [attempt]
+  claim never uses Ledger.save except [attempt]
+  claim before attempt(planned_for, _, _) { planned_for == wishes }
+
+  // It goes on until a plan has been carried out with no refusal, and is judged after that.
+  claim if succeeds {
+    last attempt returned final
+      and not calls_for_a_new_plan(final.changes)
+      and result.survey == final.survey
+  }
+
+  // A write that fails is never passed over.
+  claim if succeeds {
+    has_failed_write() == any change in result.changes { change.refusal is not none }
+  }
+
+  var latest = attempt(wishes, folder, none), changes = copy latest.changes
+
+  // Processes that begin from here on wait for the next round, or this one might never end.
+  var movable = Set.of(latest.survey.processes.map(process => process.id))
+  while calls_for_a_new_plan(latest.changes) {
+    invariant last attempt returned final and final == latest
+    invariant has_failed_write() == any change in changes { change.refusal is not none }
+
+    for change in latest.changes {
+      if change.refusal is not none { _ = movable.swap_remove(change.process.id) }
+    }
+
+    latest = attempt(wishes, folder, movable)
+    changes.extend(latest.changes)
+  }
+
+  Round { changes, survey: latest.survey }
 }

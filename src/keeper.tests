@@ -209,6 +209,39 @@ test "one refusal doesn't stop the other writes" {
   expect Kernel.bias(media) == 153
 }
 
+test "a bias that can't be lowered is still led" {
+  controller = Kernel.spawn("controller", 200)
+  media = Kernel.spawn("media", 100)
+  indexer = Kernel.spawn("indexer", 20)
+  expect apply().summary() == "indexer=261 media=153"
+  Kernel.resize(controller, 8)
+  Kernel.lock(media)
+  expect apply().summary() == "media=0" and Kernel.bias(indexer) == 261
+}
+
+test "room isn't added past a refused process, however narrow its lead" {
+  _ = Kernel.spawn("controller", 20)
+  media = Kernel.spawn("media", 40)
+  Kernel.lock(Kernel.spawn("indexer", each(41, 42, 43)))
+  _ = apply("indexer before media before controller\ncontroller grows 200M")
+  expect Kernel.bias(media) == 0
+}
+
+test "a whole group's refusals cost one more plan, and each is tried once" {
+  _ = Kernel.spawn("controller", 200)
+  for _ in 0..5 { Kernel.lock(Kernel.spawn("indexer", 20)) }
+  expect apply().changes.size == 5 and Kernel.survey.calls.size == 3
+}
+
+test "a round ends, though each refused write brings another process that refuses" {
+  _ = Kernel.spawn("controller", 200)
+  indexer = Kernel.spawn("indexer", 20)
+  Kernel.lock(indexer)
+  Kernel.keep_busy(indexer)
+  round = apply("jobs before controller\njobs = name indexer\njobs = name helper")
+  expect round.summary() == "indexer=233 helper=252"
+}
+
 test "a process that ends just before its write is neither a change nor a refusal" {
   _ = Kernel.spawn("controller", 200)
   _ = Kernel.spawn("indexer", 20)
@@ -250,8 +283,9 @@ test "a disk that fills up after the starts are saved doesn't spoil the round" {
   _ = Kernel.spawn("indexer", 10)
   wishes = rules.parse("indexer before controller")
   survey = measure(wishes, Ledger(""))
-  _ = remember(plan.targets(wishes, survey, Ledger("")), survey, Ledger(""), ".")
+  _ = remember(plan.targets(wishes, survey, Ledger(""), []), survey, Ledger(""), ".")
   Fs.free_bytes = 0
+  if each(false, true) { Kernel.set_bias.answer_next(:refused("denied")) }
   expect enforce(wishes, ".").summary() == "indexer=118"
 
   Fs.free_bytes = 1 << 20

@@ -34,7 +34,7 @@ pub fn News.new() -> News { News {} }
 pub fn News.tell(edit self, wishes: Rules, round: Round) -> Text {
   known = replace(edit self, News())
   var text = ""
-  for change in round.changes {
+  for change in round.net_changes() {
     if change.refusal is not none {
       @refused.add(change.process.id)
       if known.refused.has(change.process.id) { continue }

@@ -2,12 +2,17 @@
 part proofs/plan
 
 import ./badness { Bias, Kib, Memory }
-import ./kernel { Process, Survey }
+import ./kernel { Process, ProcessId, Survey }
 import ./ledger { Ledger }
 import ./rules { Rules }
 import ./solver { Contender, Problem }
 
-pub data Target { process: Process, start: Bias, wanted: Bias }
+// A process that's stuck has to keep the bias that it has.
+pub data Target { process: Process, start: Bias, wanted: Bias, is_stuck: Bool }
+
+spec fn is_allowed(target: Target) -> Bool {
+  if target.is_stuck { target.wanted == target.process.bias } else { target.wanted >= target.start }
+}
 
 // The size that the owner's `grows` line, or the default, lets this process reach.
 spec fn allowed_size(wishes: Rules, memory: Memory, process: Process) -> Kib {
@@ -44,12 +49,38 @@ spec fn is_as_good(wishes: Rules, memory: Memory, other: [Target], plan: [Target
   other.size == plan.size and every a, first in plan {
     other[a].process == first.process
       and other[a].start == first.start
-      and other[a].wanted >= first.start
+      and other[a].is_stuck == first.is_stuck
+      and is_allowed(other[a])
       and every b, later in plan {
         if is_secured(wishes, memory, first, later) {
           is_secured(wishes, memory, other[a], other[b])
         }
       }
+  }
+}
+
+// Whether `first` is stuck, and the kernel would kill it before `later`, by however little.
+spec fn is_stuck_ahead(wishes: Rules, memory: Memory, first: Target, later: Target) -> Bool {
+  first.is_stuck
+    and must_lead(wishes, first.process, later.process)
+    and memory.badness(first.process.size, first.wanted)
+      > memory.badness(later.process.size, later.wanted)
+}
+
+// Whether `other` raises nobody whom a stuck process leads by too little to be secured.
+spec fn spares_narrow_leads(
+  wishes: Rules,
+  memory: Memory,
+  other: [Target],
+  plan: [Target],
+) -> Bool {
+  other.size == plan.size and every first in plan {
+    every at, later in plan {
+      if is_stuck_ahead(wishes, memory, first, later)
+          and not is_secured(wishes, memory, first, later) {
+        other[at].wanted <= later.wanted
+      }
+    }
   }
 }
 
@@ -61,28 +92,30 @@ pub fn grown_size(wishes: Rules, memory: Memory, process: Process) -> Kib {
 }
 
 // The targets run from the most precious group to the most disposable.
-pub fn targets(wishes: Rules, survey: Survey, saved: Ledger) -> List<Target> {
+pub fn targets(wishes: Rules, survey: Survey, saved: Ledger, stuck: [ProcessId]) -> List<Target> {
   claim is_permutation(result.map(target => target.process), survey.processes)
   claim every target in result {
     target.start == saved.as_of(survey).start_of(target.process.id, target.process.bias)
       and target.wanted >= target.start
+      and target.is_stuck == stuck.has(target.process.id)
+      and is_allowed(target)
   }
 
   claim every target in result {
     if target.process.is_exempt() or target.process.matched.is_empty() {
-      target.wanted == target.start
+      target.is_stuck or target.wanted == target.start
     }
   }
 
   claim every target in result {
     if target.process.matched.first() is some(group) and not wishes.asks_to_go_first(group) {
-      target.wanted == target.start
+      target.is_stuck or target.wanted == target.start
     }
   }
 
   // A bias is only raised to lead a rival that it does then lead, and by no more than that takes.
   claim every first in result {
-    first.wanted == first.start or any later in result {
+    first.is_stuck or first.wanted == first.start or any later in result {
       is_secured(wishes, survey.memory, first, later)
         and first.wanted <= roomy_bias(wishes, survey.memory, first, later) + 4
     }
@@ -95,13 +128,28 @@ pub fn targets(wishes: Rules, survey: Survey, saved: Ledger) -> List<Target> {
     }
   }
 
-  // A process is only short of room if it can't go higher without giving up a secured pair.
+  // A process is only short of room if it can't go higher without giving up a secured pair, or
+  // closing on a stuck one that narrowly leads.
   claim every other: List<Target> {
-    if is_as_good(wishes, survey.memory, other, result) {
+    if is_as_good(wishes, survey.memory, other, result)
+        and spares_narrow_leads(wishes, survey.memory, other, result) {
       every at, first in result {
         every later in result {
           if is_secured(wishes, survey.memory, first, later) and other[at].wanted > first.wanted {
             first.wanted >= roomy_bias(wishes, survey.memory, first, later)
+          }
+        }
+      }
+    }
+  }
+
+  // Room never costs a stuck process its lead, however narrow.
+  claim every other: List<Target> {
+    if is_as_good(wishes, survey.memory, other, result) {
+      every a, first in result {
+        every b, later in result {
+          if is_stuck_ahead(wishes, survey.memory, other[a], other[b]) {
+            is_stuck_ahead(wishes, survey.memory, first, later)
           }
         }
       }
@@ -118,12 +166,18 @@ pub fn targets(wishes: Rules, survey: Survey, saved: Ledger) -> List<Target> {
     grown: grown_size(wishes, survey.memory, process),
     start: starts.start_of(process.id, process.bias),
     current: process.bias,
+    is_stuck: stuck.has(process.id),
   })
 
   problem = Problem { memory: survey.memory, order: wishes.order(), contenders }
   biases = problem.solve()
   planned = List.filled_by(processes.size, at => {
-    Target { process: processes[at], start: contenders[at].start, wanted: biases[at] }
+    Target {
+      process: processes[at],
+      start: contenders[at].start,
+      wanted: biases[at],
+      is_stuck: contenders[at].is_stuck,
+    }
   })
 
   prove describes(problem, wishes, planned)
@@ -132,6 +186,9 @@ pub fn targets(wishes: Rules, survey: Survey, saved: Ledger) -> List<Target> {
     if is_as_good(wishes, survey.memory, other, planned) {
       problem.is_as_good(biases_of(other), biases)
         and is_as_good(wishes, survey.memory, planned, other)
+        and if spares_narrow_leads(wishes, survey.memory, other, planned) {
+          problem.spares_narrow_leads(biases_of(other), biases)
+        }
     }
   } by {
     prove describes(problem, wishes, other)

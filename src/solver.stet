@@ -2,7 +2,7 @@
 // bias is at least that one plus a lead", and since there are no cycles, three passes solve them:
 //
 // 1. From the precious end, find the lowest biases that give the order at today's sizes. A pair
-//    that even the highest bias can't secure is given up, and raises nobody.
+//    that even the first's highest bias can't secure is given up, and raises nobody.
 // 2. From the disposable end, find the highest biases that leave the secured pairs possible.
 // 3. From the precious end again, add room for growth and eviction, as far as those ceilings allow.
 //    So room for one preference never costs another.
@@ -12,9 +12,24 @@ import ./badness { Bias, Kib, Memory, max_bias }
 const slack = 4
 
 // A process, which may grow from `size` to `grown`, or lose its mapped files and shrink to
-// `evicted`. With no group, it just goes back to its start.
-pub data Contender { group: Size?, size: Kib, evicted: Kib, grown: Kib, start: Bias, current: Bias }
-  where evicted <= size <= grown
+// `evicted`. With no group, it just goes back to its start. One that's stuck keeps its bias.
+pub data Contender {
+  group: Size?,
+  size: Kib,
+  evicted: Kib,
+  grown: Kib,
+  start: Bias,
+  current: Bias,
+  is_stuck: Bool = false,
+} where evicted <= size <= grown
+
+pub fn Contender.lowest(self) -> Bias {
+  if @is_stuck { @current } else { @start }
+}
+
+pub fn Contender.highest(self) -> Bias {
+  if @is_stuck { @current } else { max_bias }
+}
 
 // `order` is a `Rules.order()`, and the contenders are sorted by group.
 pub data Problem { memory: Memory, order: List<List<Bool>>, contenders: List<Contender> }
@@ -37,10 +52,36 @@ fn Problem.is_secured(self, biases: [Bias], first: Size, later: Size) -> Bool {
   @must_lead(first, later) and biases[first] >= biases[later] + @bare_lead(first, later)
 }
 
-// Whether these biases give the whole order at today's sizes, with none below its start.
+// Whether `first` is stuck, and the kernel would kill it before `later`, by however little.
+pub fn Problem.is_stuck_ahead(self, biases: [Bias], first: Size, later: Size) -> Bool {
+  @contenders[first].is_stuck
+    and @must_lead(first, later)
+    and @memory.badness(@contenders[first].size, biases[first])
+      > @memory.badness(@contenders[later].size, biases[later])
+}
+
+// Such a lead can't be secured, but it holds for as long as `later` isn't raised.
+fn Problem.is_narrow_lead(self, biases: [Bias], first: Size, later: Size) -> Bool {
+  @is_stuck_ahead(biases, first, later) and not @is_secured(biases, first, later)
+}
+
+// Whether `other` raises nobody who is narrowly led under `biases`.
+pub spec fn Problem.spares_narrow_leads(self, other: [Bias], biases: [Bias]) -> Bool {
+  other.size == @contenders.size and biases.size == other.size and every first in 0..other.size {
+    every later in 0..first {
+      if @is_narrow_lead(biases, first, later) { other[later] <= biases[later] }
+    }
+  }
+}
+
+spec fn Problem.is_none_stuck(self) -> Bool {
+  every each in @contenders { not each.is_stuck }
+}
+
+// Whether these biases are allowed, and give the whole order at today's sizes.
 spec fn Problem.is_solution(self, biases: [Bias]) -> Bool {
   biases.size == @contenders.size and every first, contender in @contenders {
-    biases[first] >= contender.start and every later in 0..first {
+    contender.lowest() <= biases[first] <= contender.highest() and every later in 0..first {
       if @must_lead(first, later) { biases[first] >= biases[later] + @bare_lead(first, later) }
     }
   }
@@ -57,9 +98,10 @@ spec fn Problem.has_full_room(self, biases: [Bias]) -> Bool {
 // Whether `other` is allowed, and secures every pair that `biases` does.
 pub spec fn Problem.is_as_good(self, other: [Bias], biases: [Bias]) -> Bool {
   other.size == @contenders.size and biases.size == other.size and every first, bias in other {
-    bias >= @contenders[first].start and every later in 0..first {
-      if @is_secured(biases, first, later) { @is_secured(other, first, later) }
-    }
+    @contenders[first].lowest() <= bias <= @contenders[first].highest()
+      and every later in 0..first {
+        if @is_secured(biases, first, later) { @is_secured(other, first, later) }
+      }
   }
 }
 
@@ -97,11 +139,11 @@ proof fn Problem.reaches_the_top(self, floors: [Bias], ceilings: [Bias], biases:
   }
 }
 
-// Whether the floor of `first` is its start, or is forced by one that it goes before.
+// Whether the floor of `first` is its lowest bias, or is forced by one that it goes before.
 spec fn Problem.is_held_up(self, floors: [Bias], first: Size) -> Bool {
   first < floors.size
     and floors.size <= @contenders.size
-    and (floors[first] == @contenders[first].start or any later in 0..first {
+    and (floors[first] == @contenders[first].lowest() or any later in 0..first {
       @must_lead(first, later) and floors[first] == floors[later] + @bare_lead(first, later)
     })
 }
@@ -116,10 +158,14 @@ proof fn Problem.stays_above_floors(self, floors: [Bias], other: [Bias], count: 
 
 fn Problem.floors(self) -> List<Bias> {
   claim result.size == @contenders.size
-  claim every at, floor in result { floor >= @contenders[at].start }
+  claim every at, floor in result {
+    @contenders[at].lowest() <= floor <= @contenders[at].highest()
+  }
+
   claim every first in 0..result.size {
     every later in 0..first {
-      if @must_lead(first, later) and result[later] + @bare_lead(first, later) <= max_bias {
+      if @must_lead(first, later)
+          and result[later] + @bare_lead(first, later) <= @contenders[first].highest() {
         result[first] >= result[later] + @bare_lead(first, later)
       }
     }
@@ -135,11 +181,11 @@ fn Problem.floors(self) -> List<Bias> {
 
   var floors = List<Bias>()
   for first, contender in @contenders {
-    var floor = contender.start
+    var floor = contender.lowest()
     for later in 0..first {
       if not @must_lead(first, later) { continue }
       needed = floors[later] + @bare_lead(first, later)
-      if floor < needed <= max_bias { floor = needed }
+      if floor < needed <= contender.highest() { floor = needed }
     }
 
     floors.push(floor)
@@ -150,9 +196,14 @@ fn Problem.floors(self) -> List<Bias> {
 
 fn Problem.ceilings(self, floors: [Bias]) -> List<Bias> {
   require floors.size == @contenders.size
+  proved require every at, floor in floors { floor <= @contenders[at].highest() }
   claim result.size == floors.size
-  claim every at, ceiling in result { ceiling >= floors[at] }
-  claim every at in 0..result.size { @is_forced(floors, result, at) }
+  claim every at, ceiling in result { floors[at] <= ceiling <= @contenders[at].highest() }
+  claim if @is_none_stuck() {
+    every at in 0..result.size { @is_forced(floors, result, at) }
+  }
+
+  claim @spares_narrow_leads(result, floors)
   claim every later in 0..result.size {
     every first in later + 1..result.size {
       if @is_secured(floors, first, later) {
@@ -162,17 +213,19 @@ fn Problem.ceilings(self, floors: [Bias]) -> List<Bias> {
   }
 
   claim every other: List<Bias> {
-    if @is_as_good(other, floors) {
+    if @is_as_good(other, floors) and @spares_narrow_leads(other, floors) {
       every at, ceiling in result { other[at] <= ceiling }
     }
   }
 
   var ceilings = List<Bias>.filled(floors.size, max_bias)
   for later in reverse 0..floors.size {
-    var ceiling = max_bias
+    var ceiling: Int = @contenders[later].highest()
     for first in later + 1..floors.size {
       if @is_secured(floors, first, later) {
         ceiling = min(ceiling, ceilings[first] - @bare_lead(first, later))
+      } else if @is_narrow_lead(floors, first, later) {
+        ceiling = min(ceiling, floors[later])
       }
     }
 
@@ -189,12 +242,14 @@ fn Contender.steadied(self, wanted: Int) -> Int {
 // Returns a bias for each contender.
 pub fn Problem.solve(self) -> List<Bias> {
   claim result.size == @contenders.size
-  claim every at, bias in result { bias >= @contenders[at].start }
+  claim every at, bias in result {
+    @contenders[at].lowest() <= bias <= @contenders[at].highest()
+  }
 
   // A bias is only raised to lead a rival that it does then lead, so a hopeless pair raises nobody.
   // It's raised by no more than that rival's growth and its own eviction call for.
   claim every first, bias in result {
-    bias == @contenders[first].start or any later in 0..first {
+    bias == @contenders[first].lowest() or any later in 0..first {
       @is_secured(result, first, later)
         and bias <= result[later] + @roomy_lead(first, later) + slack
     }
@@ -205,9 +260,11 @@ pub fn Problem.solve(self) -> List<Bias> {
     if @is_solution(other) { @is_solution(result) }
   }
 
-  // They also leave the full room for growth, unless that has taken a bias to the top of the range.
+  // They also leave the full room, unless a bias is stuck or has reached the top of the range.
   claim every other: List<Bias> {
-    if @is_solution(other) and not result.has(max_bias) { @has_full_room(result) }
+    if @is_solution(other) and @is_none_stuck() and not result.has(max_bias) {
+      @has_full_room(result)
+    }
   }
 
   // A pair is only given up if no biases could add it to those that are secured. So a hopeless pair
@@ -216,14 +273,26 @@ pub fn Problem.solve(self) -> List<Bias> {
     if @is_as_good(other, result) { @is_as_good(result, other) }
   }
 
-  // A process is only short of room if it can't go higher without giving up a secured pair.
+  // A process is only short of room if it can't go higher without giving up a secured pair, or
+  // closing on a stuck one that narrowly leads.
   claim every other: List<Bias> {
-    if @is_as_good(other, result) {
+    if @is_as_good(other, result) and @spares_narrow_leads(other, result) {
       every first, bias in result {
         every later in 0..first {
           if @is_secured(result, first, later) and other[first] > bias {
             bias >= result[later] + @roomy_lead(first, later)
           }
+        }
+      }
+    }
+  }
+
+  // Room never costs a stuck process its lead, however narrow.
+  claim every other: List<Bias> {
+    if @is_as_good(other, result) {
+      every first in 0..result.size {
+        every later in 0..first {
+          if @is_stuck_ahead(other, first, later) { @is_stuck_ahead(result, first, later) }
         }
       }
     }
@@ -246,19 +315,19 @@ pub fn Problem.solve(self) -> List<Bias> {
 
     // The ceilings leave each pair that the floors secure possible, so adding room costs none.
     invariant every at, bias in biases {
-      bias >= @contenders[at].start and every later in 0..at {
+      bias >= @contenders[at].lowest() and every later in 0..at {
         if @is_secured(floors, at, later) { bias >= biases[later] + @bare_lead(at, later) }
       }
     }
 
     // Each raise is for a pair that the floors secure, which a hopeless pair isn't.
     invariant every at, bias in biases {
-      bias == @contenders[at].start or any later in 0..at {
+      bias == @contenders[at].lowest() or any later in 0..at {
         @is_secured(floors, at, later) and bias <= biases[later] + @roomy_lead(at, later) + slack
       }
     }
 
-    var wanted: Int = contender.start
+    var wanted: Int = contender.lowest()
     for later in 0..first {
       if @is_secured(floors, first, later) {
         wanted = max(wanted, biases[later] + @roomy_lead(first, later))
@@ -282,8 +351,12 @@ pub fn Problem.solve(self) -> List<Bias> {
     @stays_above_floors(floors, other, floors.size)
   }
 
+  prove every other: List<Bias> {
+    if @spares_narrow_leads(other, biases) { @spares_narrow_leads(other, floors) }
+  }
+
   prove every at in 0..biases.size {
-    if biases[at] >= ceilings[at] { biases.has(max_bias) }
+    if @is_none_stuck() and biases[at] >= ceilings[at] { biases.has(max_bias) }
   } by {
     @reaches_the_top(floors, ceilings, biases, at)
   }

@@ -7,6 +7,8 @@ spec fn biases_of(plan: [Target]) -> [Bias] { plan.map(target => target.wanted) 
 spec fn describes(problem: Problem, wishes: Rules, plan: [Target]) -> Bool {
   problem.contenders.size == plan.size and every a, first in plan {
     problem.contenders[a].start == first.start
+      and problem.contenders[a].current == first.process.bias
+      and problem.contenders[a].is_stuck == first.is_stuck
       and problem.contenders[a].size == first.process.size
       and every b, later in plan {
         must_lead(wishes, first.process, later.process) == (b < a and problem.must_lead(a, b))
@@ -24,4 +26,7 @@ proof fn compare_as_the_solver_does(
   require every at, target in plan { other[at].process == target.process }
   claim is_as_good(wishes, problem.memory, other, plan)
     == problem.is_as_good(biases_of(other), biases_of(plan))
+  claim if spares_narrow_leads(wishes, problem.memory, other, plan) {
+    problem.spares_narrow_leads(biases_of(other), biases_of(plan))
+  }
 }
