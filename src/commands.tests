@@ -143,6 +143,23 @@ test "a hidden child that was never raised doesn't fail a restore" {
   expect restore("state")
 }
 
+test "a precious process that counts as a disposable one is pointed out" {
+  _ = Kernel.spawn("controller", 100)
+  _ = Kernel.spawn("controller-ui", 10)
+  overlapping = rules.parse("""
+    jobs before controller
+    jobs = name *-ui
+    controller = name controller*
+    """)
+  expect apply(overlapping, "state")
+  expect printed() == """
+    set    controller-ui[102] from 0 to 118
+    met    jobs before controller: scores 752 > 733; controller has room to grow by 28.0 MiB
+    note   controller-ui[102] counts as jobs, but also matches controller
+
+    """
+}
+
 test "runs at the same time don't lose a start" {
   _ = Kernel.spawn("controller", 400)
   _ = Kernel.spawn("indexer", 50)
