@@ -222,6 +222,79 @@ test "a watch stays quiet while a bias in the middle of a chain is stuck" {
   )
 }
 
+// Each name matches the processes that have its letter in theirs. The preferences, the `=` lines
+// and the alphabet each put the names in a different order.
+const lettered = """
+  z before m before a
+  z before k
+  m = name *m*
+  k = name *k*
+  z = name *z*
+  a = name *a*
+  a = name *a
+  """
+
+type Letter = a | k | m | z
+type Naming = start(List<Letter>) | end_oldest
+
+// The notes that are due, by their two names. They're worked out from the letters alone.
+fn due_notes() -> List<(Text, Text)> {
+  running = Kernel.running().entry_list().sorted_by(each => each.key)
+  var notes = List<(Text, Text)>()
+  for (first, later) in [("m", "a"), ("z", "a"), ("z", "k"), ("z", "m")] {
+    found = running.first_where(each => {
+      name = each.value.name
+      ["m", "k", "z", "a"].first_where(letter => name.contains(letter)) == first
+        and name.contains(later)
+    }) else continue
+
+    line = "note   {found.value.name}[{found.key}] counts as {first}, but also matches {later}\n"
+    notes.push((first + later, line))
+  }
+
+  notes
+}
+
+// What has been printed since the last call, from the first note on.
+fn notes_printed() -> Text {
+  text = printed()
+  text[(text.find_bytes("note   ") else text.size)..]
+}
+
+fn take_step(step: Naming) {
+  match step {
+    :start(letters) => _ = Kernel.spawn(letters.map(letter => letter.name).join(""), 1)
+    :end_oldest => if Kernel.running().keys().min() is some(pid) { Kernel.end(pid) }
+  }
+}
+
+test "whatever the processes match, check and apply end with a note for each risky pair of names" (
+  steps: List<Naming>,
+) {
+  for step in steps { take_step(step) }
+  notes = due_notes().map(note => note.1).join("")
+  expect apply(rules.parse(lettered), "state") and notes_printed() == notes
+  expect check(rules.parse(lettered), "state") and notes_printed() == notes
+}
+
+test "whatever the processes match, a watch notes a pair of names when it appears or comes back" (
+  steps: List<Naming>,
+) {
+  tasks.cancel_when(
+    () => watch(rules.parse(lettered), "state", 2s),
+    () => {
+      _ = headlines()
+      for step in steps {
+        known = due_notes().map(note => note.0)
+        take_step(step)
+        _ = tasks.sleep(5s)
+        expect notes_printed()
+          == due_notes().filter(note => not known.has(note.0)).map(note => note.1).join("")
+      }
+    },
+  )
+}
+
 test "a watch speaks up when a preference stops being met, whatever the reason" {
   controller = Kernel.spawn("controller", 100)
   indexer = Kernel.spawn("indexer", 200)
