@@ -2,7 +2,6 @@
 
 ## Open questions
 - **Should a preference that can't be met still cost another?** We secure pairs of processes. With `a before b before c` and two c's, one out of reach and one just in reach, b is raised past the second, even if a then can't pass b. Both preferences are then unmet, where giving up the whole of `b before c` would have met one.
-- **Which name gets a process that matches both sides?** We go by README.md's order of kinds and lines, and a name with no `=` line comes last in its kind. So `rest = name *` takes the controller and raises it. That's only pointed out if a name is left with no process. We could prefer the more precious name, or warn every time.
 - **Should a watch wait for its output?** It does, so a full pipe or a paused terminal stops its rounds. We could drop lines instead.
 - **What if someone else changes a bias?** We take their value as the new start, whether it's higher or lower, so that we never undo a protection that the owner has just given. We can't tell if it's the value that the process already has, or, after a round that was cut short, the value from either side of that round's write. Those count as ours.
 - **May a preference make an exempt process killable?** We say no: a bias of -1000 is left alone, and the preference is explained. Nor is anything raised to pass an exempt process, so a small one at -999 ties with it at a score of 0, and is reported as unmet.
@@ -33,5 +32,7 @@
 - A definition or a growth for a name that no preference mentions is refused, as a likely typo.
 - A running process that can't be measured, as when /proc hides it, is left out of that round's plan and verdicts. It keeps its bias and its start, and `restore` fails until it's back in sight or its pid is free.
 - The kernel keeps 15 bytes of a name, and those always match. The rest is taken from the command line, and if that's a single text and the 15 have no space, it ends at the next space.
+- A name with no `=` line comes last among the `name` patterns, so `rest = name *` takes its processes.
+- There's one note for each pair of overlapping names, for its lowest pid, in order of the first name and then the later. `check` and `apply` always print them, and `watch` does when a pair appears or comes back, or after a failed round. They don't affect the exit code.
 - Kernel threads and zombies match nothing, and a `command` pattern never matches the running oomorder itself.
 - `watch` reads the rules once. It prints changes of bias and of verdict, retries refused writes quietly, and carries on after any failed round but the first. If its state folder is removed, it makes and locks a new one as soon as it can, and says so.

@@ -7,6 +7,7 @@ import ./keeper { Round }
 import ./kernel { Kernel, ProcessId }
 import ./ledger
 import ./news { News }
+import ./overlaps
 import ./plan
 import ./report
 import ./rules { Rules }
@@ -41,6 +42,10 @@ fn print_findings(wishes: Rules, round: Round) -> Bool {
   findings = verdicts.findings(wishes, round)
   for finding in findings {
     Stdout.write(report.finding_line(wishes, round.survey, finding))
+  }
+
+  for overlap in overlaps.find(wishes, round.survey) {
+    Stdout.write(report.overlap_line(wishes, overlap))
   }
 
   not findings.any(finding => finding.verdict is :unmet(_, _))

@@ -1,6 +1,7 @@
 // Picks what a long-running watch prints, so that a quiet machine has a quiet log.
 import ./keeper { Round }
 import ./kernel { ProcessId }
+import ./overlaps
 import ./report
 import ./rules { Preference, Rules }
 import ./verdicts { Verdict }
@@ -26,7 +27,11 @@ fn gist(verdict: Verdict) -> Gist {
 }
 
 // How things stood after the last round.
-pub type News { gists: Map<Preference, Gist> = Map(), refused: Set<ProcessId> = Set() }
+pub type News {
+  gists: Map<Preference, Gist> = Map(),
+  refused: Set<ProcessId> = Set(),
+  overlapping: Set<Preference> = Set(),
+}
 
 pub fn News.new() -> News { News {} }
 
@@ -49,6 +54,11 @@ pub fn News.tell(edit self, wishes: Rules, round: Round) -> Text {
     if known.gists.get(finding.preference) != now {
       text += report.finding_line(wishes, round.survey, finding)
     }
+  }
+
+  for overlap in overlaps.find(wishes, round.survey) {
+    @overlapping.add(overlap.groups)
+    if not known.overlapping.has(overlap.groups) { text += report.overlap_line(wishes, overlap) }
   }
 
   text

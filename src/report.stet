@@ -4,6 +4,7 @@ import unicode
 import ./badness { max_bias }
 import ./keeper { Change }
 import ./kernel { Process, ProcessId, Survey }
+import ./overlaps { Overlap }
 import ./plan { Target }
 import ./rules { Rules }
 import ./verdicts { Closest, Finding, Obstacle, Room }
@@ -54,6 +55,12 @@ pub fn finding_line(wishes: Rules, survey: Survey, finding: Finding) -> Text {
       + "{label(pair.later)} scores {pair.later.score}; {obstacle_text(pair, obstacle)}"
     :idle(group) => "idle   {subject}: {idle_text(wishes, survey, group)}"
   })
+}
+
+pub fn overlap_line(wishes: Rules, overlap: Overlap) -> Text {
+  first = wishes.groups[overlap.groups.first].name
+  later = wishes.groups[overlap.groups.later].name
+  line("note   {label(overlap.process)} counts as {first}, but also matches {later}")
 }
 
 pub fn change_line(change: Change) -> Text {
