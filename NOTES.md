@@ -1,10 +1,7 @@
 # Notes
 
 ## Open questions
-- **Should a preference that can't be met still cost another?** We secure pairs of processes. With `a before b before c` and two c's, one out of reach and one just in reach, b is raised past the second, even if a then can't pass b. Both preferences are then unmet, where giving up the whole of `b before c` would have met one.
-- **Should a watch wait for its output?** It does, so a full pipe or a paused terminal stops its rounds. We could drop lines instead.
-- **What if someone else changes a bias?** We take their value as the new start, whether it's higher or lower, so that we never undo a protection that the owner has just given. We can't tell if it's the value that the process already has, or, after a round that was cut short, the value from either side of that round's write. Those count as ours.
-- **May a preference make an exempt process killable?** We say no: a bias of -1000 is left alone, and the preference is explained. Nor is anything raised to pass an exempt process, so a small one at -999 ties with it at a score of 0, and is reported as unmet.
+None.
 
 ## Rules that must always hold
 1. No process is given a bias below the one it started with, or outside -1000 to 1000. Only a raise that the tool made is ever taken back, in the process that got it or in one that inherited it.
@@ -19,6 +16,9 @@
 - A tie in the scores isn't an order, so it's unmet.
 - A pair that even a bias of 1000 can't put in order, by 0.3% of the memory, raises nobody. Of two pairs in a chain that can't both be secured, the more precious one is.
 - Room is planned and reported as if the process that goes first had lost its mapped file pages, and the later one had kept its own. Shared memory and swap count. The report never gives less than 0. Verdicts and SIZE go by the whole size.
+- It's pairs of processes that are secured, so a preference with one hopeless pair can still raise a process, or cost another preference, for its other pairs.
+- A bias of -1000 is left alone, and the preference is explained. Nor is anything raised to pass an exempt process, so a small one at -999 ties with it at a score of 0, and is unmet.
+- A bias that someone else sets is the new start, whether it's higher or lower. It counts as ours if it's the value that the process already has, or, after a round that was cut short, the value from either side of that round's write.
 - When the range runs short, room is given up before any preference is, and the most precious processes keep theirs longest. The report then says "only".
 - A refused bias is stuck for the rest of its round, which plans the other writes again around it, and the next round tries it again. A process that begins in the meantime may wait for that round too.
 - If a stuck process is ahead of another by less than the 0.3%, the other gets no room. It's still raised to secure a more precious pair.
@@ -36,3 +36,4 @@
 - There's one note for each pair of overlapping names, for its lowest pid, in order of the first name and then the later. `check` and `apply` always print them, and `watch` does when a pair appears or comes back, or after a failed round. They don't affect the exit code.
 - Kernel threads and zombies match nothing, and a `command` pattern never matches the running oomorder itself.
 - `watch` reads the rules once. It prints changes of bias and of verdict, retries refused writes quietly, and carries on after any failed round but the first. If its state folder is removed, it makes and locks a new one as soon as it can, and says so.
+- `watch` waits for its output, and drops no line.
