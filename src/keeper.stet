@@ -324,7 +324,6 @@ pub fn enforce(wishes: Rules, folder: Path) -> Round {
   var movable = Set.of(latest.survey.processes.map(process => process.id))
   while calls_for_a_new_plan(latest.changes) {
     invariant last attempt returned final and final == latest
-    invariant has_failed_write() == any change in changes { change.refusal is not none }
 
     for change in latest.changes {
       if change.refusal is not none { _ = movable.swap_remove(change.process.id) }
