@@ -15,7 +15,7 @@ pub data Change {
   bias: Bias,
   refusal: Text?,
   is_answered: Bool = true,
-  made_by: Instant? = none,
+  made_at: Instant? = none,
 }
 
 // The survey is from after the changes.
@@ -134,7 +134,7 @@ fn dated(saved: Ledger, changes: [Change]) -> Ledger {
 
   var next = copy saved
   for change in changes {
-    if change.made_by is some(instant) { next.date(change.process.id, change.bias, instant) }
+    if change.made_at is some(instant) { next.date(change.process.id, change.bias, instant) }
   }
 
   next
@@ -172,7 +172,7 @@ fn write_biases(writes: [Target]) -> List<Change> {
 
     made = Change { process: target.process, bias: target.wanted, refusal: none }
     change = match take Kernel.set_bias(target.process, target.wanted) {
-      :done(instant) => Change { ..made, made_by: instant }
+      :done(instant) => Change { ..made, made_at: instant }
       :stale => continue
       :refused(why) => {
         refused_group = refused_group else group
