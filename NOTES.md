@@ -1,7 +1,7 @@
 # Notes
 
 ## Open questions
-None.
+- Should a process between half the floor and the floor count as one of the `others` if it's above its start for another reason, such as a raise that it inherited? For now it does, since each round works it out afresh. So an indexer's 30 MiB helper stays disposable if it began after the indexer was raised, and not if it began before.
 
 ## Rules that must always hold
 1. No process is given a bias below the one it started with, or outside -1000 to 1000. Only a raise that the tool made is ever taken back, in the process that got it or in one that inherited it.
@@ -10,6 +10,8 @@ None.
 4. If my order can be secured with the refused biases left as they are, it is, with room for growth and with biases no larger than that takes.
 5. A process that I didn't ask to go before anything, or that the kernel would never kill, is never raised.
 6. Stopping or killing the tool never makes it forget where a bias started.
+7. `others` never takes a process that's protected or that another name matches, and so never raises one. A process is protected if its start is below 0, or if the kernel would never kill it.
+8. A rules file that doesn't use `others` gets the same biases and report as it would if that name had no meaning of its own.
 
 ## Other rules
 - Preferences chain. With `a before b before c` and no b running, a still goes before c, and that's reported as implied.
@@ -29,11 +31,14 @@ None.
 - One state folder serves one rules file at a time. Applying another puts back the processes that it doesn't name.
 - `apply`, `watch` and `restore` wait 2 s for another run on the same state folder, and then fail. `check` doesn't wait.
 - A damaged ledger is refused, and no bias is written unless the ledger could be saved. A save that fails after the last write doesn't fail the round.
-- A definition or a growth for a name that no preference mentions is refused, as a likely typo.
+- A definition, a growth or a floor for a name that no preference mentions is refused, as a likely typo. So is a floor for any name but `others`, a second floor, and one that isn't a size.
 - A running process that can't be measured, as when /proc hides it, is left out of that round's plan and verdicts. It keeps its bias and its start, and `restore` fails until it's back in sight or its pid is free.
 - The kernel keeps 15 bytes of a name, and those always match. The rest is taken from the command line, and if that's a single text and the 15 have no space, it ends at the next space.
-- A name with no `=` line comes last among the `name` patterns, so `rest = name *` takes its processes.
+- A name with no `=` line comes last among the `name` patterns, so `rest = name *` takes its processes. `others` takes none of them, and leaves nothing over if there's such a `rest`.
 - There's one note for each pair of overlapping names, for its lowest pid, in order of the first name and then the later. `check` and `apply` always print them, and `watch` does when a pair appears or comes back, or after a failed round. They don't affect the exit code.
+- For `others`, a process's user is its effective one, so a setuid program that I start isn't mine.
+- When nobody counts as one of the `others`, the reason for `idle` is "no process matches others", even if its patterns match a process. If the first name in the preference isn't running either, that's the reason given.
+- The note about a protected process goes by the whole floor, and never by half. `check` and `apply` always print it, and `watch` does when there comes to be such a process after a round with none, or after a failed round, but not when another becomes the largest. It doesn't affect the exit code.
 - Kernel threads and zombies match nothing, and a `command` pattern never matches the running oomorder itself.
 - `watch` reads the rules once. It prints changes of bias and of verdict, retries refused writes quietly, and carries on after any failed round but the first. If its state folder is removed, it makes and locks a new one as soon as it can, and says so.
 - `watch` waits for its output, and drops no line.
