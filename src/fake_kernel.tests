@@ -1,7 +1,7 @@
 // A kernel for tests, with 1,000 MiB of memory, so that a point of bias is worth 1 MiB.
 import sim
 import ./badness { Bias, Memory }
-import ./kernel { Instant, Kernel, Process, ProcessId, Survey }
+import ./kernel { Instant, Kernel, Process, ProcessId, Survey, Surveyor }
 import ./selectors { Identity, Selector, matching_groups }
 
 // `start` is the last bias that the tool didn't write, and `started` is the time since the boot.
@@ -137,6 +137,7 @@ pub FakeKernel is Kernel {
     :ok(Survey {
       boot: @boot(),
       at: @now(),
+      surveyor: Surveyor { pid: 99, user: 0 },
       memory: Memory { total: 1_024_000, step: 1024 },
       processes,
       ended,

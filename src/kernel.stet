@@ -17,6 +17,7 @@ pub fn ProcessId.began_after(self, instant: Instant) -> Bool {
 pub data Process {
   id: ProcessId,
   parent: Int = 0,  // Its parent's pid. An orphan has that of whichever process adopted it.
+  user: Int = 0,    // The effective one.
   name: Text,
   matched: List<Size>,  // The groups that it matches, best first.
   size: Kib,            // What the kernel counts against it: RAM, swap and page tables.
@@ -33,9 +34,13 @@ pub fn Process.evicted_size(self) -> Kib { @size - @mapped }
 // The machine's init is exempt whatever its bias. A container's pid 1 isn't, and has a score.
 pub fn Process.is_exempt(self) -> Bool { @bias == exempt_bias or (@id.pid == 1 and @score == 0) }
 
+// The running oomorder.
+pub data Surveyor { pid: Int, user: Int }
+
 pub data Survey {
   boot: Text,   // This is different each time the machine starts.
   at: Instant,  // This is just before the biases were read.
+  surveyor: Surveyor,
   memory: Memory,
   processes: List<Process>,
   ended: List<ProcessId> = [],  // The tracked ones that are gone, and not just out of sight.

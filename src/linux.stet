@@ -4,7 +4,7 @@ import exec
 import io
 import unix { Machine }
 import ./badness { Bias, Kib, Memory }
-import ./kernel { Instant, Kernel, Process, ProcessId, Survey }
+import ./kernel { Instant, Kernel, Process, ProcessId, Survey, Surveyor }
 import ./procfs
 import ./selectors { Identity, Kind, Selector, matching_groups, max_name_bytes }
 
@@ -81,13 +81,19 @@ fn is_out_of_sight(pid: Int, failure: io.Error) -> Bool {
 }
 
 // A thread that shows its process's memory and command line.
-data LiveThread { id: Int, footprint: procfs.Footprint }
+data LiveThread { id: Int, footprint: procfs.Footprint, user: Int }
+
+fn LiveThread.of(id: Int, status: Str) -> LiveThread? {
+  LiveThread {
+    id,
+    footprint: try procfs.parse_footprint(status),
+    user: try procfs.parse_user(status),
+  }
+}
 
 // A process lives on after its main thread has exited, and only the other threads then show a size.
 fn find_live_thread(pid: Int) -> LiveThread? {
-  if procfs.parse_footprint(read("/proc/{pid}/status")) is some(footprint) {
-    return LiveThread { id: pid, footprint }
-  }
+  if LiveThread.of(pid, read("/proc/{pid}/status")) is some(thread) { return thread }
 
   for name in io.list_names("/proc/{pid}/task") {
     id = name.to_int() else continue
@@ -97,7 +103,7 @@ fn find_live_thread(pid: Int) -> LiveThread? {
       fail e
     }
 
-    if procfs.parse_footprint(status) is some(footprint) { return LiveThread { id, footprint } }
+    if LiveThread.of(id, status) is some(thread) { return thread }
   }
 
   none
@@ -135,7 +141,17 @@ fn survey_one(pid: Int, stat: procfs.Stat, selectors: [Selector], is_followed: B
   score = read_as("/proc/{pid}/oom_score", text => text.to_int())
   id = ProcessId { pid, started: stat.started }
   procfs.Footprint { size, mapped } = thread.footprint
-  Process { id, parent: stat.parent, name: stat.name, matched, size, mapped, bias, score }
+  Process {
+    id,
+    parent: stat.parent,
+    user: thread.user,
+    name: stat.name,
+    matched,
+    size,
+    mapped,
+    bias,
+    score,
+  }
 }
 
 fn has_ended(id: ProcessId) -> Bool {
@@ -207,6 +223,7 @@ fn survey_all(selectors: [Selector], tracked: [ProcessId]) -> Survey {
   Survey {
     boot: read("/proc/sys/kernel/random/boot_id").trim(),
     at,
+    surveyor: Surveyor { pid: unix.Process.pid(), user: unix.Process.user() },
     memory: read_memory(),
     processes,
     ended: tracked.filter(id => not measured.has(id) and has_ended(id)),

@@ -15,7 +15,7 @@ fn add_process(edit disk: FakeDisk, pid: Int, name: Str, rss: Int?) {
   }
 
   disk.write_file("/proc/{pid}/stat", "{pid} ({name}) S {"0 ".repeat(18)}77 0\n")
-  disk.write_file("/proc/{pid}/status", "Name:\t{name}\n{sizes}")
+  disk.write_file("/proc/{pid}/status", "Name:\t{name}\nUid:\t0\t{pid}\t0\t0\n{sizes}")
   disk.write_file("/proc/{pid}/task/{pid}/comm", name)
   disk.write_file("/proc/{pid}/cmdline", if rss is none { "" } else { "/bin/{name}\0--serve\0" })
   disk.write_file("/proc/{pid}/cgroup", "0::/system.slice/{name}.service\n")
@@ -47,15 +47,18 @@ fn pids(kind: Kind, pattern: Str, tracked: [ProcessId] = []) -> List<Int> {
 
 fn hass() -> Process {
   id = ProcessId { pid: 30, started: 77 }
-  Process { id, name: "hass", matched: [3], size: 503, mapped: 4, bias: -5, score: 670 }
+  Process { id, user: 30, name: "hass", matched: [3], size: 503, mapped: 4, bias: -5, score: 670 }
 }
 
 test "a survey measures the machine and the processes that match" {
   sim.set_max_delay(0ms)
   unix.Process.time_asleep = 2.5s
+  unix.Process.own_pid = 150
+  unix.Process.own_user = 1000
   expect survey_all([Selector { group: 3, kind: :name, pattern: "hass" }], []) == Survey {
     boot: "abc",
     at: Instant { tick: 250, last_pid: 150 },
+    surveyor: Surveyor { pid: 150, user: 1000 },
     memory: Memory { total: 1_000_000, step: 1000 },
     processes: [hass()],
   }
@@ -69,7 +72,7 @@ test "a tracked process is measured though it doesn't match, unless its pid has 
 }
 
 test "the descendants of a tracked process are measured too, whatever their pids" {
-  Fs.write_file("/proc/20/status", "VmRSS: 5 kB\nRssFile: 4 kB\nVmPTE: 1 kB\nVmSwap: 2 kB\n")
+  Fs.write_file("/proc/20/status", read("/proc/100/status"))
   for (pid, parent) in [(20, 100), (100, 30)] {
     Fs.write_file("/proc/{pid}/stat", "{pid} (helper) S {parent} {"0 ".repeat(17)}77 0\n")
   }

@@ -43,6 +43,12 @@ pub fn parse_footprint(status: Str) -> Footprint? {
   if mapped <= size { Footprint { size, mapped } } else { none }
 }
 
+// Reads the effective user from /proc/PID/status, where it follows the real one.
+pub fn parse_user(status: Str) -> Int? {
+  (_, some(users)) = status.cut_text("\nUid:") else return none
+  (try users.words().get(1)).to_int()
+}
+
 pub fn parse_total_memory(meminfo: Str) -> Kib? { sum_of(meminfo, ["MemTotal:", "SwapTotal:"]) }
 
 // Reads /proc/loadavg, which looks like "0.06 0.57 0.35 1/148 2626".
@@ -79,6 +85,11 @@ test "sizes count swap, and shared memory isn't a mapped file" {
     == Footprint { size: 1752, mapped: 600 }
   expect parse_footprint("Name:\tVmRSS: 1 kB\nState:\tZ (zombie)\n") is none
   expect parse_total_memory("MemTotal: 900 kB\nMemFree: 5 kB\nSwapTotal: 100 kB\n") == 1000
+}
+
+test "a process runs as its effective user, whatever its name says" {
+  expect parse_user("Name:\tUid: 5 5\nUid:\t1000\t0\t7\t7\nGid:\t9\t9\t9\t9\n") == 0
+  expect parse_user("Name:\tUid: 5 5\n") is none
 }
 
 expect parse_arguments("python3\0-m\0home assistant\0\0\0").join("|") == "python3|-m|home assistant"
