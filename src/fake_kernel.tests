@@ -5,7 +5,7 @@ import ./kernel { Instant, Kernel, Process, ProcessId, Survey, Surveyor }
 import ./selectors { Identity, Selector, matching_groups }
 
 // `start` is the last bias that the tool didn't write, and `started` is the time since the boot.
-// `mapped` is how many of its MiB are pages of files.
+// `mapped` is how many of its MiB are pages of files. A busy task's helpers have `helper_mib` each.
 pub data Task {
   name: Text,
   started: Int,
@@ -14,16 +14,24 @@ pub data Task {
   bias: Bias,
   mapped: Int = 0,
   parent: Int = 0,
+  user: Int = 0,
   is_locked: Bool = false,
   is_hidden: Bool = false,
-  is_busy: Bool = false,
+  helper_mib: Int? = none,
 }
+
+pub fn Task.is_exempt(self) -> Bool { @bias == -1000 or @name == "init" }
 
 pub fn Task.score(self) -> Int {
-  if @bias == -1000 { 0 } else { (1000 + @mib + @bias) * 2 / 3 }
+  if @is_exempt() { 0 } else { (1000 + @mib + @bias) * 2 / 3 }
 }
 
-pub shared type FakeKernel { tasks: Map<Int, Task> = Map(), boots: Int = 0, spawned: Int = 0 }
+pub shared type FakeKernel {
+  tasks: Map<Int, Task> = Map(),
+  boots: Int = 0,
+  spawned: Int = 0,
+  surveyor: Surveyor = Surveyor { pid: 99, user: 0 },
+}
 
 pub fn FakeKernel.new() -> FakeKernel { FakeKernel {} }
 
@@ -77,6 +85,12 @@ pub fn FakeKernel.set_by_hand(edit self, pid: Int, bias: Bias) {
   if edit @tasks.get(pid) is some(task) { (task.start, task.bias) = (bias, bias) }
 }
 
+pub fn FakeKernel.set_user(edit self, pid: Int, user: Int) {
+  if edit @tasks.get(pid) is some(task) { task.user = user }
+}
+
+pub fn FakeKernel.set_surveyor(edit self, surveyor: Surveyor) { @surveyor = surveyor }
+
 // Makes writes fail, as they do for another user's process.
 pub fn FakeKernel.lock(edit self, pid: Int) {
   if edit @tasks.get(pid) is some(task) { task.is_locked = true }
@@ -87,8 +101,8 @@ pub fn FakeKernel.unlock_all(edit self) {
 }
 
 // Has a process start a helper just before each write to any process.
-pub fn FakeKernel.keep_busy(edit self, pid: Int) {
-  if edit @tasks.get(pid) is some(task) { task.is_busy = true }
+pub fn FakeKernel.keep_busy(edit self, pid: Int, helper_mib: Int = 1) {
+  if edit @tasks.get(pid) is some(task) { task.helper_mib = helper_mib }
 }
 
 // Keeps a running process out of the surveys, as /proc may.
@@ -120,6 +134,7 @@ pub FakeKernel is Kernel {
     var processes = @tasks.map((pid, task) => Process {
       id: ProcessId { pid, started: task.started },
       parent: task.parent,
+      user: task.user,
       name: task.name,
       matched: matching_groups(selectors, Identity { name: task.name }),
       size: task.mib * 1024,
@@ -137,7 +152,7 @@ pub FakeKernel is Kernel {
     :ok(Survey {
       boot: @boot(),
       at: @now(),
-      surveyor: Surveyor { pid: 99, user: 0 },
+      surveyor: @surveyor,
       memory: Memory { total: 1_024_000, step: 1024 },
       processes,
       ended,
@@ -146,8 +161,8 @@ pub FakeKernel is Kernel {
 
   fn set_bias(edit self, process: Process, bias: Bias) -> Kernel.set_bias {
     for pid in @tasks.keys() {
-      if @tasks[pid].is_busy {
-        helper = @fork(pid, "helper", 1)
+      if @tasks[pid].helper_mib is some(mib) {
+        helper = @fork(pid, "helper", mib)
         @tasks[helper].is_locked = @tasks[pid].is_locked
       }
     }

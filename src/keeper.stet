@@ -5,6 +5,7 @@ import system
 import ./badness { Bias }
 import ./kernel { Instant, Kernel, Process, ProcessId, Survey }
 import ./ledger { Ledger }
+import ./others
 import ./plan { Target }
 import ./rules { Rules }
 
@@ -64,7 +65,7 @@ pub fn measure(wishes: Rules, saved: Ledger) -> Survey {
   }
 
   match take Kernel.survey(wishes.selectors, saved.tracked()) {
-    :ok(survey) => survey
+    :ok(survey) => others.sort_out(wishes, survey, saved)
     :failed(why) => fail error.other("can't measure the processes: {system.unquoted_line(why)}")
     else => fail error.other("can't measure the processes: the kernel didn't answer")
   }
@@ -294,8 +295,9 @@ fn attempt(wishes: Rules, folder: Path, movable: read Set<ProcessId>?) -> Round 
 
   // Even a write that's dropped as stale shows that the first survey is out of date.
   changes = write_biases(writes)
-  latest = measure(wishes, pending)
-  if changes.all(change => change.is_answered) { settle(latest, dated(pending, changes), folder) }
+  written = dated(pending, changes)
+  latest = measure(wishes, written)
+  if changes.all(change => change.is_answered) { settle(latest, written, folder) }
   Round { changes, survey: latest }
 }
 

@@ -1,6 +1,7 @@
 // The owner's wishes, and the file that states them.
 import graph
 import shlex
+import ./badness { Kib }
 import ./growth { Growth }
 import ./selectors { Kind, Selector }
 
@@ -10,11 +11,18 @@ pub data Group { name: Text, growth: Growth }
 // Every process in the group `first` should be killed before any in the group `later`.
 pub data Preference { first: Size, later: Size }
 
+// The group for the processes that no other name matches, and that hold more than `floor`.
+pub data Others { group: Size, floor: Kib }
+
+const others_name = "others"
+const default_floor: Kib = 50 * 1024
+
 // Groups are numbered from the most precious to the most disposable.
 pub type Rules {
   pub readonly groups: List<Group> = [],
   pub readonly selectors: List<Selector> = [],
   pub readonly preferences: List<Preference> = [],
+  pub readonly others: Others? = none,
 } where preferences.all(each => each.later < each.first < groups.size)
 
 // With no preferences, every bias belongs at its start.
@@ -140,7 +148,7 @@ fn Draft.add_line(edit self, number: Int, line: Str) {
   }
 }
 
-// A name with no definition stands for the processes that have that name.
+// A name with no definition stands for the processes that have that name, and `others` for any.
 fn Draft.selectors(self, numbers: Map<Text, Size>) -> List<Selector> {
   var found = @definitions.map(each => {
     Selector { group: number_of(numbers, each.name), kind: each.kind, pattern: each.pattern }
@@ -148,7 +156,8 @@ fn Draft.selectors(self, numbers: Map<Text, Size>) -> List<Selector> {
 
   for name, group in numbers {
     if not @definitions.any(each => each.name == name) {
-      found.push(Selector { group, kind: :name, pattern: name })
+      pattern = if name == others_name { "*" } else { name }
+      found.push(Selector { group, kind: :name, pattern })
     }
   }
 
@@ -182,6 +191,7 @@ fn Draft.finish(self) -> Rules {
     preferences: pairs.map(((first, later)) => {
       Preference { first: number_of(numbers, first), later: number_of(numbers, later) }
     }),
+    others: numbers.get(others_name).map(group => Others { group, floor: default_floor }),
   }
 }
 

@@ -36,6 +36,8 @@ test "a cycle is shown without the preferences that only lead to it" {
   expect refusal("x before a before b\nb before c\nc before a")
     == "the preferences are circular: a before b before c before a"
   expect refusal("a before a") == "the preferences are circular: a before a"
+  expect refusal("others before a before others")
+    == "the preferences are circular: others before a before others"
 }
 
 test "a mistake is reported with its line" {

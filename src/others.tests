@@ -1,0 +1,155 @@
+// These test `others` by what the commands do and print.
+import clock
+import system { FakeDisk, FakeStdout }
+import ./commands
+import ./fake_kernel { FakeKernel }
+import ./kernel { Kernel }
+
+with Kernel = FakeKernel.new(),
+  Fs, Disk, FileInfo, FileControl = FakeDisk.new(),
+  Stdout, Console = FakeStdout.new(),
+  Random = clock.FakeRandom.new()
+
+// Returns what it prints, and expects all to be well.
+fn apply(text: Str = "others before controller") -> Text {
+  Stdout.out = []
+  expect commands.apply(rules.parse(text), "state")
+  Stdout.out.utf8_lossy()
+}
+
+fn check(text: Str = "others before controller") -> Text {
+  Stdout.out = []
+  expect commands.check(rules.parse(text), "state")
+  Stdout.out.utf8_lossy()
+}
+
+const nobody_counts = "idle   others before controller: no process matches others\n"
+
+test "the large processes that have no name are raised, each as if it had one" {
+  for (name, mib) in [("controller", 900), ("backup", 700), ("dashboard", 400), ("shell", 5)] {
+    _ = Kernel.spawn("zq-{name}", mib)
+  }
+
+  _ = apply("zq-backup before zq-controller\nzq-dashboard before zq-controller")
+  if_named = Kernel.running()
+  expect commands.restore("state")
+
+  text = "others before zq-controller\nothers = name zq-*"
+  expect apply(text) == """
+    set    zq-dashboard[103] from 0 to 603
+    set    zq-backup[102] from 0 to 303
+    met    others before zq-controller: scores 1335 > 1266; zq-controller has room to grow by 103.0 MiB
+
+    """
+
+  expect Kernel.running() == if_named
+  expect check(text).starts_with("""
+    GROUP          PROCESS                  SIZE  SCORE  START  BIAS  PLANNED
+    others         zq-backup[102]      700.0 MiB   1335      0   303      303
+    others         zq-dashboard[103]   400.0 MiB   1335      0   603      603
+    zq-controller  zq-controller[101]  900.0 MiB   1266      0     0        0
+
+    met
+    """)
+}
+
+test "others can stand in the middle of a chain, which goes on around it when nobody counts" {
+  indexer = Kernel.spawn("zq-indexer", 10)
+  backup = Kernel.spawn("zq-backup", 400)
+  controller = Kernel.spawn("zq-controller", 900)
+  text = "zq-indexer before others before zq-controller\nothers = name zq-*"
+  expect apply(text).count("met    ") == 2
+  running = Kernel.running()
+  expect running[indexer].score() > running[backup].score() > running[controller].score()
+
+  Kernel.end(backup)
+  expect apply(text) == """
+    set    zq-indexer[101] from 1000 to 993
+    idle   zq-indexer before others: no process matches others
+    idle   others before zq-controller: no process matches others
+    met    zq-indexer before zq-controller (implied): scores 1335 > 1266; zq-controller has room to grow by 103.0 MiB
+
+    """
+
+  expect commands.restore("state") and Kernel.is_as_it_started()
+}
+
+test "others can go last, and has a growth of its own" {
+  _ = Kernel.spawn("indexer", 10)
+  _ = Kernel.spawn("backup", 100)
+  expect apply("indexer before others\nothers grows 200M") == """
+    set    indexer[101] from 0 to 293
+    met    indexer before others: scores 868 > 733; others has room to grow by 203.0 MiB
+
+    """
+}
+
+test "a process has to hold more than 50M, even if it's called others" {
+  _ = Kernel.spawn("controller", 100)
+  job = Kernel.spawn(each("job", "others", ""), 50)
+  expect apply() == nobody_counts
+  Kernel.resize(job, 51)
+  expect apply().contains("met    ") and Kernel.bias(job) == 77
+}
+
+test "a process that matches another name is never one of the others, and gets no note" {
+  _ = Kernel.spawn("controller", 100)
+  narrowing = each("", "others = name contr*", "others = command *")
+  definition = each("", "controller = name *troller")
+  lines = each([narrowing, definition], [definition, narrowing])
+  expect apply("others before controller\n{lines.join("\n")}") == nobody_counts
+  expect apply("controller before others\n{lines.join("\n")}")
+    == "idle   controller before others: no process matches others\n"
+}
+
+test "definitions narrow the others to the processes that match one of them" {
+  _ = Kernel.spawn("controller", 100)
+  jobs = ["backup", "browser", "database"].map(name => Kernel.spawn(name, 60))
+  _ = apply("others before controller\nothers = name b*\nothers = name *up")
+  expect jobs.map(pid => Kernel.bias(pid) else -1) == [68, 68, 0]
+}
+
+test "a protected process isn't one of the others, though it can be named" {
+  _ = Kernel.spawn("controller", 100)
+  daemon = Kernel.spawn("daemon", 60, -1)
+  _ = apply("daemon before controller")
+  expect Kernel.bias(daemon) == 68
+
+  // They go by where they started, and not by the bias that they have now.
+  heir = Kernel.fork(daemon, "helper", 60)
+  expect apply().contains(nobody_counts)
+  expect Kernel.bias(daemon) == -1 and Kernel.bias(heir) == -1
+}
+
+test "the machine's init doesn't leave the preference unmet" {
+  _ = Kernel.spawn("controller", 100)
+  _ = Kernel.spawn("init", 60, pid: 1)
+  expect apply().starts_with(nobody_counts)
+}
+
+test "the tool isn't one of the others, and only root's others run as any user" {
+  _ = Kernel.spawn("controller", 100)
+  pids = ["oomorder", "mine", "theirs", "roots"].map(name => Kernel.spawn(name, 60))
+  for at, user in [1000, 1000, 1001, 0] { Kernel.set_user(pids[at], user) }
+  (user, biases) = each((1000, [0, 68, 0, 0]), (0, [0, 68, 68, 68]))
+  Kernel.set_surveyor(Surveyor { pid: pids[0], user })
+  _ = apply()
+  expect pids.map(pid => Kernel.bias(pid) else -1) == biases
+}
+
+test "an indexer's large helper stays disposable, and its small one goes back to its start" {
+  _ = Kernel.spawn("controller", 100)
+  indexer = Kernel.spawn("indexer", 10)
+  _ = apply("indexer before others before controller")
+  (large, small) = (Kernel.fork(indexer, "pdftotext", 60), Kernel.fork(indexer, "sh", 1))
+  _ = apply("indexer before others before controller")
+  expect Kernel.bias(large) == 68 and Kernel.bias(small) == 0
+}
+
+test "the child that a protected process starts as it's raised isn't reported as one of the others" {
+  _ = Kernel.spawn("controller", 100)
+  _ = Kernel.spawn("media", 10)
+  Kernel.keep_busy(Kernel.spawn("indexer", 10, -1), 60)
+  said = apply("indexer before media before controller\nothers before controller")
+  expect said.contains(nobody_counts)
+}
