@@ -25,6 +25,14 @@ test "circular preferences are refused before anything is touched" with scenario
   )
 }
 
+test "a bad floor is refused before anything is touched" with scenarios {
+  with_tool(() => {
+    scenarios.write_file("floor", "others before zq-controller\nothers over 5%\n")
+    expect complaint("apply floor --state state")
+      == "oomorder: line 2: expected a size such as 50M\n"
+  })
+}
+
 test "a run that can't start says why" with scenarios {
   with_tool(() => {
     expect complaint("check x --state state") == "oomorder: \"x\": no such file or folder\n"

@@ -92,6 +92,50 @@ test "a process has to hold more than 50M, even if it's called others" {
   expect apply().contains("met    ") and Kernel.bias(job) == 77
 }
 
+test "a raised process counts down to half the floor, and then has to pass the floor again" {
+  _ = Kernel.spawn("zq-controller", 900)
+  job = Kernel.spawn("zq-job", 1)
+  for at, mib in each([80, 120, 80, 30, 80], [100, 101, 51, 50, 100]) {
+    Kernel.resize(job, mib)
+    said = apply("others before zq-controller\nothers over 100M\nothers = name zq-*")
+    if at is 1 | 2 {
+      expect said.contains("met    ") and Kernel.bias(job) != 0
+    } else {
+      expect said.ends_with(": no process matches others\n") and Kernel.bias(job) == 0
+    }
+  }
+}
+
+test "a bias that the owner set doesn't keep a process in below the floor" {
+  _ = Kernel.spawn("controller", 100)
+  job = Kernel.spawn("job", 60)
+  _ = apply()
+  Kernel.resize(job, 40)
+  Kernel.set_by_hand(job, 10)
+  expect apply() == nobody_counts and Kernel.bias(job) == 10
+}
+
+test "with nothing running, each preference is idle for its first missing name" {
+  expect apply("""
+    zq-indexer before others before zq-controller
+    others = name zq-*
+    others over 0M
+    others grows 50%
+    """)
+    == """
+      idle   zq-indexer before others: no process matches zq-indexer
+      idle   others before zq-controller: no process matches others
+
+      """
+
+  expect check("others over 1024G\nothers before zq-controller") == """
+    GROUP  PROCESS  SIZE  SCORE  START  BIAS  PLANNED
+
+    idle   others before zq-controller: no process matches others
+
+    """
+}
+
 test "a process that matches another name is never one of the others, and gets no note" {
   _ = Kernel.spawn("controller", 100)
   narrowing = each("", "others = name contr*", "others = command *")

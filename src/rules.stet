@@ -109,7 +109,8 @@ type Draft {
   pairs: Set<(Text, Text)> = Set(),
   definitions: List<Definition> = [],
   growths: Map<Text, Growth> = Map(),
-  described_at: Map<Text, Int> = Map(),  // The first line that defines a name, or gives its growth.
+  floor: Kib? = none,
+  described_at: Map<Text, Int> = Map(),  // A name's first definition, growth or floor.
 }
 
 data Definition { name: Text, kind: Kind, pattern: Text }
@@ -138,6 +139,17 @@ fn Draft.add_line(edit self, number: Int, line: Str) {
       if @growths.has(name) { fail Mistake.bad_line(number, "{name} already has a growth") }
       @growths[name] = growth.parse(amount)
         else fail Mistake.bad_line(number, "expected a growth such as 50% or 200M")
+      _ = @described_at.get_or_insert(name, number)
+    }
+    [name, "over", amount] => {
+      if name != others_name {
+        fail Mistake.bad_line(number, "only others can have a floor")
+      }
+
+      if @floor is not none { fail Mistake.bad_line(number, "others already has a floor") }
+      some(:amount(floor)) =
+        growth.parse(amount) else fail Mistake.bad_line(number, "expected a size such as 50M")
+      @floor = floor
       _ = @described_at.get_or_insert(name, number)
     }
     _ if is_chain(words) => for at in 2..words.size by 2 { @pairs.add((words[at - 2], words[at])) }
@@ -170,7 +182,9 @@ fn number_of(numbers: Map<Text, Size>, name: Str) -> Size {
 
 fn Draft.finish(self) -> Rules {
   pairs = @pairs.keys()
-  if pairs.is_empty() { fail Mistake.no_preferences }
+
+  // A floor that no preference calls for is refused below, with its line.
+  if pairs.is_empty() and @floor is none { fail Mistake.no_preferences }
   names = match take graph.dependency_order(pairs.map(pair => pair.0), pairs) {
     :sorted(names) => names
     :cycle(names) => fail Mistake.cycle(names)
@@ -191,7 +205,8 @@ fn Draft.finish(self) -> Rules {
     preferences: pairs.map(((first, later)) => {
       Preference { first: number_of(numbers, first), later: number_of(numbers, later) }
     }),
-    others: numbers.get(others_name).map(group => Others { group, floor: default_floor }),
+    others: numbers.get(others_name)
+      .map(group => Others { group, floor: @floor else default_floor }),
   }
 }
 

@@ -53,6 +53,24 @@ test "a mistake is reported with its line" {
   expect refusal("# nothing").starts_with("there are no preferences")
 }
 
+test "others has a floor of 50M, unless a line gives another" {
+  for (line, floor) in [("", 51_200), ("others over 0M", 0), ("others over 1024G", 1 << 30)] {
+    expect parse("{line}\na before others before b").others == Others { group: 1, floor }
+  }
+
+  expect parse("over before Others").others is none
+}
+
+test "a floor that makes no sense is reported with its line" {
+  expect refusal("a before b\na over {each("50M", "5%")}") == "line 2: only others can have a floor"
+  expect refusal("others before b\nothers over 50M\nothers over {each("50M", "60M")}")
+    == "line 3: others already has a floor"
+  expect refusal("others before b\nothers over {each("5%", "50", "-5M", "lots")}")
+    == "line 2: expected a size such as 50M"
+  expect refusal("{each("a before b", "")}\nothers over 50M")
+    == "line 2: no preference mentions others"
+}
+
 type Digit = Int where 0 <= it <= 5
 
 test "just the circular files are refused, and the others give the whole order" (
