@@ -48,6 +48,7 @@ fn print_findings(wishes: Rules, round: Round) -> Bool {
     Stdout.write(report.overlap_line(wishes, overlap))
   }
 
+  if round.survey.left_out is some(process) { Stdout.write(report.left_out_line(process)) }
   not findings.any(finding => finding.verdict is :unmet(_, _))
 }
 

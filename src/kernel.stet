@@ -44,6 +44,7 @@ pub data Survey {
   memory: Memory,
   processes: List<Process>,
   ended: List<ProcessId> = [],  // The tracked ones that are gone, and not just out of sight.
+  left_out: Process? = none,    // `others.sort_out` sets this, and the kernel doesn't.
 }
 
 pub port Kernel {

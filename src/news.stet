@@ -31,6 +31,7 @@ pub type News {
   gists: Map<Preference, Gist> = Map(),
   refused: Set<ProcessId> = Set(),
   overlapping: Set<Preference> = Set(),
+  has_left_out: Bool = false,
 }
 
 pub fn News.new() -> News { News {} }
@@ -59,6 +60,11 @@ pub fn News.tell(edit self, wishes: Rules, round: Round) -> Text {
   for overlap in overlaps.find(wishes, round.survey) {
     @overlapping.add(overlap.groups)
     if not known.overlapping.has(overlap.groups) { text += report.overlap_line(wishes, overlap) }
+  }
+
+  if round.survey.left_out is some(process) {
+    @has_left_out = true
+    if not known.has_left_out { text += report.left_out_line(process) }
   }
 
   text

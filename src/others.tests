@@ -1,6 +1,7 @@
 // These test `others` by what the commands do and print.
 import clock
 import system { FakeDisk, FakeStdout }
+import tasks
 import ./commands
 import ./fake_kernel { FakeKernel }
 import ./kernel { Kernel }
@@ -24,6 +25,10 @@ fn check(text: Str = "others before controller") -> Text {
 }
 
 const nobody_counts = "idle   others before controller: no process matches others\n"
+
+fn note(label: Str, mib: Int) -> Text {
+  "note   {label} holds {mib}.0 MiB, but is protected and isn't one of the others\n"
+}
 
 test "the large processes that have no name are raised, each as if it had one" {
   for (name, mib) in [("controller", 900), ("backup", 700), ("dashboard", 400), ("shell", 5)] {
@@ -168,7 +173,7 @@ test "a protected process isn't one of the others, though it can be named" {
 test "the machine's init doesn't leave the preference unmet" {
   _ = Kernel.spawn("controller", 100)
   _ = Kernel.spawn("init", 60, pid: 1)
-  expect apply().starts_with(nobody_counts)
+  expect apply() == nobody_counts + note("init[1]", 60)
 }
 
 test "the tool isn't one of the others, and only root's others run as any user" {
@@ -196,4 +201,58 @@ test "the child that a protected process starts as it's raised isn't reported as
   Kernel.keep_busy(Kernel.spawn("indexer", 10, -1), 60)
   said = apply("indexer before media before controller\nothers before controller")
   expect said.contains(nobody_counts)
+}
+
+test "the largest protected process is noted last, and the lowest pid wins a tie" {
+  _ = Kernel.spawn("controller", 100)
+  _ = Kernel.spawn("controller-ui", 200)
+  _ = Kernel.spawn("journald", 60, -250)
+  _ = Kernel.spawn("dockerd", 410, each(-1000, -500, -1))
+  _ = Kernel.spawn("containerd", 410, -999)
+  text =
+    "jobs before controller\nothers before controller\njobs = name *-ui\ncontroller = name contr*"
+  notes = "note   controller-ui[102] counts as jobs, but also matches controller\n"
+    + note("dockerd[104]", 410)
+  expect apply(text).ends_with(nobody_counts + notes)
+    and check(text).ends_with(nobody_counts + notes)
+}
+
+test "a protected process isn't noted if anything else keeps it out" {
+  _ = Kernel.spawn("controller", 100, -500)
+  _ = Kernel.spawn("d-small", 50, -500)
+  _ = Kernel.spawn("unlisted", 60, -500)
+  _ = Kernel.spawn("d-roots", 60, -500)
+  tool = Kernel.spawn("d-oomorder", 60, -500)
+  for pid in [101, 102, 103, tool] { Kernel.set_user(pid, 1000) }
+  Kernel.set_surveyor(Surveyor { pid: tool, user: 1000 })
+  expect apply("others before controller\nothers = name d-*\nothers = name c*") == nobody_counts
+}
+
+test "a watch notes a protected process after a round with none, or one that failed"
+    with Log = system.FakeLog.new() {
+  tasks.cancel_when(
+    () => commands.watch(rules.parse("others before controller"), "state", 1s),
+    () => {
+      expect watched() == nobody_counts
+      first = Kernel.spawn("dockerd", 60, -500)
+      expect watched() == note("dockerd[101]", 60)
+      second = Kernel.spawn("containerd", 70, -500)
+      expect watched() == ""
+      Kernel.survey.answer_next(:failed("out of memory"))
+      expect watched() == nobody_counts + note("containerd[102]", 70)
+
+      Kernel.end(second)
+      Kernel.resize(first, 50)
+      expect watched() == ""
+      Kernel.resize(first, 51)
+      expect watched() == note("dockerd[101]", 51)
+    },
+  )
+}
+
+// Lets several rounds pass, and returns what they print.
+fn watched() -> Text {
+  Stdout.out = []
+  _ = tasks.sleep(5s)
+  Stdout.out.utf8_lossy()
 }

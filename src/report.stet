@@ -63,6 +63,11 @@ pub fn overlap_line(wishes: Rules, overlap: Overlap) -> Text {
   line("note   {label(overlap.process)} counts as {first}, but also matches {later}")
 }
 
+pub fn left_out_line(process: Process) -> Text {
+  holding = "{label(process)} holds {size_text(process.size)}"
+  line("note   {holding}, but is protected and isn't one of the others")
+}
+
 pub fn change_line(change: Change) -> Text {
   what = "{label(change.process)} from {change.process.bias} to {change.bias}"
   line(if change.refusal is some(why) { "FAILED to set {what}: {why}" } else { "set    {what}" })
