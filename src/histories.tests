@@ -22,12 +22,15 @@ table Name  | growth: Int {
   bystander | 0
 }
 
-// `pairs` is the whole order, worked out by hand. With no rules, the command is `restore`.
+// `pairs` is the whole order, worked out by hand, with o for the others. With no rules, the command
+// is `restore`.
 table Wishes | text: Str                | pairs: Str {
   chain      | "a before b before c"    | "ab ac bc"
   reversed   | "c before b before a"    | "cb ca ba"
   fork       | "a before b\na before c" | "ab ac"
   join       | "a before c\nb before c" | "ac bc"
+  guarded    | "a before others before c\nb before c\nothers grows 0%" | "ao ac oc bc"
+  spared     | "a before b before others\nc before others\nothers grows 0%" | "ab ao bo co"
   nothing    | ""                       | ""
 }
 
@@ -100,7 +103,17 @@ fn expect_restored() {
   expect commands.restore("state") and Kernel.is_as_it_started()
 }
 
+// The tasks that are in sight, each with the name o if it counts as one of the others.
+fn in_sight() -> List<Task> {
+  Kernel.running().values().filter(task => not task.is_hidden).map(task => {
+    floor = if task.bias == task.start { 50 } else { 25 }
+    is_other = task.name == "bystander" and task.start >= 0 and task.mib > floor
+    Task { ..task, name: if is_other { "o" } else { task.name } }
+  })
+}
+
 fn grown(task: Task) -> Task {
+  if task.name == "o" { return task }
   name = Name.from_name(task.name) else panic("each task has a Name")
   Task { ..task, mib: task.mib * (100 + name.growth) / 100 }
 }
@@ -136,21 +149,24 @@ fn can_be_secured(wishes: Wishes, running: [Task]) -> Bool {
 
 fn expect_good_round(wishes: Wishes) {
   Stdout.out = []
+
+  // One of the others can drop out as it's lowered, so the plan goes by who counted beforehand.
+  planned = in_sight()
   is_well = wishes.run()
   is_refused = Stdout.out.contains("FAILED to set")
-  running = Kernel.running().values().filter(task => not task.is_hidden)
+  running = in_sight()
   is_ordered = not any_pair(wishes, running, (first, later) => first.score() <= later.score())
   is_left_raised = wishes is :nothing and not Kernel.is_as_it_started()
   expect is_well == (is_ordered and not is_refused and not is_left_raised)
   expect_starts_known()
-  for task in running {
-    if not task.is_locked and not running.any(later => wishes.puts(task, later)) {
+  for at, task in running {
+    if not task.is_locked and not planned.any(later => wishes.puts(planned[at], later)) {
       expect task.bias == task.start
     }
   }
 
   killable = running.filter(task => task.start != -1000)
-  if can_be_secured(wishes, killable) {
+  if can_be_secured(wishes, planned.filter(task => task.start != -1000)) {
     expect not any_pair(wishes, killable, (first, later) => first.score() <= later.score())
   }
 
@@ -158,7 +174,7 @@ fn expect_good_round(wishes: Wishes) {
   expect not is_refused
 
   // Passing a rival that starts high may use up the range. One that's out of reach costs nothing.
-  if any_pair(wishes, running, (first, later) => later.start > 300 and is_in_reach(first, later)) {
+  if any_pair(wishes, planned, (first, later) => later.start > 300 and is_in_reach(first, later)) {
     return
   }
 
@@ -210,6 +226,22 @@ test "whichever raises and reductions are refused, an order that can be secured 
     }
 
     expect_good_round(wishes)
+  }
+
+  expect_restored()
+}
+
+type Job { mib: Mib, by_hand: Start? }
+
+test "however the others grow, shrink and are set by hand, just those that count are raised" (
+  rounds: List<Job>,
+) {
+  _ = begin()
+  job = Kernel.spawn("bystander", 0)
+  for round in rounds {
+    Kernel.resize(job, round.mib)
+    if round.by_hand is some(start) { set_by_hand(job, start.bias) }
+    expect_good_round(:guarded)
   }
 
   expect_restored()
