@@ -41,6 +41,8 @@ serve(sys.argv[1], sys.stdin, sys.stdout)
 
 # No other process has these names, so no other is touched.
 CONTROLLER, MEDIA, INDEXER, HELPER = (f"{role}-{os.getpid()}" for role in ("ctl", "media", "index", "help"))
+# Rules that are applied have to narrow `others` to those names, or it would take the machine's own processes.
+NARROWED = "".join(f"others = name {name}\n" for name in (CONTROLLER, MEDIA, INDEXER, HELPER))
 START = int(Path("/proc/self/oom_score_adj").read_text())
 
 
@@ -264,6 +266,47 @@ class RealKernel(unittest.TestCase):
         self.eventually(lambda: read_pipe() == b"")
         self.run_tool(0, "restore")
         self.assertEqual(self.indexer.bias(), START)
+
+    def test_the_large_others_go_before_the_controller(self):
+        backup, dashboard = self.spawn(HELPER, 150), self.spawn(MEDIA, 80)
+        self.rules.write_text(f"others before {CONTROLLER}\n{NARROWED}")
+        said = self.run_tool(0, "apply", self.rules)
+        self.assertEqual([line.split()[0] for line in said.splitlines()], ["set", "set", "met"])
+        self.assertGreater(min(backup.score(), dashboard.score()), self.controller.score())
+        self.assertEqual((self.indexer.bias(), self.controller.bias()), (START, START))
+
+        rows = self.run_tool(0, "check", self.rules).split("\n\n")[0].splitlines()[1:]
+        self.assertEqual([row.split()[0] for row in rows], ["others", "others", CONTROLLER])
+
+    def test_one_of_the_others_counts_down_to_half_the_floor(self):
+        job = self.spawn(HELPER, 0)
+        self.rules.write_text(f"others before {CONTROLLER}\nothers over 100M\n{NARROWED}")
+        for mib, verdict in [(80, "idle"), (120, "met"), (80, "met"), (30, "idle"), (80, "idle")]:
+            job.resize(mib)
+            said = self.run_tool(0, "apply", self.rules)
+            self.assertEqual((said.splitlines()[-1].split()[0], job.bias() > START), (verdict, verdict == "met"))
+
+    def test_others_stands_in_the_middle_of_a_chain(self):
+        backup = self.spawn(HELPER, 100)
+        self.rules.write_text(f"{INDEXER} before others before {CONTROLLER}\n{NARROWED}")
+        self.assertEqual(self.run_tool(0, "apply", self.rules).count("met  "), 2)
+        self.assertGreater(self.indexer.score(), backup.score())
+        self.assertGreater(backup.score(), self.controller.score())
+
+        backup.end()
+        said = self.run_tool(0, "apply", self.rules)
+        self.assertEqual(said.count("no process matches others"), 2)
+        self.assertIn(f"met    {INDEXER} before {CONTROLLER} (implied)", said)
+        self.run_tool(0, "restore")
+        self.assertEqual((self.indexer.bias(), self.controller.bias()), (START, START))
+
+    def test_with_no_definition_any_process_but_the_tool_may_be_one_of_the_others(self):
+        self.rules.write_text(f"others before {CONTROLLER}\nothers over 0M\n")  # This is only checked.
+        tool = subprocess.Popen([*self.program, "check", self.rules], stdout=subprocess.PIPE, text=True)
+        said = tool.communicate(timeout=60)[0]
+        self.assertEqual(tool.returncode, 1)
+        self.assertRegex(said, rf"others +{INDEXER}\[{self.indexer.pid}\]")
+        self.assertNotIn(f"[{tool.pid}]", said)
 
     def test_a_cycle_changes_nothing(self):
         self.rules.write_text(f"{INDEXER} before {CONTROLLER}\na before b before a\n")
