@@ -7,6 +7,7 @@ import ./keeper { Round }
 import ./kernel { Kernel, ProcessId }
 import ./ledger
 import ./news { News }
+import ./others
 import ./overlaps
 import ./plan
 import ./report
@@ -80,9 +81,10 @@ pub fn check(wishes: Rules, folder: Path) -> Bool {
   claim never uses files except [files.read]
   claim if succeeds {
     last Kernel.survey returned :ok(survey)
+      and last ledger.load returned was
       and last verdicts.findings(judged, judged_round) returned findings
       and judged == wishes
-      and judged_round.survey == survey
+      and judged_round.survey == others.sort_out(wishes, survey, was)
       and result == is_none_unmet(findings)
   }
 

@@ -210,6 +210,17 @@ fn attempt(wishes: Rules, folder: Path, movable: read Set<ProcessId>?) -> Round 
     if process.is_exempt() or process.bias == -1000 { bias <= process.bias }
   }
 
+  // Nor does `others` raise a process that's protected, or that another name matches.
+  claim before Kernel.set_bias(process, bias) {
+    if bias > process.bias and wishes.others is some(rest) and process.group() == rest.group {
+      last ledger.load returned was
+        and last Kernel.survey returned :ok(seen)
+        and seen.processes.has(process)
+        and not others.is_protected(was.as_of(seen), process)
+        and every group in process.matched { group == rest.group }
+    }
+  }
+
   // What's written is the plan for the owner's rules, the kernel's survey and the saved ledger.
   claim before Kernel.set_bias(process, bias) {
     last plan.targets returned targets
@@ -219,8 +230,8 @@ fn attempt(wishes: Rules, folder: Path, movable: read Set<ProcessId>?) -> Round 
   claim before plan.targets(planned_for, survey, saved, stuck) {
     planned_for == wishes
       and last Kernel.survey returned :ok(seen)
-      and seen == survey
       and last ledger.load returned was
+      and survey == others.sort_out(wishes, seen, was)
       and identical(was, saved)
       and every process in survey.processes {
         stuck.has(process.id) == (movable is some(ids) and not ids.has(process.id))
@@ -271,7 +282,9 @@ fn attempt(wishes: Rules, folder: Path, movable: read Set<ProcessId>?) -> Round 
 
   // The round is judged by the kernel's latest answer, which comes after every write.
   claim if succeeds {
-    last Kernel.survey returned :ok(seen) and seen == result.survey
+    last Kernel.survey returned :ok(seen)
+      and last measure(_, known) returned _
+      and result.survey == others.sort_out(wishes, seen, known)
   }
 
   claim after Kernel.set_bias(_, _) returned _ { Kernel.survey called }

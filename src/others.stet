@@ -28,9 +28,66 @@ fn standing(others: Others, surveyor: Surveyor, starts: Ledger, process: Process
   if stays_in and not is_protected { :counted } else { :outside }
 }
 
+// Whether the process matches just `others`, isn't the tool, and is the tool's user's to raise.
+spec fn is_eligible(others: Others, survey: Survey, process: Process) -> Bool {
+  process.matched.has(others.group)
+    and (every group in process.matched { group == others.group })
+    and process.id.pid != survey.surveyor.pid
+    and if survey.surveyor.user != 0 { process.user == survey.surveyor.user }
+}
+
+pub spec fn is_protected(starts: Ledger, process: Process) -> Bool {
+  starts.start_of(process.id, process.bias) < 0 or process.is_exempt()
+}
+
+spec fn counts(others: Others, survey: Survey, starts: Ledger, process: Process) -> Bool {
+  is_raised = process.bias > starts.start_of(process.id, process.bias)
+  is_eligible(others, survey, process)
+    and not is_protected(starts, process)
+    and process.size > if is_raised { others.floor / 2 } else { others.floor }
+}
+
+spec fn is_left_out(others: Others, survey: Survey, starts: Ledger, process: Process) -> Bool {
+  is_eligible(others, survey, process)
+    and is_protected(starts, process)
+    and process.size > others.floor
+}
+
 // Takes `others` off the matches of each process that doesn't count. From then on, it's a name like
 // any other. The result also has the largest process that's left out.
-pub fn sort_out(wishes: Rules, take survey: Survey, saved: Ledger) -> Survey {
+pub fn sort_out(wishes: Rules, survey: Survey, saved: Ledger) -> Survey {
+  claim if wishes.others is none { result == survey }
+
+  // All that the kernel measured stays as it is.
+  claim result == Survey { ..survey, processes: result.processes, left_out: result.left_out }
+  claim result.processes.size == survey.processes.size and every at, process in result.processes {
+    process == Process { ..survey.processes[at], matched: process.matched }
+  }
+
+  // Just those that count are among the others, and the rest keep their other names, in order.
+  claim if wishes.others is some(others) {
+    every at, process in survey.processes {
+      if counts(others, survey, saved.as_of(survey), process) {
+        result.processes[at].group() == others.group and result.processes[at] == process
+      } else {
+        result.processes[at].matched == process.matched.filter(group => group != others.group)
+      }
+    }
+  }
+
+  // If any process is left out, the largest is given.
+  claim if wishes.others is some(others) and result.left_out is some(given) {
+    survey.processes.has(given) and is_left_out(others, survey, saved.as_of(survey), given)
+  }
+
+  claim if wishes.others is some(others) {
+    every process in survey.processes {
+      if is_left_out(others, survey, saved.as_of(survey), process) {
+        result.left_out is some(given) and given.size >= process.size
+      }
+    }
+  }
+
   others = wishes.others else return survey
   starts = saved.as_of(survey)
   processes = survey.processes.map(process => {
