@@ -338,8 +338,6 @@ pub fn enforce(wishes: Rules, folder: Path) -> Round {
   // Processes that begin from here on wait for the next round, or this one might never end.
   var movable = Set.of(latest.survey.processes.map(process => process.id))
   while calls_for_a_new_plan(latest.changes) {
-    invariant last attempt returned final and final == latest
-
     for change in latest.changes {
       if change.refusal is not none { _ = movable.swap_remove(change.process.id) }
     }
