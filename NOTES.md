@@ -27,18 +27,19 @@
 - A process that goes before a refused one may be raised for it and then brought back. Only a round's net change is printed.
 - A raised bias comes down when it's more than 4 above what's needed, and goes back to its start when no raise is needed. When the range runs short, those 4 can come out of its own room to grow. Along a chain, they add up.
 - Whether a process inherited a raise is settled by the first round that sees it. So if I give a child its parent's bias by hand after that, it's the child's start. If I've set the parent by hand since the child began, the child still takes the start that the parent had.
-- `check` lists a process that no rule names only while it's raised.
+- `check` lists a process that no rule names, and that isn't one of the `others`, only while it's raised.
 - One state folder serves one rules file at a time. Applying another puts back the processes that it doesn't name.
 - `apply`, `watch` and `restore` wait 2 s for another run on the same state folder, and then fail. `check` doesn't wait.
 - A damaged ledger is refused, and no bias is written unless the ledger could be saved. A save that fails after the last write doesn't fail the round.
 - A definition, a growth or a floor for a name that no preference mentions is refused, as a likely typo. So is a floor for any name but `others`, a second floor, and one that isn't a size.
 - A running process that can't be measured, as when /proc hides it, is left out of that round's plan and verdicts. It keeps its bias and its start, and `restore` fails until it's back in sight or its pid is free.
 - The kernel keeps 15 bytes of a name, and those always match. The rest is taken from the command line, and if that's a single text and the 15 have no space, it ends at the next space.
-- A name with no `=` line comes last among the `name` patterns, so `rest = name *` takes its processes. `others` takes none of them, and leaves nothing over if there's such a `rest`.
+- A name with no `=` line comes last among the `name` patterns, so `rest = name *` takes its processes. With such a line, nobody is left for `others`.
 - There's one note for each pair of overlapping names, for its lowest pid, in order of the first name and then the later. `check` and `apply` always print them, and `watch` does when a pair appears or comes back, or after a failed round. They don't affect the exit code.
 - For `others`, a process's user is its effective one, so a setuid program that I start isn't mine.
 - When nobody counts as one of the `others`, the reason for `idle` is "no process matches others", even if its patterns match a process. If the first name in the preference isn't running either, that's the reason given.
 - The note about a protected process goes by the whole floor, and never by half. `check` and `apply` always print it, and `watch` does when there comes to be such a process after a round with none, or after a failed round, but not when another becomes the largest. It doesn't affect the exit code.
+- A plan goes by who counted as `others` before its writes. So if one under the floor drops out by going back to its start, a process that was raised to lead it comes down in the next round.
 - Kernel threads and zombies match nothing, and a `command` pattern never matches the running oomorder itself.
 - `watch` reads the rules once. It prints changes of bias and of verdict, retries refused writes quietly, and carries on after any failed round but the first. If its state folder is removed, it makes and locks a new one as soon as it can, and says so.
 - `watch` waits for its output, and drops no line.
