@@ -1,22 +1,25 @@
 # Notes
 
 ## Open questions
-- Should a process between half the floor and the floor count as one of the `others` if it's above its start for another reason, such as a raise that it inherited? For now it does, since each round works it out afresh. So an indexer's 30 MiB helper stays disposable if it began after the indexer was raised, and not if it began before.
+- Should a cap lower a process that started above it? For now it doesn't, since rule 1 says that no bias goes below its start. Such a process is never raised, and goes back to its start if it was. If it's behind, the reason still gives the cap as the most.
 
 ## Rules that must always hold
 1. No process is given a bias below the one it started with, or outside -1000 to 1000. Only a raise that the tool made is ever taken back, in the process that got it or in one that inherited it.
 2. I'm told that a preference is met only if the kernel's own scores say so.
 3. Circular preferences are refused, I'm shown the cycle, and nothing is changed.
-4. If my order can be secured with the refused biases left as they are, it is, with room for growth and with biases no larger than that takes.
+4. If my order can be secured within my caps, and with the refused biases left as they are, it is, with room for growth and with biases no larger than that takes.
 5. A process that I didn't ask to go before anything, or that the kernel would never kill, is never raised.
 6. Stopping or killing the tool never makes it forget where a bias started.
 7. `others` never takes a process that's protected or that another name matches, and so never raises one. A process is protected if its start is below 0, or if the kernel would never kill it.
 8. A rules file that doesn't use `others` gets the same biases and report as it would if that name had no meaning of its own.
+9. No process is ever raised above the cap of the name that it counts as.
+10. A valid rules file with no cap gets the same biases and report as it did before there were caps.
 
 ## Other rules
 - Preferences chain. With `a before b before c` and no b running, a still goes before c, and that's reported as implied.
 - A tie in the scores isn't an order, so it's unmet.
-- A pair that even a bias of 1000 can't put in order, by 0.3% of the memory, raises nobody. Of two pairs in a chain that can't both be secured, the more precious one is.
+- The top of a process's range is its name's cap, or 1000 if it has none. A pair that even that bias can't put in order, by 0.3% of the memory, raises nobody, and holds back nobody's room. If its preference is then unmet, the reason gives the top. Of two pairs in a chain that can't both be secured, the more precious one is.
+- A new or lower cap takes effect in the next round, even on a process that's over it by just 1. If that write is refused, the bias is stuck like any other.
 - Room is planned and reported as if the process that goes first had lost its mapped file pages, and the later one had kept its own. Shared memory and swap count. The report never gives less than 0. Verdicts and SIZE go by the whole size.
 - It's pairs of processes that are secured, so a preference with one hopeless pair can still raise a process, or cost another preference, for its other pairs.
 - A bias of -1000 is left alone, and the preference is explained. Nor is anything raised to pass an exempt process, so a small one at -999 ties with it at a score of 0, and is unmet.
@@ -31,11 +34,12 @@
 - One state folder serves one rules file at a time. Applying another puts back the processes that it doesn't name.
 - `apply`, `watch` and `restore` wait 2 s for another run on the same state folder, and then fail. `check` doesn't wait.
 - A damaged ledger is refused, and no bias is written unless the ledger could be saved. A save that fails after the last write doesn't fail the round.
-- A definition, a growth or a floor for a name that no preference mentions is refused, as a likely typo. So is a floor for any name but `others`, a second floor, and one that isn't a size.
+- A definition, a growth, a cap or a floor for a name that no preference mentions is refused, as a likely typo. So is a floor for any name but `others`, a second floor, and one that isn't a size. So is a second cap, even an equal one, and one that isn't 0 to 1000 in plain digits.
 - A running process that can't be measured, as when /proc hides it, is left out of that round's plan and verdicts. It keeps its bias and its start, and `restore` fails until it's back in sight or its pid is free.
 - The kernel keeps 15 bytes of a name, and those always match. The rest is taken from the command line, and if that's a single text and the 15 have no space, it ends at the next space.
 - A name with no `=` line comes last among the `name` patterns, so `rest = name *` takes its processes. With such a line, nobody is left for `others`.
 - There's one note for each pair of overlapping names, for its lowest pid, in order of the first name and then the later. `check` and `apply` always print them, and `watch` does when a pair appears or comes back, or after a failed round. They don't affect the exit code.
+- A process that's above its start counts as one of the `others` down to half the floor, however it got there. So an indexer's 30 MiB helper stays disposable if it began after the indexer was raised, and not if it began before.
 - For `others`, a process's user is its effective one, so a setuid program that I start isn't mine.
 - When nobody counts as one of the `others`, the reason for `idle` is "no process matches others", even if its patterns match a process. If the first name in the preference isn't running either, that's the reason given.
 - The note about a protected process goes by the whole floor, and never by half. `check` and `apply` always print it, and `watch` does when there comes to be such a process after a round with none, or after a failed round, but not when another becomes the largest. It doesn't affect the exit code.
