@@ -33,6 +33,22 @@ test "a bad floor is refused before anything is touched" with scenarios {
   })
 }
 
+test "a bad cap is refused before anything is touched" with scenarios {
+  with_tool(
+    () => for (lines, message) in [
+      ("zq-media at most 1001", "line 2: expected a bias from 0 to 1000"),
+      ("zq-media at most 10%", "line 2: expected a bias from 0 to 1000"),
+      ("zq-media at most 100\nzq-media at most 100", "line 3: zq-media already has a cap"),
+      ("zq-jobs at most 100", "line 2: no preference mentions zq-jobs"),
+    ] {
+      scenarios.write_file("capped", "zq-media before zq-controller\n{lines}\n")
+      for command in ["check", "apply", "watch"] {
+        expect complaint("--state state {command} capped") == "oomorder: {message}\n"
+      }
+    }
+  )
+}
+
 test "a run that can't start says why" with scenarios {
   with_tool(() => {
     expect complaint("check x --state state") == "oomorder: \"x\": no such file or folder\n"

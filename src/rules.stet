@@ -1,12 +1,15 @@
 // The owner's wishes, and the file that states them.
 import graph
 import shlex
-import ./badness { Kib }
+import ./badness { Kib, max_bias }
 import ./growth { Growth }
 import ./selectors { Kind, Selector }
 
+// The most that a process may be raised to.
+pub type Cap = Int where 0 <= it <= max_bias
+
 // The processes that the owner calls by one name.
-pub data Group { name: Text, growth: Growth }
+pub data Group { name: Text, growth: Growth, cap: Cap = max_bias }
 
 // Every process in the group `first` should be killed before any in the group `later`.
 pub data Preference { first: Size, later: Size }
@@ -109,8 +112,9 @@ type Draft {
   pairs: Set<(Text, Text)> = Set(),
   definitions: List<Definition> = [],
   growths: Map<Text, Growth> = Map(),
+  caps: Map<Text, Cap> = Map(),
   floor: Kib? = none,
-  described_at: Map<Text, Int> = Map(),  // A name's first definition, growth or floor.
+  described_at: Map<Text, Int> = Map(),  // A name's first definition, growth, cap or floor.
 }
 
 data Definition { name: Text, kind: Kind, pattern: Text }
@@ -121,6 +125,8 @@ fn is_chain(words: [Text]) -> Bool {
     and words.size % 2 == 1
     and every at, word in words { (word == "before") == (at % 2 == 1) }
 }
+
+fn parse_cap(text: Str) -> Cap? { Cap.of(try text.to_u64()) }
 
 fn Draft.add_line(edit self, number: Int, line: Str) {
   words = shlex.split(line, skip_comments: true)
@@ -141,6 +147,12 @@ fn Draft.add_line(edit self, number: Int, line: Str) {
         else fail Mistake.bad_line(number, "expected a growth such as 50% or 200M")
       _ = @described_at.get_or_insert(name, number)
     }
+    [name, "at", "most", bias] => {
+      if @caps.has(name) { fail Mistake.bad_line(number, "{name} already has a cap") }
+      @caps[name] =
+        parse_cap(bias) else fail Mistake.bad_line(number, "expected a bias from 0 to {max_bias}")
+      _ = @described_at.get_or_insert(name, number)
+    }
     [name, "over", amount] => {
       if name != others_name {
         fail Mistake.bad_line(number, "only others can have a floor")
@@ -155,7 +167,8 @@ fn Draft.add_line(edit self, number: Int, line: Str) {
     _ if is_chain(words) => for at in 2..words.size by 2 { @pairs.add((words[at - 2], words[at])) }
     else => fail Mistake.bad_line(
       number,
-      "expected A before B, NAME = KIND PATTERN, or NAME grows AMOUNT",
+      "expected A before B, NAME = KIND PATTERN, NAME grows AMOUNT, NAME at most BIAS, "
+        + "or others over SIZE",
     )
   }
 }
@@ -183,8 +196,8 @@ fn number_of(numbers: Map<Text, Size>, name: Str) -> Size {
 fn Draft.finish(self) -> Rules {
   pairs = @pairs.keys()
 
-  // A floor that no preference calls for is refused below, with its line.
-  if pairs.is_empty() and @floor is none { fail Mistake.no_preferences }
+  // A cap or a floor that no preference calls for is refused below, with its line.
+  if pairs.is_empty() and @caps.is_empty() and @floor is none { fail Mistake.no_preferences }
   names = match take graph.dependency_order(pairs.map(pair => pair.0), pairs) {
     :sorted(names) => names
     :cycle(names) => fail Mistake.cycle(names)
@@ -200,6 +213,7 @@ fn Draft.finish(self) -> Rules {
     groups: names.map(name => Group {
       name,
       growth: @growths.get(name) else growth.default_growth,
+      cap: @caps.get(name) else max_bias,
     }),
     selectors: @selectors(numbers),
     preferences: pairs.map(((first, later)) => {

@@ -41,8 +41,9 @@ test "a cycle is shown without the preferences that only lead to it" {
 }
 
 test "a mistake is reported with its line" {
-  expect refusal(each("a", "a before", "a after b", "a before b c", "a before before"))
-    == "line 1: expected A before B, NAME = KIND PATTERN, or NAME grows AMOUNT"
+  expect refusal(each("a", "a before", "a after b", "a before b c", "a before before", "a at most"))
+    == "line 1: expected A before B, NAME = KIND PATTERN, NAME grows AMOUNT, NAME at most BIAS, "
+      + "or others over SIZE"
   expect refusal("\n\"a before b") == "line 2: a quote isn't closed"
   expect refusal("a before ''") == "line 1: a word is empty"
   expect refusal("a = pid 7") == "line 1: expected name, command or unit after ="
@@ -69,6 +70,25 @@ test "a floor that makes no sense is reported with its line" {
     == "line 2: expected a size such as 50M"
   expect refusal("{each("a before b", "")}\nothers over 50M")
     == "line 2: no preference mentions others"
+}
+
+test "any name may have a cap, and one that has none can go to 1000" {
+  cap = each(0, 1, 100, 1000)
+  parsed =
+    parse("a at most {cap}\na before others before at before most\nothers at most 7\nat at most 8")
+  expect parsed.groups.map(group => "{group.name}={group.cap}").join(" ")
+    == "most=1000 at=8 others=7 a={cap}"
+}
+
+test "a cap that makes no sense is reported with its line" {
+  for bias in ["1001", "-5", "10%", "+5", "1.5", "1e2", "10M", "lots", "18446744073709551616"] {
+    expect refusal("a before b\na at most {bias}") == "line 2: expected a bias from 0 to 1000"
+  }
+
+  expect refusal("a before b\na at most 100\na at most {each(100, 50)}")
+    == "line 3: a already has a cap"
+  expect refusal("{each("a before b", "")}\njellyfin at most 100")
+    == "line 2: no preference mentions jellyfin"
 }
 
 type Digit = Int where 0 <= it <= 5
@@ -104,26 +124,26 @@ test "just the circular files are refused, and the others give the whole order" 
   }
 }
 
-test "each name keeps its own growth and selectors, wherever it falls in the order" (
+test "each name keeps its own growth, cap and selectors, wherever it falls in the order" (
   drawn: List<Digit>,
   described: Set<Digit>,
 ) {
   names = Set.of(drawn.map(digit => Int(digit)) + [6, 7]).keys()
   var lines: List<Text> = [names.map(name => "n{name}").join(" before ")]
   for name in names.filter(each => described.any(digit => digit == each)) {
-    lines = ["n{name} grows {name}%"] + lines + ["n{name} = unit u{name}"]
+    lines = ["n{name} grows {name}%"] + lines + ["n{name} = unit u{name}", "n{name} at most {name}"]
   }
 
   parsed = parse(lines.join("\n"))
   expect parsed.groups.size == names.size and parsed.selectors.size == names.size
   for group, name in names.reversed() {
-    (percent, kind, pattern) = if described.any(digit => digit == name) {
-      (name, Kind.unit, "u{name}")
+    (percent, cap, kind, pattern) = if described.any(digit => digit == name) {
+      (name, name, Kind.unit, "u{name}")
     } else {
-      (25, Kind.name, "n{name}")
+      (25, 1000, Kind.name, "n{name}")
     }
 
-    expect parsed.groups[group] == Group { name: "n{name}", growth: :percent(u32(percent)) }
+    expect parsed.groups[group] == Group { name: "n{name}", growth: :percent(u32(percent)), cap }
     expect parsed.selectors.has(Selector { group, kind, pattern })
   }
 }
