@@ -1,7 +1,7 @@
 // Turns a survey into the bias that each process should have.
 part proofs/plan
 
-import ./badness { Bias, Kib, Memory }
+import ./badness { Bias, Kib, Memory, max_bias }
 import ./kernel { Process, ProcessId, Survey }
 import ./ledger { Ledger }
 import ./rules { Rules }
@@ -166,6 +166,7 @@ pub fn targets(wishes: Rules, survey: Survey, saved: Ledger, stuck: [ProcessId])
     grown: grown_size(wishes, survey.memory, process),
     start: starts.start_of(process.id, process.bias),
     current: process.bias,
+    cap: if process.group() is some(group) { wishes.groups[group].cap } else { max_bias },
     is_stuck: stuck.has(process.id),
   })
 

@@ -20,6 +20,7 @@ pub data Contender {
   grown: Kib,
   start: Bias,
   current: Bias,
+  cap: Bias = max_bias,
   is_stuck: Bool = false,
 } where evicted <= size <= grown
 
@@ -27,8 +28,9 @@ pub fn Contender.lowest(self) -> Bias {
   if @is_stuck { @current } else { @start }
 }
 
+// The top of its range. A cap only limits raises, so one that started above its cap stays there.
 pub fn Contender.highest(self) -> Bias {
-  if @is_stuck { @current } else { max_bias }
+  if @is_stuck { @current } else { max(@start, @cap) }
 }
 
 // `order` is a `Rules.order()`, and the contenders are sorted by group.
