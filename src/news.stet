@@ -20,7 +20,7 @@ fn gist(verdict: Verdict) -> Gist {
     :idle(_) => :idle
     :unmet(_, :exempt) => :exempt
     :unmet(_, :refused(_, _)) => :refused
-    :unmet(_, :out_of_range(_)) => :out_of_range
+    :unmet(_, :out_of_range(_, _)) => :out_of_range
     :unmet(_, :too_low(_)) => :too_low
     :unmet(_, :unconfirmed) => :unconfirmed
   }

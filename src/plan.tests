@@ -50,6 +50,27 @@ test "a bias follows its cap by a single point, either way" {
   }
 }
 
+test "a cap that's one short puts the bias back at its start, and is given as the reason" {
+  _ = spawn_media()
+  expect apply(media_at_most(103)).starts_with("set    media[102] from 0 to 103\nmet ")
+  expect apply(media_at_most(102), is_well: false) == """
+    set    media[102] from 103 to 0
+    UNMET  media before controller: media[102] scores 733 and controller[101] scores 800; to pass a size of 200.0 MiB and a bias of 0, media[102] would need a bias of 103, and the most is 102
+
+    """
+}
+
+test "check only blames the first name's cap, and only if that's too low" {
+  _ = spawn_media()
+  for (line, reason) in [
+    ("media at most 102", "would need a bias of 103, and the most is 102"),
+    ("media at most 103", "has a bias of 0, and needs at least 103"),
+    ("controller at most 0", "has a bias of 0, and needs at least 103"),
+  ] {
+    expect check("media before controller\n{line}", is_well: false).ends_with("{reason}\n")
+  }
+}
+
 test "a cap takes room from the rest of its chain, and check plans with it" {
   _ = spawn_media()
   _ = Kernel.spawn("indexer", 50)
@@ -92,7 +113,7 @@ test "a process that started above its cap goes back to its start, and no lower"
   expect apply(media_at_most(each(0, 109))).starts_with("set    media[102] from 153 to 110\nmet ")
 
   Kernel.resize(101, 300)
-  _ = apply(media_at_most(109), is_well: false)
+  expect apply(media_at_most(109), is_well: false).ends_with("of 203, and the most is 109\n")
   expect Kernel.bias(media) == 110
 }
 

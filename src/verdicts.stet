@@ -1,9 +1,8 @@
 // Judges each preference by the kernel's scores. Sizes and biases only serve to explain a verdict.
-import ./badness { max_bias }
 import ./keeper { Round }
 import ./kernel { Process, Survey }
 import ./plan
-import ./rules { Preference, Rules }
+import ./rules { Cap, Preference, Rules }
 
 // The pair that decides a preference: the lowest score that should go first, and the highest that
 // should go later.
@@ -16,7 +15,7 @@ pub type Room = unlimited | enough(Int) | short(Int)
 pub type Obstacle =
   | exempt                  // The kernel never kills the first process.
   | refused(Process, Text)  // This one's bias couldn't be written.
-  | out_of_range(needed: Int)
+  | out_of_range(needed: Int, cap: Cap)
   | too_low(needed: Int)  // The biases haven't been applied, or sizes have changed since.
   | unconfirmed           // The scores disagree with the sizes and biases.
 
@@ -65,7 +64,7 @@ fn room(wishes: Rules, survey: Survey, firsts: [Process], laters: [Process]) -> 
   if is_enough { :enough(kib) } else { :short(kib) }
 }
 
-fn obstacle(round: Round, closest: Closest) -> Obstacle {
+fn obstacle(round: Round, closest: Closest, cap: Cap) -> Obstacle {
   Closest { first, later } = closest
   if first.is_exempt() { return :exempt }
   for change in round.changes {
@@ -76,7 +75,7 @@ fn obstacle(round: Round, closest: Closest) -> Obstacle {
 
   needed = later.bias + round.survey.memory.lead_needed(first.size, later.size)
   if later.is_exempt() or needed <= first.bias { return :unconfirmed }
-  if needed > max_bias { :out_of_range(needed) } else { :too_low(needed) }
+  if needed > cap { :out_of_range(needed, cap) } else { :too_low(needed) }
 }
 
 fn judge(wishes: Rules, round: Round, preference: Preference) -> Verdict {
@@ -91,7 +90,7 @@ fn judge(wishes: Rules, round: Round, preference: Preference) -> Verdict {
   if first.score > later.score {
     :met(closest, room(wishes, round.survey, firsts, laters))
   } else {
-    :unmet(closest, obstacle(round, closest))
+    :unmet(closest, obstacle(round, closest, wishes.groups[preference.first].cap))
   }
 }
 
