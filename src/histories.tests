@@ -38,10 +38,29 @@ fn Wishes.puts(self, first: Task, later: Task) -> Bool {
   @pairs.words().has("{first.name}{later.name}")
 }
 
-fn Wishes.run(self) -> Bool {
+// These caps are low enough to matter.
+type LowCap = Int where 0 <= it <= 400
+type Caps { a: LowCap? = none, b: LowCap? = none, c: LowCap? = none, others: LowCap? = none }
+
+fn Caps.of(self, name: Str) -> LowCap? {
+  match name {
+    "a" => @a
+    "b" => @b
+    "c" => @c
+    "o" | "others" => @others
+    else => none
+  }
+}
+
+fn Caps.most(self, task: Task) -> Int { @of(task.name) else 1000 }
+
+fn Wishes.run(self, caps: Caps = Caps {}) -> Bool {
   if self is :nothing { return commands.restore("state") }
   growths = [Name.a, :b, :c].map(name => "{name.name} grows {name.growth}%")
-  commands.apply(rules.parse("{@text}\n{growths.join("\n")}"), "state")
+  cap_lines = ["a", "b", "c", "others"]
+    .filter(name => @text.words().has(name))
+    .filter_map(name => caps.of(name).map(cap => "{name} at most {cap}"))
+  commands.apply(rules.parse("{@text}\n{(growths + cap_lines).join("\n")}"), "state")
 }
 
 // With these sizes, there's range for the whole order above starts of up to 300.
@@ -131,7 +150,7 @@ fn any_pair(wishes: Wishes, running: [Task], is_found: fn(Task, Task) -> Bool) -
 
 // Whether some biases put each first process clearly ahead, and leave the locked ones as they are.
 // It starts from the lowest, and pushes up whichever is behind.
-fn can_be_secured(wishes: Wishes, running: [Task]) -> Bool {
+fn can_be_secured(wishes: Wishes, caps: Caps, running: [Task]) -> Bool {
   var tried =
     running.map(task => Task { ..task, bias: if task.is_locked { task.bias } else { task.start } })
   for _ in 0..tried.size {
@@ -139,7 +158,7 @@ fn can_be_secured(wishes: Wishes, running: [Task]) -> Bool {
       rivals = tried.filter(later => wishes.puts(tried[at], later))
       needed = rivals.map(later => later.mib + later.bias + 3 - tried[at].mib).max() else continue
       if needed <= tried[at].bias { continue }
-      if tried[at].is_locked or needed > 1000 { return false }
+      if tried[at].is_locked or needed > caps.most(tried[at]) { return false }
       tried[at].bias = needed
     }
   }
@@ -147,18 +166,32 @@ fn can_be_secured(wishes: Wishes, running: [Task]) -> Bool {
   true
 }
 
-fn expect_good_round(wishes: Wishes) {
+// `planned` and `running` have the same tasks, from before and after a round.
+fn expect_caps_kept(wishes: Wishes, caps: Caps, planned: [Task], running: [Task]) {
+  ended_up = List.filled_by(running.size, at => Task { ..running[at], name: planned[at].name })
+  for task in ended_up.filter(task => not task.is_locked and task.bias != task.start) {
+    expect task.bias <= caps.most(task)
+
+    // A pair that's out of reach raises nobody.
+    expect ended_up.any(later => {
+      wishes.puts(task, later) and task.mib + task.bias >= later.mib + later.bias + 3
+    })
+  }
+}
+
+fn expect_good_round(wishes: Wishes, caps: Caps = Caps {}) {
   Stdout.out = []
 
   // One of the others can drop out as it's lowered, so the plan goes by who counted beforehand.
   planned = in_sight()
-  is_well = wishes.run()
+  is_well = wishes.run(caps)
   is_refused = Stdout.out.contains("FAILED to set")
   running = in_sight()
   is_ordered = not any_pair(wishes, running, (first, later) => first.score() <= later.score())
   is_left_raised = wishes is :nothing and not Kernel.is_as_it_started()
   expect is_well == (is_ordered and not is_refused and not is_left_raised)
   expect_starts_known()
+  expect_caps_kept(wishes, caps, planned, running)
   for at, task in running {
     if not task.is_locked and not planned.any(later => wishes.puts(planned[at], later)) {
       expect task.bias == task.start
@@ -166,12 +199,18 @@ fn expect_good_round(wishes: Wishes) {
   }
 
   killable = running.filter(task => task.start != -1000)
-  if can_be_secured(wishes, planned.filter(task => task.start != -1000)) {
+  is_securable = can_be_secured(wishes, caps, planned.filter(task => task.start != -1000))
+  if is_securable {
     expect not any_pair(wishes, killable, (first, later) => first.score() <= later.score())
   }
 
   if running.any(task => task.is_locked) { return }
   expect not is_refused
+
+  // A cap only costs room if it puts a pair out of reach, or a process has reached it.
+  for at, task in planned {
+    if caps.of(task.name) is some(cap) and (not is_securable or running[at].bias >= cap) { return }
+  }
 
   // Passing a rival that starts high may use up the range. One that's out of reach costs nothing.
   if any_pair(wishes, planned, (first, later) => later.start > 300 and is_in_reach(first, later)) {
@@ -242,6 +281,30 @@ test "however the others grow, shrink and are set by hand, just those that count
     Kernel.resize(job, round.mib)
     if round.by_hand is some(start) { set_by_hand(job, start.bias) }
     expect_good_round(:guarded)
+  }
+
+  expect_restored()
+}
+
+type CappedStep = happen(Event) | set_by_hand(Pid, Start) | recap(Caps)
+
+test "however the caps change, each round keeps them, and gives the order if they allow it" (
+  first_wishes: Wishes,
+  first_caps: Caps,
+  steps: List<CappedStep>,
+) {
+  _ = begin()
+  _ = Kernel.spawn("bystander", 80)
+  var wishes = first_wishes, caps = first_caps
+  expect_good_round(wishes, caps)
+  for step in steps {
+    match step {
+      :happen(event) => happen(event, edit wishes)
+      :set_by_hand(pid, start) => set_by_hand(pid, start.bias)
+      :recap(other) => caps = other
+    }
+
+    expect_good_round(wishes, caps)
   }
 
   expect_restored()
