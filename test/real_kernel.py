@@ -217,6 +217,20 @@ class RealKernel(unittest.TestCase):
         self.assertIn("and the most is 1000", self.run_tool(1, "apply", self.rules))
         self.assertEqual((self.indexer.bias(), self.controller.bias()), (START, 1000))
 
+    def test_a_cap_costs_room_first_and_then_the_preference(self):
+        def apply_with_cap(code, cap):
+            self.rules.write_text(f"{INDEXER} before {CONTROLLER}\n{CONTROLLER} grows 1024G\n{INDEXER} at most {cap}\n")
+            return self.run_tool(code, "apply", self.rules)
+
+        self.controller.set_bias(START + 100)
+        for cap in (START + 400, START + 399):
+            self.assertIn("room to grow by only", apply_with_cap(0, cap))
+            self.assertEqual(self.indexer.bias(), cap)
+            self.assertGreater(self.indexer.score(), self.controller.score())
+
+        self.assertIn(f"and the most is {START + 100}\n", apply_with_cap(1, START + 100))
+        self.assertEqual(self.indexer.bias(), START)
+
     def test_a_refused_write_exits_with_1_though_the_order_holds(self):
         refusing = self.with_choom("echo denied >&2; exit 1")
         self.rules.write_text(f"{INDEXER} before {CONTROLLER}\n")
