@@ -221,6 +221,13 @@ fn attempt(wishes: Rules, folder: Path, movable: read Set<ProcessId>?) -> Round 
     }
   }
 
+  // No process is raised above the cap of the name that it counts as.
+  claim before Kernel.set_bias(process, bias) {
+    if bias > process.bias {
+      process.matched.first() is some(group) and bias <= wishes.groups[group].cap
+    }
+  }
+
   // What's written is the plan for the owner's rules, the kernel's survey and the saved ledger.
   claim before Kernel.set_bias(process, bias) {
     last plan.targets returned targets

@@ -10,8 +10,17 @@ import ./solver { Contender, Problem }
 // A process that's stuck has to keep the bias that it has.
 pub data Target { process: Process, start: Bias, wanted: Bias, is_stuck: Bool }
 
-spec fn is_allowed(target: Target) -> Bool {
-  if target.is_stuck { target.wanted == target.process.bias } else { target.wanted >= target.start }
+// The cap of the name that this process counts as.
+spec fn stated_cap(wishes: Rules, process: Process) -> Int {
+  group = process.matched.first() else return 1000
+  if group >= wishes.groups.size { return 1000 }
+  wishes.groups[group].cap
+}
+
+spec fn is_allowed(wishes: Rules, target: Target) -> Bool {
+  if target.is_stuck { return target.wanted == target.process.bias }
+  target.wanted == target.start
+    or target.start < target.wanted <= stated_cap(wishes, target.process)
 }
 
 // The size that the owner's `grows` line, or the default, lets this process reach.
@@ -50,7 +59,7 @@ spec fn is_as_good(wishes: Rules, memory: Memory, other: [Target], plan: [Target
     other[a].process == first.process
       and other[a].start == first.start
       and other[a].is_stuck == first.is_stuck
-      and is_allowed(other[a])
+      and is_allowed(wishes, other[a])
       and every b, later in plan {
         if is_secured(wishes, memory, first, later) {
           is_secured(wishes, memory, other[a], other[b])
@@ -91,6 +100,13 @@ pub fn grown_size(wishes: Rules, memory: Memory, process: Process) -> Kib {
   wishes.groups[group].growth.grown(process.size, memory)
 }
 
+fn cap_for(wishes: Rules, process: Process) -> Bias {
+  claim result == stated_cap(wishes, process)
+
+  group = process.group() else return max_bias
+  wishes.groups[group].cap
+}
+
 // The targets run from the most precious group to the most disposable.
 pub fn targets(wishes: Rules, survey: Survey, saved: Ledger, stuck: [ProcessId]) -> List<Target> {
   claim is_permutation(result.map(target => target.process), survey.processes)
@@ -98,7 +114,7 @@ pub fn targets(wishes: Rules, survey: Survey, saved: Ledger, stuck: [ProcessId])
     target.start == saved.as_of(survey).start_of(target.process.id, target.process.bias)
       and target.wanted >= target.start
       and target.is_stuck == stuck.has(target.process.id)
-      and is_allowed(target)
+      and is_allowed(wishes, target)
   }
 
   claim every target in result {
@@ -166,7 +182,7 @@ pub fn targets(wishes: Rules, survey: Survey, saved: Ledger, stuck: [ProcessId])
     grown: grown_size(wishes, survey.memory, process),
     start: starts.start_of(process.id, process.bias),
     current: process.bias,
-    cap: if process.group() is some(group) { wishes.groups[group].cap } else { max_bias },
+    cap: cap_for(wishes, process),
     is_stuck: stuck.has(process.id),
   })
 

@@ -107,35 +107,41 @@ pub spec fn Problem.is_as_good(self, other: [Bias], biases: [Bias]) -> Bool {
   }
 }
 
-// Whether the ceiling of `later` is the top of the range, or is forced by one that goes before it.
+// Whether some bias has reached the top of its range.
+spec fn Problem.is_any_at_the_top(self, biases: [Bias]) -> Bool {
+  biases.size == @contenders.size and any at, bias in biases { bias == @contenders[at].highest() }
+}
+
+// Whether the ceiling of `later` is the top of its range, or is forced by one that goes before it.
 spec fn Problem.is_forced(self, floors: [Bias], ceilings: [Bias], later: Size) -> Bool {
   later < floors.size
     and floors.size == @contenders.size
     and ceilings.size == floors.size
-    and (ceilings[later] == max_bias or any first in later + 1..floors.size {
+    and (ceilings[later] == @contenders[later].highest() or any first in later + 1..floors.size {
       @is_secured(floors, first, later)
         and ceilings[later] == ceilings[first] - @bare_lead(first, later)
     })
 }
 
-// A bias that's at its ceiling pushes another to its own, and so on up to the top of the range.
+// A bias that's at its ceiling pushes another to its own, and so on up to the top of a range.
 proof fn Problem.reaches_the_top(self, floors: [Bias], ceilings: [Bias], biases: [Bias], at: Size) {
   require at < biases.size,
     biases.size == floors.size,
     ceilings.size == floors.size,
     floors.size == @contenders.size
   require every later in 0..floors.size { @is_forced(floors, ceilings, later) }
+  require every later, bias in biases { bias <= @contenders[later].highest() }
   require every first, bias in biases {
     every later in 0..first {
       if @is_secured(floors, first, later) { bias >= biases[later] + @bare_lead(first, later) }
     }
   }
 
-  claim if biases[at] >= ceilings[at] { biases.has(max_bias) }
+  claim if biases[at] >= ceilings[at] { @is_any_at_the_top(biases) }
   decreases biases.size - at
 
   prove every first in at + 1..biases.size {
-    if biases[first] >= ceilings[first] { biases.has(max_bias) }
+    if biases[first] >= ceilings[first] { @is_any_at_the_top(biases) }
   } by {
     @reaches_the_top(floors, ceilings, biases, first)
   }
@@ -262,9 +268,9 @@ pub fn Problem.solve(self) -> List<Bias> {
     if @is_solution(other) { @is_solution(result) }
   }
 
-  // They also leave the full room, unless a bias is stuck or has reached the top of the range.
+  // They also leave the full room, unless a bias is stuck or has reached the top of its range.
   claim every other: List<Bias> {
-    if @is_solution(other) and @is_none_stuck() and not result.has(max_bias) {
+    if @is_solution(other) and @is_none_stuck() and not @is_any_at_the_top(result) {
       @has_full_room(result)
     }
   }
@@ -358,7 +364,7 @@ pub fn Problem.solve(self) -> List<Bias> {
   }
 
   prove every at in 0..biases.size {
-    if @is_none_stuck() and biases[at] >= ceilings[at] { biases.has(max_bias) }
+    if @is_none_stuck() and biases[at] >= ceilings[at] { @is_any_at_the_top(biases) }
   } by {
     @reaches_the_top(floors, ceilings, biases, at)
   }

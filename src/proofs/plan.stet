@@ -9,6 +9,7 @@ spec fn describes(problem: Problem, wishes: Rules, plan: [Target]) -> Bool {
     problem.contenders[a].start == first.start
       and problem.contenders[a].current == first.process.bias
       and problem.contenders[a].is_stuck == first.is_stuck
+      and problem.contenders[a].cap == stated_cap(wishes, first.process)
       and problem.contenders[a].size == first.process.size
       and every b, later in plan {
         must_lead(wishes, first.process, later.process) == (b < a and problem.must_lead(a, b))
