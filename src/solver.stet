@@ -359,10 +359,6 @@ pub fn Problem.solve(self) -> List<Bias> {
     @stays_above_floors(floors, other, floors.size)
   }
 
-  prove every other: List<Bias> {
-    if @spares_narrow_leads(other, biases) { @spares_narrow_leads(other, floors) }
-  }
-
   prove every at in 0..biases.size {
     if @is_none_stuck() and biases[at] >= ceilings[at] { @is_any_at_the_top(biases) }
   } by {
