@@ -40,3 +40,40 @@ README.md or NOTES.md names each of these. I saw each one, and it could hurt.
 4. **A `watch` whose output isn't read stops guarding, and says nothing.** Once its pipe was full, I set the controller to 300, and media stayed at 14.
 5. **Losing the ledger makes raises permanent.** After the state folder was removed under a `watch`, `restore` left the indexer at 30 and exited with 0. `watch` reports the loss of the folder, but not of ledger.json alone.
 6. **A misspelled name passes as success.** `zq-media before zq-clt` is `idle`, protects nothing, and exits with 0.
+
+## 2027-01-09, at 6a8223c
+A second look at the same code, where the review above didn't go. Its bugs and gaps still stand, and aren't repeated. The machine and the way that sizes are given are the same.
+
+**Tried, and found right:** 1,500 random graphs, for whether a cycle is refused and the one shown is real; 1,500 random rules files with caps, growths, `others` and hand-set biases, applied in turn to real processes, where each start, cap, verdict, plan from `check` and final `restore` agreed with /proc; `unit` patterns, on the one control group that I had; a process whose main thread has exited; a ledger edited to be from another boot; a `choom` that's missing, slow, hung or lying; four signals during a slow write, followed at once by `restore`; no environment, a removed working folder and an ignored SIGCHLD; odd `--state` and `--interval` values; and 6,300 heirs, which take 8 s to lower and 0.2 s a round after that.
+
+**Not tried:** negative biases, other users, a /proc that hides processes, swap, real systemd units, a real reboot, and running out of memory.
+
+### Bugs, worst first
+**1. After one failed write to its log, `watch` never prints again, so the log can end on "met" for a preference that's unmet.** A disk that's full for a moment is enough.
+- Input: `zq-index before zq-ctl`, with sizes of 100 and 500 MiB. Run `watch --interval 100ms` with its output in a file, and have just its second write fail:
+
+      strace -o trace -P "$PWD/log" -e inject=write:error=ENOSPC:when=2 \
+        oomorder --state state watch home.rules --interval 100ms > log
+
+  Set the controller to 100 by hand, and a second later to 1000. Lowering the watch's file size limit for a second, with `prlimit`, does the same as strace.
+- Right answer: the log gets the later lines, "set zq-index from 125 to 0" and UNMET, as it does when no write fails. At the least, standard error says that the output is lost. NOTES.md says that `watch` "prints changes of bias and of verdict" and "drops no line", and the spec says that the tool explains any preference that it can't secure.
+- It did: it kept running and setting biases (125, and then 0), but never tried another write. Ten seconds later, the log still ended with "met zq-index before zq-ctl: scores 686 > 680", when the scores were 669 and 1346. Standard error was empty, even after the watch was stopped.
+
+**2. `check` takes a running `watch` for one of the owner's processes, if a `command` pattern fits the name of the rules file.**
+- Input: `zq-indexer` holds 100 MiB and `zq-ctl` 500 MiB. Put these in zq-indexer.rules, start `watch zq-indexer.rules`, and run `check zq-indexer.rules` beside it, with the same state folder.
+
+      indexer before zq-ctl
+      indexer = command *zq-indexer*
+
+- Right answer: met, with exit code 0, as the watch says, and as `check` did just before the watch began. NOTES.md says that "a `command` pattern never matches the running oomorder itself", and that `check` can run beside another command.
+- It did: every `check` exited with 1, and said "UNMET indexer before zq-ctl: oomorder[23705] scores 666 …; oomorder[23705] has a bias of 0, and needs at least 24". Its table planned 30 for the watch, which the watch never sets.
+- It also gives a false "met". With `zq-index before controller` and `controller = command *zq-hass*` in zq-hass.rules, and no controller running, the watch said `idle`. `check` said "met zq-index before controller: scores 669 > 666; controller has room to grow by 97.3 MiB", of the watch.
+
+### For the owner to decide
+I saw each of these. README.md or NOTES.md allows each, or doesn't rule it out.
+1. **Room counts memory that the kernel drops before it kills anything.** Some allocators give pages back by `MADV_FREE`, and those stay in a process's size until memory is short. An indexer that had freed 1000 MiB that way wasn't raised, and `apply` said "met", with room for a 500 MiB controller to grow by 506.6 MiB. Once I had the kernel reclaim those pages, the indexer held 15.7 MiB, and the controller went first. README.md names only mapped files. Should room leave these out too?
+2. **A controller with a long name can be raised as one of the `others`, though a rule names it.** The rules were `others before zq-home-controller`, `others before zq-db` and `others = name zq-*`. With its command line set to "zq-home-controller: main loop", or to "hass", the controller no longer matched its name, and was raised from 0 to 14 to go before the database. The report said "no process matches zq-home-controller", and the exit code was 0. NOTES.md says how names over 15 bytes are found, but README.md doesn't warn of it.
+3. **A child that chooses the same bias as its raised parent is lowered.** A cap makes that likelier, since it holds the parent at a round number. With `zq-index at most 300` and the indexer at its cap, its child started by `choom -n 300` was set "from 300 to 0", and `restore` left it at 0.
+4. **A large process that forks can leave a child raised for good.** README.md's "moment of its parent's write" isn't so rare. With a 1000 MiB indexer that forked every 0.1 s, 2 of 40 runs of `apply` and `restore` left a child raised, the first at 262. In that one, `restore` exited with 0, and so did a second. With 200 MiB, or a fork each second, none of 40 did.
+5. **A secure order is UNMET while the first process is starting a program.** Until it runs its program, a child from `posix_spawn` or `vfork` has its parent's name and a score of 0. The report is "zq-index[2390] scores 0 …; their sizes and biases should give the order, but the scores don't show it", with exit code 1. That happened in 9 of 300 runs of `apply` beside a tight loop of spawns, in none with 10 ms between them, and also with a child held in opening a pipe. Should such a child be left out of verdicts?
+6. **`restore` can't lower anything while the ledger can't be saved.** With writes to files refused, it exited with 2 and left the indexer at 25, though the ledger on disk already had its start. `watch` stops adjusting for as long, but says so, and recovers.
