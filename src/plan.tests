@@ -172,3 +172,47 @@ test "caps change nothing while their names aren't running" {
 
       """
 }
+
+test "room isn't added past a process that narrowly leads at its cap, and any that there is goes" {
+  _ = Kernel.spawn("controller", 190)
+  media = Kernel.spawn("media", 200)
+  text = "indexer before media before controller\nindexer at most 0"
+  _ = apply(text)
+  expect Kernel.bias(media) == 41
+
+  _ = Kernel.spawn("indexer", 202)
+  verdicts = """
+    met    indexer before media: scores 801 > 800; media has room to grow by only 2.0 MiB
+    met    media before controller: scores 800 > 793; controller has room to grow by only 10.0 MiB
+
+    """
+
+  expect apply(text) == "set    media[102] from 41 to 0\n{verdicts}"
+  expect apply(text) == verdicts
+}
+
+test "a narrow lead is kept at the top of 1000 too" {
+  _ = Kernel.spawn("controller", 190, 900)
+  media = Kernel.spawn("media", 200, 900)
+  _ = Kernel.spawn("indexer", 102, 1000)
+  _ = apply("indexer before media before controller")
+  expect Kernel.bias(media) == 900
+}
+
+test "a narrow lead is kept if it comes of a raise for another pair" {
+  media = spawn_media()
+  indexer = Kernel.spawn("indexer", 50)
+  _ = apply("indexer before media before controller\nindexer at most 155")
+  expect Kernel.bias(indexer) == 155 and Kernel.bias(media) == 103
+}
+
+test "a narrow lead gives way to a more precious pair, and one that nobody has costs no room" {
+  _ = Kernel.spawn("controller", 200)
+  media = Kernel.spawn("media", 200)
+  indexer = Kernel.spawn("indexer", 1)
+  for (mib, cap) in [(202, 0), (100, 102)] {
+    Kernel.resize(indexer, mib)
+    _ = apply("indexer before media before controller\nindexer at most {cap}", is_well: false)
+    expect Kernel.bias(media) == 53 and Kernel.bias(indexer) == 0
+  }
+}
