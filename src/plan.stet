@@ -68,10 +68,9 @@ spec fn is_as_good(wishes: Rules, memory: Memory, other: [Target], plan: [Target
   }
 }
 
-// Whether `first` is stuck, and the kernel would kill it before `later`, by however little.
-spec fn is_stuck_ahead(wishes: Rules, memory: Memory, first: Target, later: Target) -> Bool {
-  first.is_stuck
-    and must_lead(wishes, first.process, later.process)
+// Whether the kernel would kill `first` before `later` as the owner wants, by however little.
+spec fn is_ahead(wishes: Rules, memory: Memory, first: Target, later: Target) -> Bool {
+  must_lead(wishes, first.process, later.process)
     and memory.badness(first.process.size, first.wanted)
       > memory.badness(later.process.size, later.wanted)
 }
@@ -85,7 +84,8 @@ spec fn spares_narrow_leads(
 ) -> Bool {
   other.size == plan.size and every first in plan {
     every at, later in plan {
-      if is_stuck_ahead(wishes, memory, first, later)
+      if first.is_stuck
+          and is_ahead(wishes, memory, first, later)
           and not is_secured(wishes, memory, first, later) {
         other[at].wanted <= later.wanted
       }
@@ -159,13 +159,15 @@ pub fn targets(wishes: Rules, survey: Survey, saved: Ledger, stuck: [ProcessId])
     }
   }
 
-  // Room never costs a stuck process its lead, however narrow.
+  // Room never costs a process its lead, however narrow. If it's ahead in any plan that secures the
+  // same pairs and raises it no further, it's ahead in this one.
   claim every other: List<Target> {
     if is_as_good(wishes, survey.memory, other, result) {
       every a, first in result {
         every b, later in result {
-          if is_stuck_ahead(wishes, survey.memory, other[a], other[b]) {
-            is_stuck_ahead(wishes, survey.memory, first, later)
+          if other[a].wanted <= first.wanted
+              and is_ahead(wishes, survey.memory, other[a], other[b]) {
+            is_ahead(wishes, survey.memory, first, later)
           }
         }
       }
