@@ -1,7 +1,7 @@
 # Notes
 
 ## Open questions
-- Should a cap lower a process that started above it? For now it doesn't, since rule 1 says that no bias goes below its start. Such a process is never raised, and goes back to its start if it was. If it's behind, the reason still gives the cap as the most.
+None.
 
 ## Rules that must always hold
 1. No process is given a bias below the one it started with, or outside -1000 to 1000. Only a raise that the tool made is ever taken back, in the process that got it or in one that inherited it.
@@ -13,12 +13,13 @@
 7. `others` never takes a process that's protected or that another name matches, and so never raises one. A process is protected if its start is below 0, or if the kernel would never kill it.
 8. A rules file that doesn't use `others` gets the same biases and report as it would if that name had no meaning of its own.
 9. No process is ever raised above the cap of the name that it counts as.
-10. A valid rules file with no cap gets the same biases and report as it did before there were caps.
+10. A name with no cap gets the same biases and report as one with a cap of 1000.
+11. Room never costs a process its lead, however narrow.
 
 ## Other rules
 - Preferences chain. With `a before b before c` and no b running, a still goes before c, and that's reported as implied.
 - A tie in the scores isn't an order, so it's unmet.
-- The top of a process's range is its name's cap, or 1000 if it has none. A pair that even that bias can't put in order, by 0.3% of the memory, raises nobody, and holds back nobody's room. If its preference is then unmet, the reason gives the top. Of two pairs in a chain that can't both be secured, the more precious one is.
+- The top of a process's range is its name's cap, or 1000 if it has none. A pair that even that bias can't put in order, by 0.3% of the memory, raises nobody, and holds back nobody's room unless the first is narrowly ahead. If its preference is then unmet, the reason gives the top. Of two pairs in a chain that can't both be secured, the more precious one is.
 - A new or lower cap takes effect in the next round, even on a process that's over it by just 1. If that write is refused, the bias is stuck like any other.
 - Room is planned and reported as if the process that goes first had lost its mapped file pages, and the later one had kept its own. Shared memory and swap count. The report never gives less than 0. Verdicts and SIZE go by the whole size.
 - It's pairs of processes that are secured, so a preference with one hopeless pair can still raise a process, or cost another preference, for its other pairs.
@@ -26,7 +27,7 @@
 - A bias that someone else sets is the new start, whether it's higher or lower. It counts as ours if it's the value that the process already has, or, after a round that was cut short, the value from either side of that round's write.
 - When the range runs short, room is given up before any preference is, and the most precious processes keep theirs longest. The report then says "only".
 - A refused bias is stuck for the rest of its round, which plans the other writes again around it, and the next round tries it again. A process that begins in the meantime may wait for that round too.
-- If a stuck process is ahead of another by less than the 0.3%, the other gets no room. It's still raised to secure a more precious pair.
+- If a process is ahead of another by less than the 0.3%, and is stuck or can't be raised enough to secure that, the other gets no room, and loses any that it has. It's still raised to secure a more precious pair. The lead is judged with the other's room left out, and with the first's room for its other pairs counted. In a long chain, holding the other back can take that room away too, and then there's neither lead nor room.
 - A process that goes before a refused one may be raised for it and then brought back. Only a round's net change is printed.
 - A raised bias comes down when it's more than 4 above what's needed, and goes back to its start when no raise is needed. When the range runs short, those 4 can come out of its own room to grow. Along a chain, they add up.
 - Whether a process inherited a raise is settled by the first round that sees it. So if I give a child its parent's bias by hand after that, it's the child's start. If I've set the parent by hand since the child began, the child still takes the start that the parent had.

@@ -11,7 +11,7 @@ import ./solver { Contender, Problem }
 pub data Target { process: Process, start: Bias, wanted: Bias, is_stuck: Bool }
 
 // The cap of the name that this process counts as.
-spec fn stated_cap(wishes: Rules, process: Process) -> Int {
+spec fn stated_cap(wishes: Rules, process: Process) -> Bias {
   group = process.matched.first() else return 1000
   if group >= wishes.groups.size { return 1000 }
   wishes.groups[group].cap
@@ -75,7 +75,26 @@ spec fn is_ahead(wishes: Rules, memory: Memory, first: Target, later: Target) ->
       > memory.badness(later.process.size, later.wanted)
 }
 
-// Whether `other` raises nobody whom a stuck process leads by too little to be secured.
+// Whether `first` is ahead of `later`, or could be once it's raised for a pair that it secures.
+spec fn may_be_ahead(
+  wishes: Rules,
+  memory: Memory,
+  plan: [Target],
+  first: Target,
+  later: Target,
+) -> Bool {
+  is_ahead(wishes, memory, first, later)
+    or (not first.is_stuck
+      and (any rival in plan { is_secured(wishes, memory, first, rival) })
+      and is_ahead(
+        wishes,
+        memory,
+        Target { ..first, wanted: stated_cap(wishes, first.process) },
+        later,
+      ))
+}
+
+// Whether `other` raises nobody whom a process may lead by too little to be secured.
 spec fn spares_narrow_leads(
   wishes: Rules,
   memory: Memory,
@@ -84,8 +103,7 @@ spec fn spares_narrow_leads(
 ) -> Bool {
   other.size == plan.size and every first in plan {
     every at, later in plan {
-      if first.is_stuck
-          and is_ahead(wishes, memory, first, later)
+      if may_be_ahead(wishes, memory, plan, first, later)
           and not is_secured(wishes, memory, first, later) {
         other[at].wanted <= later.wanted
       }
@@ -145,7 +163,7 @@ pub fn targets(wishes: Rules, survey: Survey, saved: Ledger, stuck: [ProcessId])
   }
 
   // A process is only short of room if it can't go higher without giving up a secured pair, or
-  // closing on a stuck one that narrowly leads.
+  // closing on one that narrowly leads.
   claim every other: List<Target> {
     if is_as_good(wishes, survey.memory, other, result)
         and spares_narrow_leads(wishes, survey.memory, other, result) {

@@ -6,6 +6,9 @@
 // 2. From the disposable end, find the highest biases that leave the secured pairs possible.
 // 3. From the precious end again, add room for growth and eviction, as far as those ceilings allow.
 //    So room for one preference never costs another.
+//
+// The first of a pair that's given up may still be narrowly ahead, and the later then gets no room.
+// If that lead only comes with the first's own room, the last two passes are repeated.
 import ./badness { Bias, Kib, Memory, max_bias }
 
 // A raised bias isn't lowered by this little, or it would follow every flutter in size.
@@ -54,30 +57,37 @@ fn Problem.is_secured(self, biases: [Bias], first: Size, later: Size) -> Bool {
   @must_lead(first, later) and biases[first] >= biases[later] + @bare_lead(first, later)
 }
 
-// Whether `first` is stuck, and the kernel would kill it before `later`, by however little.
-pub fn Problem.is_stuck_ahead(self, biases: [Bias], first: Size, later: Size) -> Bool {
-  @contenders[first].is_stuck
-    and @must_lead(first, later)
-    and @memory.badness(@contenders[first].size, biases[first])
-      > @memory.badness(@contenders[later].size, biases[later])
+// Whether the kernel would kill `first` before `later` with these biases, by however little.
+pub fn Problem.is_ahead(self, first: Size, bias: Bias, later: Size, later_bias: Bias) -> Bool {
+  @must_lead(first, later)
+    and @memory.badness(@contenders[first].size, bias)
+      > @memory.badness(@contenders[later].size, later_bias)
 }
 
-// Such a lead can't be secured, but it holds for as long as `later` isn't raised.
-fn Problem.is_narrow_lead(self, biases: [Bias], first: Size, later: Size) -> Bool {
-  @is_stuck_ahead(biases, first, later) and not @is_secured(biases, first, later)
+// Whether `biases` don't secure this pair, but `first` is ahead if it has `bias`. Such a lead holds
+// for as long as `later` isn't raised.
+fn Problem.is_narrow_lead(self, biases: [Bias], first: Size, bias: Bias, later: Size) -> Bool {
+  @is_ahead(first, bias, later, biases[later]) and not @is_secured(biases, first, later)
 }
 
-// Whether `other` raises nobody who is narrowly led under `biases`.
+// Whether `first` secures a pair, so that room can raise it.
+pub spec fn Problem.secures_any(self, biases: [Bias], first: Size) -> Bool {
+  first < biases.size
+    and biases.size == @contenders.size
+    and any later in 0..first { @is_secured(biases, first, later) }
+}
+
+// Whether `other` raises nobody who is narrowly led under `biases`, or could be with more room.
 pub spec fn Problem.spares_narrow_leads(self, other: [Bias], biases: [Bias]) -> Bool {
   other.size == @contenders.size and biases.size == other.size and every first in 0..other.size {
     every later in 0..first {
-      if @is_narrow_lead(biases, first, later) { other[later] <= biases[later] }
+      if @is_narrow_lead(biases, first, biases[first], later)
+          or (@secures_any(biases, first)
+            and @is_narrow_lead(biases, first, @contenders[first].highest(), later)) {
+        other[later] <= biases[later]
+      }
     }
   }
-}
-
-spec fn Problem.is_none_stuck(self) -> Bool {
-  every each in @contenders { not each.is_stuck }
 }
 
 // Whether these biases are allowed, and give the whole order at today's sizes.
@@ -202,16 +212,29 @@ fn Problem.floors(self) -> List<Bias> {
   floors
 }
 
-fn Problem.ceilings(self, floors: [Bias]) -> List<Bias> {
-  require floors.size == @contenders.size
+// Whether `other` keeps at its floor each process that's narrowly led from `reached`.
+spec fn Problem.holds_back(self, other: [Bias], floors: [Bias], reached: [Bias]) -> Bool {
+  floors.size == @contenders.size
+    and other.size == floors.size
+    and reached.size == floors.size
+    and every later in 0..floors.size {
+      every first in later + 1..floors.size {
+        if @is_narrow_lead(floors, first, reached[first], later) { other[later] <= floors[later] }
+      }
+    }
+}
+
+// Narrow leads are judged by the biases that the processes are known to have `reached`.
+fn Problem.ceilings(self, floors: [Bias], reached: [Bias]) -> List<Bias> {
+  require floors.size == @contenders.size, reached.size == floors.size
   proved require every at, floor in floors { floor <= @contenders[at].highest() }
   claim result.size == floors.size
   claim every at, ceiling in result { floors[at] <= ceiling <= @contenders[at].highest() }
-  claim if @is_none_stuck() {
+  claim if @is_solution(floors) {
     every at in 0..result.size { @is_forced(floors, result, at) }
   }
 
-  claim @spares_narrow_leads(result, floors)
+  claim @holds_back(result, floors, reached)
   claim every later in 0..result.size {
     every first in later + 1..result.size {
       if @is_secured(floors, first, later) {
@@ -221,7 +244,7 @@ fn Problem.ceilings(self, floors: [Bias]) -> List<Bias> {
   }
 
   claim every other: List<Bias> {
-    if @is_as_good(other, floors) and @spares_narrow_leads(other, floors) {
+    if @is_as_good(other, floors) and @holds_back(other, floors, reached) {
       every at, ceiling in result { other[at] <= ceiling }
     }
   }
@@ -232,7 +255,7 @@ fn Problem.ceilings(self, floors: [Bias]) -> List<Bias> {
     for first in later + 1..floors.size {
       if @is_secured(floors, first, later) {
         ceiling = min(ceiling, ceilings[first] - @bare_lead(first, later))
-      } else if @is_narrow_lead(floors, first, later) {
+      } else if @is_narrow_lead(floors, first, reached[first], later) {
         ceiling = min(ceiling, floors[later])
       }
     }
@@ -245,6 +268,94 @@ fn Problem.ceilings(self, floors: [Bias]) -> List<Bias> {
 
 fn Contender.steadied(self, wanted: Int) -> Int {
   if @start < wanted <= @current <= wanted + slack { @current } else { wanted }
+}
+
+// Whether any bias up to these ceilings can be led as the floors lead it.
+spec fn Problem.are_ceilings(self, ceilings: [Bias], floors: [Bias]) -> Bool {
+  floors.size == @contenders.size
+    and ceilings.size == floors.size
+    and every first, ceiling in ceilings {
+      @contenders[first].lowest() <= ceiling and every later in 0..first {
+        if @is_secured(floors, first, later) {
+          ceilings[later] <= ceiling - @bare_lead(first, later)
+        }
+      }
+    }
+}
+
+// Whether each bias secures what the floors do, and has the full room unless it's at its ceiling.
+spec fn Problem.fills(self, biases: [Bias], floors: [Bias], ceilings: [Bias]) -> Bool {
+  biases.size <= floors.size
+    and floors.size == @contenders.size
+    and ceilings.size == floors.size
+    and every at, bias in biases {
+      @contenders[at].lowest() <= bias <= ceilings[at] and every later in 0..at {
+        if @is_secured(floors, at, later) {
+          bias >= biases[later] + @bare_lead(at, later)
+            and (bias == ceilings[at] or bias >= biases[later] + @roomy_lead(at, later))
+        }
+      }
+    }
+}
+
+// Whether each raise is for a pair that the floors secure, which a hopeless pair isn't.
+spec fn Problem.is_called_for(self, biases: [Bias], floors: [Bias]) -> Bool {
+  biases.size <= floors.size and floors.size == @contenders.size and every at, bias in biases {
+    bias == @contenders[at].lowest() or any later in 0..at {
+      @is_secured(floors, at, later) and bias <= biases[later] + @roomy_lead(at, later) + slack
+    }
+  }
+}
+
+fn Problem.with_room(self, floors: [Bias], ceilings: [Bias]) -> List<Bias> {
+  require floors.size == @contenders.size, ceilings.size == floors.size
+  proved require @are_ceilings(ceilings, floors)
+  claim result.size == floors.size
+  claim @fills(result, floors, ceilings) and @is_called_for(result, floors)
+
+  var biases = List<Bias>()
+  for first, contender in @contenders {
+    invariant biases.size == first
+    invariant @fills(biases, floors, ceilings) and @is_called_for(biases, floors)
+
+    var wanted: Int = contender.lowest()
+    for later in 0..first {
+      if @is_secured(floors, first, later) {
+        wanted = max(wanted, biases[later] + @roomy_lead(first, later))
+      }
+    }
+
+    biases.push(min(contender.steadied(wanted), ceilings[first]))
+  }
+
+  biases
+}
+
+// Whether some process has been given room, though it's narrowly led without it.
+fn Problem.closes_on_a_lead(self, floors: [Bias], biases: [Bias]) -> Bool {
+  any later, bias in biases {
+    bias > floors[later] and any first in later + 1..biases.size {
+      @is_narrow_lead(floors, first, biases[first], later)
+    }
+  }
+}
+
+// Whether each process that's ahead under `other`, where it's no higher, is ahead under `biases`.
+pub spec fn Problem.keeps_leads(self, biases: [Bias], other: [Bias]) -> Bool {
+  biases.size == @contenders.size and other.size == biases.size and every first, bias in biases {
+    every later in 0..first {
+      if other[first] <= bias and @is_ahead(first, other[first], later, other[later]) {
+        @is_ahead(first, bias, later, biases[later])
+      }
+    }
+  }
+}
+
+proof fn Problem.loses_no_lead(self, floors: [Bias], biases: [Bias], other: [Bias]) {
+  require @is_as_good(biases, floors), other.size == floors.size
+  require every at, floor in floors { floor <= other[at] }
+  require not @closes_on_a_lead(floors, biases)
+  claim @keeps_leads(biases, other)
 }
 
 // Returns a bias for each contender.
@@ -268,11 +379,9 @@ pub fn Problem.solve(self) -> List<Bias> {
     if @is_solution(other) { @is_solution(result) }
   }
 
-  // They also leave the full room, unless a bias is stuck or has reached the top of its range.
+  // They also leave the full room, unless a bias has reached the top of its range.
   claim every other: List<Bias> {
-    if @is_solution(other) and @is_none_stuck() and not @is_any_at_the_top(result) {
-      @has_full_room(result)
-    }
+    if @is_solution(other) and not @is_any_at_the_top(result) { @has_full_room(result) }
   }
 
   // A pair is only given up if no biases could add it to those that are secured. So a hopeless pair
@@ -282,7 +391,7 @@ pub fn Problem.solve(self) -> List<Bias> {
   }
 
   // A process is only short of room if it can't go higher without giving up a secured pair, or
-  // closing on a stuck one that narrowly leads.
+  // closing on one that narrowly leads.
   claim every other: List<Bias> {
     if @is_as_good(other, result) and @spares_narrow_leads(other, result) {
       every first, bias in result {
@@ -295,54 +404,26 @@ pub fn Problem.solve(self) -> List<Bias> {
     }
   }
 
-  // Room never costs a stuck process its lead, however narrow.
+  // Room never costs a process its lead, however narrow.
   claim every other: List<Bias> {
-    if @is_as_good(other, result) {
-      every first in 0..result.size {
-        every later in 0..first {
-          if @is_stuck_ahead(other, first, later) { @is_stuck_ahead(result, first, later) }
-        }
-      }
-    }
+    if @is_as_good(other, result) { @keeps_leads(result, other) }
   }
 
   floors = @floors()
-  ceilings = @ceilings(floors)
-  var biases = List<Bias>()
-  for first, contender in @contenders {
-    invariant biases.size == first
-    invariant every at, bias in biases { bias <= ceilings[at] }
-
-    invariant every at, bias in biases {
-      every later in 0..at {
-        if bias < ceilings[at] and @is_secured(floors, at, later) {
-          bias >= biases[later] + @roomy_lead(at, later)
-        }
-      }
+  var reached = copy floors
+  var ceilings = @ceilings(floors, reached)
+  var biases = @with_room(floors, ceilings)
+  while @closes_on_a_lead(floors, biases) {
+    invariant reached.size == floors.size and ceilings == @ceilings(floors, reached)
+    invariant biases.size == floors.size
+    invariant @fills(biases, floors, ceilings) and @is_called_for(biases, floors)
+    invariant every at, bias in reached {
+      bias == floors[at] or (bias <= @contenders[at].highest() and @secures_any(floors, at))
     }
 
-    // The ceilings leave each pair that the floors secure possible, so adding room costs none.
-    invariant every at, bias in biases {
-      bias >= @contenders[at].lowest() and every later in 0..at {
-        if @is_secured(floors, at, later) { bias >= biases[later] + @bare_lead(at, later) }
-      }
-    }
-
-    // Each raise is for a pair that the floors secure, which a hopeless pair isn't.
-    invariant every at, bias in biases {
-      bias == @contenders[at].lowest() or any later in 0..at {
-        @is_secured(floors, at, later) and bias <= biases[later] + @roomy_lead(at, later) + slack
-      }
-    }
-
-    var wanted: Int = contender.lowest()
-    for later in 0..first {
-      if @is_secured(floors, first, later) {
-        wanted = max(wanted, biases[later] + @roomy_lead(first, later))
-      }
-    }
-
-    biases.push(min(contender.steadied(wanted), ceilings[first]))
+    reached = List.filled_by(floors.size, at => max(reached[at], biases[at]))
+    ceilings = @ceilings(floors, reached)
+    biases = @with_room(floors, ceilings)
   }
 
   // Whatever is as good as these biases lies between the floors and the ceilings.
@@ -359,8 +440,31 @@ pub fn Problem.solve(self) -> List<Bias> {
     @stays_above_floors(floors, other, floors.size)
   }
 
+  prove every at, floor in floors { floor <= biases[at] }
+  prove @is_as_good(floors, biases)
+  prove every later in 0..floors.size {
+    every first in later + 1..floors.size {
+      if @is_narrow_lead(floors, first, reached[first], later) {
+        biases[later] == floors[later]
+          and (@is_narrow_lead(biases, first, biases[first], later)
+            or (@secures_any(biases, first)
+              and @is_narrow_lead(biases, first, @contenders[first].highest(), later)))
+      }
+    }
+  }
+
+  prove every other: List<Bias> {
+    if @spares_narrow_leads(other, biases) { @holds_back(other, floors, reached) }
+  }
+
+  prove every other: List<Bias> {
+    if @is_as_good(other, floors) { @keeps_leads(biases, other) }
+  } by {
+    @loses_no_lead(floors, biases, other)
+  }
+
   prove every at in 0..biases.size {
-    if @is_none_stuck() and biases[at] >= ceilings[at] { @is_any_at_the_top(biases) }
+    if @is_solution(floors) and biases[at] >= ceilings[at] { @is_any_at_the_top(biases) }
   } by {
     @reaches_the_top(floors, ceilings, biases, at)
   }

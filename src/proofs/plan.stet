@@ -25,9 +25,16 @@ proof fn compare_as_the_solver_does(
 ) {
   require describes(problem, wishes, plan), describes(problem, wishes, other)
   require every at, target in plan { other[at].process == target.process }
+  require every target in plan { is_allowed(wishes, target) }
   claim is_as_good(wishes, problem.memory, other, plan)
     == problem.is_as_good(biases_of(other), biases_of(plan))
   claim if spares_narrow_leads(wishes, problem.memory, other, plan) {
     problem.spares_narrow_leads(biases_of(other), biases_of(plan))
+  }
+
+  prove every a, first in plan {
+    if problem.secures_any(biases_of(plan), a) {
+      any rival in plan { is_secured(wishes, problem.memory, first, rival) }
+    }
   }
 }
