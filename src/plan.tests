@@ -216,3 +216,49 @@ test "a narrow lead gives way to a more precious pair, and one that nobody has c
     expect Kernel.bias(media) == 53 and Kernel.bias(indexer) == 0
   }
 }
+
+fn indexer_at_most(cap: Int) -> Text {
+  "indexer before media before controller\nindexer at most {cap}"
+}
+
+test "the reason gives the least cap that would do, and doesn't blame one that's high enough" {
+  media = spawn_media()
+  indexer = Kernel.spawn("indexer", 50)
+  reason = "to pass a size of 100.0 MiB and a bias of 103, "
+    + "indexer[103] would need a bias of 156, and the most is 150\n"
+  expect check(indexer_at_most(150), is_well: false).contains(reason)
+  expect apply(indexer_at_most(150), is_well: false).contains(reason)
+  expect Kernel.bias(indexer) == 0 and Kernel.bias(media) == 153
+
+  expect check(indexer_at_most(156), is_well: false) == """
+    GROUP       PROCESS               SIZE  SCORE  START  BIAS  PLANNED
+    media       media[102]       100.0 MiB    835      0   153      103
+    controller  controller[101]  200.0 MiB    800      0     0        0
+    indexer     indexer[103]      50.0 MiB    700      0     0      156
+
+    UNMET  indexer before media: indexer[103] scores 700 and media[102] scores 835; the biases aren't yet as planned
+    met    media before controller: scores 835 > 800; controller has room to grow by 53.0 MiB
+
+    """
+
+  _ = apply(indexer_at_most(156))
+  expect Kernel.bias(indexer) == 156 and Kernel.bias(media) == 103
+}
+
+test "the top of 1000 is only blamed if it's too low without room" {
+  _ = Kernel.spawn("controller", 200, 800)
+  _ = Kernel.spawn("media", 100)
+  text = "indexer before media before controller"
+  expect apply(text).starts_with("set    media[102] from 0 to 953\n")
+  indexer = Kernel.spawn("indexer", 50)
+  expect check(text, is_well: false).contains("; the biases aren't yet as planned\n")
+  Kernel.resize(indexer, 5)
+  expect check(text, is_well: false).contains("903, indexer[103] would need a bias of 1001, and")
+}
+
+test "a cap isn't blamed if the process starts high enough above it" {
+  _ = spawn_media()
+  _ = apply("media before controller")
+  _ = Kernel.spawn("indexer", 50, 160)
+  expect check(indexer_at_most(0), is_well: false).contains("; the biases aren't yet as planned\n")
+}
