@@ -262,3 +262,51 @@ test "a cap isn't blamed if the process starts high enough above it" {
   _ = Kernel.spawn("indexer", 50, 160)
   expect check(indexer_at_most(0), is_well: false).contains("; the biases aren't yet as planned\n")
 }
+
+type Mib = Int where 0 <= it <= 200
+type Start = Int where -100 <= it <= 900
+type DrawnCap = Int where 0 <= it <= 1000
+type Drawn { mib: Mib, start: Start, cap: DrawnCap, is_late: Bool }
+
+// The cap that the verdict on `indexer before media` asks for, if it blames one.
+fn cap_asked_for(said: Str) -> Int? {
+  (_, some(rest)) = said.cut_text("UNMET  indexer before media") else return none
+  (_, some(number)) = rest.cut('\n').0.cut_text("would need a bias of ") else return none
+  number.cut(',').0.to_int()
+}
+
+test "whatever the chain, a reason asks for a cap just when it takes one, and for the least" (
+  drawn: [Drawn; 3],
+  is_applied: Bool,
+) {
+  names = ["controller", "media", "indexer"]
+  chain = "indexer before media before controller\nmedia at most {drawn[1].cap}\nindexer at most"
+  wishes = rules.parse("{chain} {drawn[2].cap}")
+  for is_late in [false, true] {
+    for at, each in drawn {
+      if each.is_late == is_late { _ = Kernel.spawn(names[at], each.mib, each.start, 101 + at) }
+    }
+
+    if not is_late { _ = commands.apply(wishes, "state") }
+  }
+
+  Stdout.out = []
+  _ = if is_applied { commands.apply(wishes, "state") } else { commands.check(wishes, "state") }
+  said = Stdout.out.utf8_lossy()
+  if not said.contains("UNMET  indexer before media") { return }
+
+  // It tries each cap for real. A reason that blames none says that the present one will do.
+  asked = cap_asked_for(said)
+  expect is_secured_by("{chain} {drawn[2].cap}") == (asked is none)
+  if asked is some(cap) {
+    expect not is_secured_by("{chain} {min(cap - 1, 1000)}")
+    expect cap > 1000 or is_secured_by("{chain} {cap}")
+  }
+}
+
+// Whether applying these rules puts the indexer clearly ahead of media.
+fn is_secured_by(text: Str) -> Bool {
+  _ = commands.apply(rules.parse(text), "state")
+  (media, indexer) = (Kernel.running()[102], Kernel.running()[103])
+  indexer.mib + indexer.bias >= media.mib + media.bias + 3
+}
