@@ -15,11 +15,13 @@ None.
 9. No process is ever raised above the cap of the name that it counts as.
 10. A name with no cap gets the same biases and report as one with a cap of 1000.
 11. Room never costs a process its lead, however narrow.
+12. A reason never asks for a higher cap than its pair needs.
 
 ## Other rules
 - Preferences chain. With `a before b before c` and no b running, a still goes before c, and that's reported as implied.
 - A tie in the scores isn't an order, so it's unmet.
-- The top of a process's range is its name's cap, or 1000 if it has none. A pair that even that bias can't put in order, by 0.3% of the memory, raises nobody, and holds back nobody's room unless the first is narrowly ahead. If its preference is then unmet, the reason gives the top. Of two pairs in a chain that can't both be secured, the more precious one is.
+- The top of a process's range is its name's cap, or 1000 if it has none. A pair that even that bias can't put in order, by 0.3% of the memory, raises nobody, and holds back nobody's room unless the first is narrowly ahead. Of two pairs in a chain that can't both be secured, the more precious one is.
+- An unmet preference's reason is about its closest pair, by today's scores. It blames the top exactly when that's too low to secure the pair, with refused biases left as they are, unless either process is exempt or was refused. A start that's high enough makes up for a low cap.
 - A new or lower cap takes effect in the next round, even on a process that's over it by just 1. If that write is refused, the bias is stuck like any other.
 - Room is planned and reported as if the process that goes first had lost its mapped file pages, and the later one had kept its own. Shared memory and swap count. The report never gives less than 0. Verdicts and SIZE go by the whole size.
 - It's pairs of processes that are secured, so a preference with one hopeless pair can still raise a process, or cost another preference, for its other pairs.

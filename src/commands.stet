@@ -91,7 +91,7 @@ pub fn check(wishes: Rules, folder: Path) -> Bool {
   saved = ledger.load(folder)
   survey = keeper.measure(wishes, saved)
   Console.print(report.victim_table(wishes, plan.targets(wishes, survey, saved, [])))
-  print_findings(wishes, Round { changes: [], survey })
+  print_findings(wishes, Round { changes: [], survey, saved })
 }
 
 pub fn apply(wishes: Rules, folder: Path) -> Bool {

@@ -19,8 +19,8 @@ pub data Change {
   made_at: Instant? = none,
 }
 
-// The survey is from after the changes.
-pub data Round { changes: List<Change>, survey: Survey }
+// The survey is from after the changes, and the ledger gives the starts of its processes.
+pub data Round { changes: List<Change>, survey: Survey, saved: Ledger }
 
 // Planning around a refusal can move a bias twice, or there and back, which is no news.
 pub fn Round.net_changes(self) -> List<Change> {
@@ -308,17 +308,17 @@ fn attempt(wishes: Rules, folder: Path, movable: read Set<ProcessId>?) -> Round 
   writes = plan.writes(targets)
 
   // An earlier attempt has saved the starts, so a failing disk needn't cost the round its report.
-  if writes.is_empty() and movable is not none { return Round { changes: [], survey } }
+  if writes.is_empty() and movable is not none { return Round { changes: [], survey, saved } }
 
   pending = remember(targets, survey, saved, folder)
-  if writes.is_empty() { return Round { changes: [], survey } }
+  if writes.is_empty() { return Round { changes: [], survey, saved } }
 
   // Even a write that's dropped as stale shows that the first survey is out of date.
   changes = write_biases(writes)
   written = dated(pending, changes)
   latest = measure(wishes, written)
   if changes.all(change => change.is_answered) { settle(latest, written, folder) }
-  Round { changes, survey: latest }
+  Round { changes, survey: latest, saved: written }
 }
 
 // The caller has to hold the lock on `folder`, where the ledger is.
@@ -353,5 +353,5 @@ pub fn enforce(wishes: Rules, folder: Path) -> Round {
     changes.extend(latest.changes)
   }
 
-  Round { changes, survey: latest.survey }
+  Round { ..latest, changes }
 }

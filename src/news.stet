@@ -7,7 +7,16 @@ import ./rules { Preference, Rules }
 import ./verdicts { Verdict }
 
 // A verdict without its numbers, which change all the time.
-type Gist = met | short_of_room | idle | exempt | refused | out_of_range | too_low | unconfirmed
+type Gist =
+  | met
+  | short_of_room
+  | idle
+  | exempt
+  | refused
+  | out_of_range
+  | unplanned
+  | too_low
+  | unconfirmed
 
 fn gist(verdict: Verdict) -> Gist {
   // So a watch can't stay silent when a preference stops being met.
@@ -20,7 +29,8 @@ fn gist(verdict: Verdict) -> Gist {
     :idle(_) => :idle
     :unmet(_, :exempt) => :exempt
     :unmet(_, :refused(_, _)) => :refused
-    :unmet(_, :out_of_range(_, _)) => :out_of_range
+    :unmet(_, :out_of_range(_, _, _)) => :out_of_range
+    :unmet(_, :unplanned) => :unplanned
     :unmet(_, :too_low(_)) => :too_low
     :unmet(_, :unconfirmed) => :unconfirmed
   }

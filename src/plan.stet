@@ -125,6 +125,45 @@ fn cap_for(wishes: Rules, process: Process) -> Bias {
   wishes.groups[group].cap
 }
 
+fn in_order(survey: Survey) -> List<Process> {
+  survey.processes.sorted_by(process => process.group() else 0)
+}
+
+fn problem_for(
+  processes: [Process],
+  wishes: Rules,
+  survey: Survey,
+  saved: Ledger,
+  stuck: [ProcessId],
+) -> Problem {
+  starts = saved.as_of(survey)
+  contenders = processes.map(process => Contender {
+    // An exempt process stays exempt, and every other is ahead of it already.
+    group: if process.is_exempt() { none } else { process.group() },
+    size: process.size,
+    evicted: process.evicted_size(),
+    grown: grown_size(wishes, survey.memory, process),
+    start: starts.start_of(process.id, process.bias),
+    current: process.bias,
+    cap: cap_for(wishes, process),
+    is_stuck: stuck.has(process.id),
+  })
+
+  Problem { memory: survey.memory, order: wishes.order(), contenders }
+}
+
+// The bias that each process would be planned if none were given any room.
+pub fn without_room(
+  wishes: Rules,
+  survey: Survey,
+  saved: Ledger,
+  stuck: [ProcessId],
+) -> Map<ProcessId, Bias> {
+  processes = in_order(survey)
+  floors = problem_for(processes, wishes, survey, saved, stuck).floors()
+  Map.of_pairs(List.filled_by(floors.size, at => (processes[at].id, floors[at])))
+}
+
 // The targets run from the most precious group to the most disposable.
 pub fn targets(wishes: Rules, survey: Survey, saved: Ledger, stuck: [ProcessId]) -> List<Target> {
   claim is_permutation(result.map(target => target.process), survey.processes)
@@ -192,28 +231,15 @@ pub fn targets(wishes: Rules, survey: Survey, saved: Ledger, stuck: [ProcessId])
     }
   }
 
-  starts = saved.as_of(survey)
-  processes = survey.processes.sorted_by(process => process.group() else 0)
-  contenders = processes.map(process => Contender {
-    // An exempt process stays exempt, and every other is ahead of it already.
-    group: if process.is_exempt() { none } else { process.group() },
-    size: process.size,
-    evicted: process.evicted_size(),
-    grown: grown_size(wishes, survey.memory, process),
-    start: starts.start_of(process.id, process.bias),
-    current: process.bias,
-    cap: cap_for(wishes, process),
-    is_stuck: stuck.has(process.id),
-  })
-
-  problem = Problem { memory: survey.memory, order: wishes.order(), contenders }
+  processes = in_order(survey)
+  problem = problem_for(processes, wishes, survey, saved, stuck)
   biases = problem.solve()
   planned = List.filled_by(processes.size, at => {
     Target {
       process: processes[at],
-      start: contenders[at].start,
+      start: problem.contenders[at].start,
       wanted: biases[at],
-      is_stuck: contenders[at].is_stuck,
+      is_stuck: problem.contenders[at].is_stuck,
     }
   })
 

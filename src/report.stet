@@ -28,9 +28,10 @@ fn obstacle_text(closest: Closest, obstacle: Obstacle) -> Text {
   match obstacle {
     :exempt => "the kernel never kills {label(first)}, which is left that way"
     :refused(process, why) => "the bias of {label(process)} couldn't be set: {why}"
-    :out_of_range(needed, cap) =>
-      "to pass a size of {size_text(later.size)} and a bias of {later.bias}, "
+    :out_of_range(needed, cap, to_pass) =>
+      "to pass a size of {size_text(later.size)} and a bias of {to_pass}, "
         + "{label(first)} would need a bias of {needed}, and the most is {cap}"
+    :unplanned => "the biases aren't yet as planned"
     :too_low(needed) => "{label(first)} has a bias of {first.bias}, and needs at least {needed}"
     :unconfirmed => "their sizes and biases should give the order, but the scores don't show it"
   }

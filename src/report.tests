@@ -1,6 +1,7 @@
 // These test the verdicts too, by the words that the owner sees.
 import ./badness { Bias, Memory }
 import ./keeper { Round }
+import ./ledger { Ledger }
 
 fn process(name: Str, mib: Int, bias: Bias, score: Int, pid: Int = 7) -> Process {
   matched = copy name.bytes.map(letter => Size(Int('c') - Int(letter)))
@@ -25,7 +26,7 @@ fn said(processes: [Process], changes: [Change] = [], growths: Str = "") -> List
     processes,
   }
 
-  found = verdicts.findings(wishes, Round { survey, changes })
+  found = verdicts.findings(wishes, Round { survey, changes, saved: Ledger("") })
   found.map(finding => copy finding_line(wishes, survey, finding).trim_end())
 }
 

@@ -174,7 +174,7 @@ proof fn Problem.stays_above_floors(self, floors: [Bias], other: [Bias], count: 
   if count > 0 { @stays_above_floors(floors, other, count - 1) }
 }
 
-fn Problem.floors(self) -> List<Bias> {
+pub fn Problem.floors(self) -> List<Bias> {
   claim result.size == @contenders.size
   claim every at, floor in result {
     @contenders[at].lowest() <= floor <= @contenders[at].highest()

@@ -1,6 +1,7 @@
 // Judges each preference by the kernel's scores. Sizes and biases only serve to explain a verdict.
+import ./badness { Bias }
 import ./keeper { Round }
-import ./kernel { Process, Survey }
+import ./kernel { Process, ProcessId, Survey }
 import ./plan
 import ./rules { Cap, Preference, Rules }
 
@@ -15,9 +16,10 @@ pub type Room = unlimited | enough(Int) | short(Int)
 pub type Obstacle =
   | exempt                  // The kernel never kills the first process.
   | refused(Process, Text)  // This one's bias couldn't be written.
-  | out_of_range(needed: Int, cap: Cap)
+  | out_of_range(needed: Int, cap: Cap, to_pass: Bias)
+  | unplanned  // The later process's bias is out of reach, but it's planned to come down.
   | too_low(needed: Int)  // The biases haven't been applied, or sizes have changed since.
-  | unconfirmed           // The scores disagree with the sizes and biases.
+  | unconfirmed  // The scores disagree with the sizes and biases.
 
 pub type Verdict =
   | met(Closest, Room)
@@ -64,7 +66,8 @@ fn room(wishes: Rules, survey: Survey, firsts: [Process], laters: [Process]) -> 
   if is_enough { :enough(kib) } else { :short(kib) }
 }
 
-fn obstacle(round: Round, closest: Closest, cap: Cap) -> Obstacle {
+// `bare` has the biases that are planned without room.
+fn obstacle(round: Round, closest: Closest, cap: Cap, bare: Map<ProcessId, Bias>) -> Obstacle {
   Closest { first, later } = closest
   if first.is_exempt() { return :exempt }
   for change in round.changes {
@@ -73,12 +76,24 @@ fn obstacle(round: Round, closest: Closest, cap: Cap) -> Obstacle {
     }
   }
 
-  needed = later.bias + round.survey.memory.lead_needed(first.size, later.size)
-  if later.is_exempt() or needed <= first.bias { return :unconfirmed }
-  if needed > cap { :out_of_range(needed, cap) } else { :too_low(needed) }
+  if later.is_exempt() { return :unconfirmed }
+
+  // The plan gives up room before a pair, so it secures this one unless the cap is too low.
+  lead = round.survey.memory.lead_needed(first.size, later.size)
+  to_pass = bare[later.id]
+  if bare[first.id] < to_pass + lead { return :out_of_range(to_pass + lead, cap, to_pass) }
+
+  needed = later.bias + lead
+  if needed <= first.bias { return :unconfirmed }
+  if needed > cap { :unplanned } else { :too_low(needed) }
 }
 
-fn judge(wishes: Rules, round: Round, preference: Preference) -> Verdict {
+fn judge(
+  wishes: Rules,
+  round: Round,
+  preference: Preference,
+  bare: Map<ProcessId, Bias>,
+) -> Verdict {
   claim (result is :met(_, _)) == is_confirmed(round.survey, preference)
   claim (result is :idle(_)) == is_idle(round.survey, preference)
 
@@ -90,7 +105,7 @@ fn judge(wishes: Rules, round: Round, preference: Preference) -> Verdict {
   if first.score > later.score {
     :met(closest, room(wishes, round.survey, firsts, laters))
   } else {
-    :unmet(closest, obstacle(round, closest, wishes.groups[preference.first].cap))
+    :unmet(closest, obstacle(round, closest, wishes.groups[preference.first].cap, bare))
   }
 }
 
@@ -111,9 +126,12 @@ pub fn findings(wishes: Rules, round: Round) -> List<Finding> {
   is_running =
     List.filled_by(wishes.groups.size, group => not members(round.survey, group).is_empty())
   preferences = wishes.preferences + wishes.implied(is_running)
+  refused = round.changes.filter(change => change.refusal is not none)
+  bare =
+    plan.without_room(wishes, round.survey, round.saved, refused.map(change => change.process.id))
   List.filled_by(preferences.size, at => Finding {
     preference: preferences[at],
     is_implied: at >= wishes.preferences.size,
-    verdict: judge(wishes, round, preferences[at]),
+    verdict: judge(wishes, round, preferences[at], bare),
   })
 }
