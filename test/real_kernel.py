@@ -2,7 +2,9 @@
 """Runs the built program on child processes of this script, and checks the kernel's own files."""
 import os
 import re
+import resource
 import shutil
+import signal
 import subprocess
 import sys
 import time
@@ -117,6 +119,12 @@ class RealKernel(unittest.TestCase):
         choom.chmod(0o755)
         return {**os.environ, "PATH": f"{choom.parent}:{os.environ['PATH']}"}
 
+    def start_watch(self, **streams):
+        watch = subprocess.Popen([*self.program, "watch", self.rules, "--interval", "50ms"], **streams)
+        self.addCleanup(watch.communicate)
+        self.addCleanup(watch.kill)
+        return watch
+
     def eventually(self, condition):
         deadline = time.monotonic() + 30
         while not condition():
@@ -124,9 +132,7 @@ class RealKernel(unittest.TestCase):
             time.sleep(0.02)
 
     def test_watch_follows_sizes_and_survives_a_kill(self):
-        watch = subprocess.Popen([*self.program, "watch", self.rules, "--interval", "50ms"], stdout=subprocess.PIPE)
-        self.addCleanup(watch.communicate)
-        self.addCleanup(watch.kill)
+        watch = self.start_watch(stdout=subprocess.PIPE)
         self.assertTrue(watch.stdout.readline().startswith(b"set "))
         self.assertIn("another oomorder", self.run_tool(2, "restore"))
 
@@ -143,6 +149,30 @@ class RealKernel(unittest.TestCase):
         watch.kill()
         self.run_tool(0, "restore")
         self.assertEqual(self.indexer.bias(), START)
+
+    def test_a_watch_says_that_output_was_lost_and_reports_afresh(self):
+        self.rules.write_text(f"{INDEXER} before {CONTROLLER}\n")
+        log, errors = self.rules.with_name("log"), self.rules.with_name("errors")
+        log.write_text("\n" * 10_000)  # So a limit on the size of files stops only the log.
+        with log.open("a") as output, errors.open("w") as error_output:
+            watch = self.start_watch(stdout=output, stderr=error_output)
+        self.eventually(lambda: "met " in log.read_text())
+
+        limits = resource.prlimit(watch.pid, resource.RLIMIT_FSIZE)
+        resource.prlimit(watch.pid, resource.RLIMIT_FSIZE, (log.stat().st_size + 2, limits[1]))
+        self.controller.set_bias(1000)
+        self.eventually(lambda: self.indexer.bias() == START and "output was lost" in errors.read_text())
+        time.sleep(0.3)
+        resource.prlimit(watch.pid, resource.RLIMIT_FSIZE, limits)
+        self.eventually(lambda: log.read_text().splitlines()[-1].startswith("UNMET "))
+        self.assertEqual(len(errors.read_text().splitlines()), 1)
+
+    def test_a_closed_pipe_ends_a_watch_quietly(self):
+        reader, writer = os.pipe()
+        os.close(reader)
+        watch = self.start_watch(stdout=writer, stderr=subprocess.PIPE)
+        os.close(writer)
+        self.assertEqual((watch.communicate(timeout=30)[1], watch.returncode), (b"", -signal.SIGPIPE))
 
     def test_check_apply_and_restore(self):
         media = self.spawn(MEDIA, 50)
