@@ -135,11 +135,35 @@ pub fn restore(folder: Path) -> Bool {
   }
 }
 
+// What a watch has printed, and whether its last write was lost.
+type Output { told: News = News(), is_lost: Bool = false }
+
+// Stdout.write won't do here, since it drops all that follows a failure, and doesn't say so.
+fn Output.print_news(edit self, wishes: Rules, round: Round) {
+  news = @told.tell(wishes, round)
+  if news.is_empty() { return }
+
+  // A write that failed may have left part of a line.
+  io.write_stdout(if @is_lost { "\n{news}" } else { news }) catch e {
+    if e.reason is :closed {
+      // This ends the program by SIGPIPE, as a closed pipe does in the other commands.
+      Stdout.write(news)
+      _ = Stdout.flush()
+    }
+
+    if not @is_lost { Log.line("oomorder: output was lost: {e.reason}") }
+    self = Output { is_lost: true }
+    return
+  }
+
+  @is_lost = false
+}
+
 // Runs until it's stopped, and leaves the biases in place then. Only the first round can fail it,
 // since later ones are likeliest to fail when memory is short, which is when they're needed.
 pub fn watch(wishes: Rules, folder: Path, interval: Duration) {
-  var held = lock(folder), told = News(), last_failure: Text? = none
-  Stdout.write(told.tell(wishes, keeper.enforce(wishes, folder)))
+  var held = lock(folder), output = Output {}, last_failure: Text? = none
+  output.print_news(wishes, keeper.enforce(wishes, folder))
   while tasks.sleep(interval) is :woke {
     round = {
       renew_lock(edit held, folder)
@@ -147,11 +171,11 @@ pub fn watch(wishes: Rules, folder: Path, interval: Duration) {
     } catch e {
       if last_failure != "{e}" { Log.line("oomorder: the order is unconfirmed for now: {e}") }
       last_failure = "{e}"
-      told = News()
+      output.told = News()
       continue
     }
 
     last_failure = none
-    Stdout.write(told.tell(wishes, round))
+    output.print_news(wishes, round)
   }
 }

@@ -1,5 +1,6 @@
 // These test what a watch prints while its log comes and goes.
 import clock
+import sim
 import system { FakeDisk, FakeLog }
 import tasks
 import ./commands
@@ -48,6 +49,7 @@ test "whenever its log fails, a watch guards on, says so once, and then gives th
   first: Spell,
   later: List<Spell>,
 ) {
+  sim.set_max_delay(0ms)
   _ = Kernel.spawn("controller", 100)
   indexer = Kernel.spawn("indexer", 10)
   _ = Kernel.spawn("dockerd", 60, -500)
@@ -56,11 +58,12 @@ test "whenever its log fails, a watch guards on, says so once, and then gives th
   tasks.cancel_when(
     () => commands.watch(wishes, "state", 2s),
     () => {
+      _ = tasks.sleep(1s)  // So each spell begins between two rounds.
       var told: Bool? = none, is_behind = false, losses = 0
       for spell in [first] + later {
         spell.begin()
         since = if told is none and not is_behind { 0 } else { Stdout.out.size }
-        _ = tasks.sleep(5s)
+        _ = tasks.sleep(4s)
         expect Kernel.bias(indexer) == if spell.is_hopeless { 0 } else { 118 }
 
         has_news = is_behind or told != spell.is_hopeless
@@ -71,17 +74,10 @@ test "whenever its log fails, a watch guards on, says so once, and then gives th
           text = Stdout.out[since..].utf8_lossy()
           words = text.lines().map(line => line.cut(' ').0).filter(word => word != "set").join(" ")
           verdict = if spell.is_hopeless { "UNMET" } else { "met" }
-          expect words
-            == if is_behind {
-              " {verdict} idle note"  // It begins with the end of a line.
-            } else if told is none {
-              "{verdict} idle note"
-            } else if has_news {
-              verdict
-            } else {
-              ""
-            }
-
+          line_break = if is_behind { " " } else { "" }
+          is_afresh = is_behind or told is none
+          change = if has_news { verdict } else { "" }
+          expect words == if is_afresh { "{line_break}{verdict} idle note" } else { change }
           (told, is_behind) = (spell.is_hopeless, false)
         }
 
