@@ -174,6 +174,13 @@ class RealKernel(unittest.TestCase):
         os.close(writer)
         self.assertEqual((watch.communicate(timeout=30)[1], watch.returncode), (b"", -signal.SIGPIPE))
 
+    def test_check_does_not_take_a_running_watch_for_the_controller(self):
+        self.rules = self.rules.with_name(f"{MEDIA}.rules")
+        self.rules.write_text(f"{INDEXER} before controller\ncontroller = command *{MEDIA}*\n")
+        watch = self.start_watch(stdout=subprocess.PIPE)
+        self.assertTrue(watch.stdout.readline().startswith(b"idle "))
+        self.assertIn("no process matches controller", self.run_tool(0, "check", self.rules))
+
     def test_check_apply_and_restore(self):
         media = self.spawn(MEDIA, 50)
         self.indexer.set_bias(START + 1)
