@@ -119,8 +119,8 @@ class RealKernel(unittest.TestCase):
         choom.chmod(0o755)
         return {**os.environ, "PATH": f"{choom.parent}:{os.environ['PATH']}"}
 
-    def start_watch(self, **streams):
-        watch = subprocess.Popen([*self.program, "watch", self.rules, "--interval", "50ms"], **streams)
+    def start_watch(self, rules=None, **streams):
+        watch = subprocess.Popen([*self.program, "watch", rules or self.rules, "--interval", "50ms"], **streams)
         self.addCleanup(watch.communicate)
         self.addCleanup(watch.kill)
         return watch
@@ -180,6 +180,31 @@ class RealKernel(unittest.TestCase):
         watch = self.start_watch(stdout=subprocess.PIPE)
         self.assertTrue(watch.stdout.readline().startswith(b"idle "))
         self.assertIn("no process matches controller", self.run_tool(0, "check", self.rules))
+
+    def test_no_running_oomorder_matches_a_command_pattern_or_is_one_of_the_others(self):
+        program, folder = Path(self.program[0]).resolve(), self.rules.parent
+        idle = folder / "idle"
+        idle.write_text(f"{MEDIA} before {HELPER}\n")
+        pids = []
+        for at, (name, install) in enumerate(
+            [(program.name, os.symlink), ("guard", os.symlink), (program.name, shutil.copy), ("oomorder", shutil.copy)]
+        ):
+            (folder / str(at)).mkdir()
+            installed = folder / str(at) / name
+            install(program, installed)
+            self.program = [installed, "--state", folder / str(at) / "state"]
+            watch = self.start_watch(idle, stdout=subprocess.PIPE)
+            watch.stdout.readline()
+            pids.append(watch.pid)
+            installed.unlink()  # As an upgrade does.
+
+        self.program[0] = program
+        lookalike = self.spawn("oomorder-ui", 1)
+        for first, lines in [("others", "others over 0M"), ("a", "a = command *")]:
+            self.rules.write_text(f"{first} before b\nb = command '* {CONTROLLER}'\n{lines}\n")  # This is only checked.
+            said = self.run_tool(1, "check", self.rules)
+            self.assertIn(f"[{lookalike.pid}]", said)
+            self.assertEqual([pid for pid in pids if f"[{pid}]" in said], [])
 
     def test_check_apply_and_restore(self):
         media = self.spawn(MEDIA, 50)
