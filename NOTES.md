@@ -47,6 +47,6 @@ None.
 - When nobody counts as one of the `others`, the reason for `idle` is "no process matches others", even if its patterns match a process. If the first name in the preference isn't running either, that's the reason given.
 - The note about a protected process goes by the whole floor, and never by half. `check` and `apply` always print it, and `watch` does when there comes to be such a process after a round with none, or after a failed round, but not when another becomes the largest. It doesn't affect the exit code.
 - A plan goes by who counted as `others` before its writes. So if one under the floor drops out by going back to its start, a process that was raised to lead it comes down in the next round.
-- Kernel threads and zombies match nothing, and a `command` pattern never matches the running oomorder itself.
+- Kernel threads and zombies match nothing. A running oomorder can still match a `name` or a `unit` pattern.
 - `watch` reads the rules once. It prints changes of bias and of verdict, retries refused writes quietly, and carries on after any failed round but the first. If its state folder is removed, it makes and locks a new one as soon as it can, and says so.
 - `watch` waits for its output, and a closed pipe ends it. If a write fails in any other way, it carries on, and says "output was lost" on standard error, once until a write works again. Each round then tries to print a line break and every verdict and note, so the log may get a blank line. Lost `set` lines stay lost.

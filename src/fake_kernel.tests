@@ -1,7 +1,7 @@
 // A kernel for tests, with 1,000 MiB of memory, so that a point of bias is worth 1 MiB.
 import sim
 import ./badness { Bias, Memory }
-import ./kernel { Instant, Kernel, Process, ProcessId, Survey, Surveyor }
+import ./kernel { Instant, Kernel, Process, ProcessId, Survey }
 import ./selectors { Identity, Selector, matching_groups }
 
 // `start` is the last bias that the tool didn't write, and `started` is the time since the boot.
@@ -30,7 +30,7 @@ pub shared type FakeKernel {
   tasks: Map<Int, Task> = Map(),
   boots: Int = 0,
   spawned: Int = 0,
-  surveyor: Surveyor = Surveyor { pid: 99, user: 0 },
+  own_user: Int = 0,
 }
 
 pub fn FakeKernel.new() -> FakeKernel { FakeKernel {} }
@@ -89,7 +89,7 @@ pub fn FakeKernel.set_user(edit self, pid: Int, user: Int) {
   if edit @tasks.get(pid) is some(task) { task.user = user }
 }
 
-pub fn FakeKernel.set_surveyor(edit self, surveyor: Surveyor) { @surveyor = surveyor }
+pub fn FakeKernel.run_as(edit self, user: Int) { @own_user = user }
 
 // Makes writes fail, as they do for another user's process.
 pub fn FakeKernel.lock(edit self, pid: Int) {
@@ -136,6 +136,7 @@ pub FakeKernel is Kernel {
       parent: task.parent,
       user: task.user,
       name: task.name,
+      is_oomorder: task.name.ends_with("oomorder"),
       matched: matching_groups(selectors, Identity { name: task.name }),
       size: task.mib * 1024,
       mapped: task.mapped * 1024,
@@ -152,7 +153,7 @@ pub FakeKernel is Kernel {
     :ok(Survey {
       boot: @boot(),
       at: @now(),
-      surveyor: @surveyor,
+      user: @own_user,
       memory: Memory { total: 1_024_000, step: 1024 },
       processes,
       ended,

@@ -19,9 +19,10 @@ pub data Process {
   parent: Int = 0,  // Its parent's pid. An orphan has that of whichever process adopted it.
   user: Int = 0,    // The effective one.
   name: Text,
-  matched: List<Size>,  // The groups that it matches, best first.
-  size: Kib,            // What the kernel counts against it: RAM, swap and page tables.
-  mapped: Kib = 0,      // The part of that which is pages of files.
+  is_oomorder: Bool = false,  // This run, or another.
+  matched: List<Size>,        // The groups that it matches, best first.
+  size: Kib,                  // What the kernel counts against it: RAM, swap and page tables.
+  mapped: Kib = 0,            // The part of that which is pages of files.
   bias: Bias,
   score: Int,  // The kernel's own /proc/PID/oom_score.
 } where mapped <= size
@@ -34,13 +35,10 @@ pub fn Process.evicted_size(self) -> Kib { @size - @mapped }
 // The machine's init is exempt whatever its bias. A container's pid 1 isn't, and has a score.
 pub fn Process.is_exempt(self) -> Bool { @bias == exempt_bias or (@id.pid == 1 and @score == 0) }
 
-// The running oomorder.
-pub data Surveyor { pid: Int, user: Int }
-
 pub data Survey {
   boot: Text,   // This is different each time the machine starts.
   at: Instant,  // This is just before the biases were read.
-  surveyor: Surveyor,
+  user: Int,    // The one that this program runs as.
   memory: Memory,
   processes: List<Process>,
   ended: List<ProcessId> = [],  // The tracked ones that are gone, and not just out of sight.

@@ -4,7 +4,7 @@ import exec
 import io
 import unix { Machine }
 import ./badness { Bias, Kib, Memory }
-import ./kernel { Instant, Kernel, Process, ProcessId, Survey, Surveyor }
+import ./kernel { Instant, Kernel, Process, ProcessId, Survey }
 import ./procfs
 import ./selectors { Identity, Kind, Selector, matching_groups, max_name_bytes }
 
@@ -124,15 +124,37 @@ fn identify(thread: Int, name: Str, selectors: [Selector]) -> Identity {
   identity
 }
 
-fn survey_one(pid: Int, stat: procfs.Stat, selectors: [Selector], is_followed: Bool) -> Process? {
+// A process's name, and that of its program's file if Linux shows it.
+fn program_names(thread: Int, name: Str) -> List<Text> {
+  match take Machine.process(thread) {
+    :ok(info) => [name, info.name]
+    :failed(_) => [name]
+  }
+}
+
+// The names by which a run of this program is known.
+fn oomorder_names(stats: Map<Int, procfs.Stat>) -> List<Text> {
+  pid = unix.Process.pid()
+  own = stats.get(pid) else return ["oomorder"]
+  program_names(pid, own.name) + ["oomorder"]
+}
+
+fn survey_one(
+  pid: Int,
+  stat: procfs.Stat,
+  selectors: [Selector],
+  own_names: [Text],
+  is_followed: Bool,
+) -> Process? {
   thread = try find_live_thread(pid)
   identity = identify(thread.id, stat.name, selectors)
+  var matched = matching_groups(selectors, identity)
+  if matched.is_empty() and not is_followed { return none }
 
-  // Our own command line names the rules file, which a pattern such as *indexer* might match.
-  matched = if pid == unix.Process.pid() {
-    matching_groups(selectors.filter(each => each.kind is not :command), identity)
-  } else {
-    matching_groups(selectors, identity)
+  // Its command line names the rules file, which a pattern such as *indexer* might match.
+  is_oomorder = program_names(thread.id, stat.name).any(name => own_names.has(name))
+  if is_oomorder {
+    matched = matching_groups(selectors.filter(each => each.kind is not :command), identity)
   }
 
   if matched.is_empty() and not is_followed { return none }
@@ -146,6 +168,7 @@ fn survey_one(pid: Int, stat: procfs.Stat, selectors: [Selector], is_followed: B
     parent: stat.parent,
     user: thread.user,
     name: stat.name,
+    is_oomorder,
     matched,
     size,
     mapped,
@@ -209,9 +232,10 @@ fn survey_all(selectors: [Selector], tracked: [ProcessId]) -> Survey {
   stats = read_stats()
   at = read_instant()
   followed = with_descendants(tracked, stats)
+  own_names = oomorder_names(stats)
   var processes = List<Process>()
   for pid, stat in stats {
-    found = survey_one(pid, stat, selectors, followed.has(pid)) catch e {
+    found = survey_one(pid, stat, selectors, own_names, followed.has(pid)) catch e {
       if is_out_of_sight(pid, e) { continue }
       fail e
     }
@@ -223,7 +247,7 @@ fn survey_all(selectors: [Selector], tracked: [ProcessId]) -> Survey {
   Survey {
     boot: read("/proc/sys/kernel/random/boot_id").trim(),
     at,
-    surveyor: Surveyor { pid: unix.Process.pid(), user: unix.Process.user() },
+    user: unix.Process.user(),
     memory: read_memory(),
     processes,
     ended: tracked.filter(id => not measured.has(id) and has_ended(id)),

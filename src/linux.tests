@@ -38,8 +38,8 @@ fn machine() -> FakeDisk {
 with Fs, Disk, FileInfo, FileControl = machine(),
   Exec, Scripts = FakeExec.new(),
   Net = FakeStreams.new(),
-  Machine = unix.FakeMachine.new(),
-  unix.Process = unix.FakeProcess.new()
+  unix.Process = unix.FakeProcess.new(),
+  Machine = unix.FakeMachine.new()
 
 fn pids(kind: Kind, pattern: Str, tracked: [ProcessId] = []) -> List<Int> {
   survey_all([Selector { group: 0, kind, pattern }], tracked).processes.map(each => each.id.pid)
@@ -58,7 +58,7 @@ test "a survey measures the machine and the processes that match" {
   expect survey_all([Selector { group: 3, kind: :name, pattern: "hass" }], []) == Survey {
     boot: "abc",
     at: Instant { tick: 250, last_pid: 150 },
-    surveyor: Surveyor { pid: 150, user: 1000 },
+    user: 1000,
     memory: Memory { total: 1_000_000, step: 1000 },
     processes: [hass()],
   }
@@ -153,6 +153,28 @@ test "whatever the command pattern, the tool is left out and nothing else is" {
   }
 
   expect pids(:name, "indexer") == [100] and pids(:unit, "indexer.service") == [100]
+}
+
+test "another oomorder is known by its name, or by its program's file" {
+  unix.Process.own_pid = 100
+  Machine.processes[100] = unix.ProcessInfo { name: "guard-2", parent: 1, memory: none }
+  (name, program, is_oomorder) = each(
+    ("oomorder", "", true),
+    ("indexer", "", true),
+    ("guard-2", "", true),
+    ("link", "oomorder", true),
+    ("link", "guard-2", true),
+    ("sudo", "sudo", false),
+    ("oomorder-ui", "", false),
+  )
+  Fs.write_file("/proc/30/stat", "30 ({name}) S {"0 ".repeat(18)}77 0\n")
+  if program != "" {
+    Machine.processes[30] = unix.ProcessInfo { name: program, parent: 1, memory: none }
+  }
+
+  expect pids(:command, "*").is_empty() == is_oomorder
+  named = survey_all([Selector { group: 0, kind: :name, pattern: name }], []).processes
+  expect named[0].is_oomorder == is_oomorder
 }
 
 test "a step of bias follows the machine's page size" {

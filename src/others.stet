@@ -1,6 +1,6 @@
 // Works out who counts as one of the `others`. Patterns can't settle that alone, since it also goes
 // by a process's size, its start and the other names that it matches.
-import ./kernel { Process, Survey, Surveyor }
+import ./kernel { Process, Survey }
 import ./ledger { Ledger }
 import ./rules { Others, Rules }
 
@@ -8,15 +8,15 @@ import ./rules { Others, Rules }
 type Standing = counted | left_out | outside
 
 // Whether only its size or its protection could keep this process out.
-fn is_candidate(others: Others, surveyor: Surveyor, process: Process) -> Bool {
+fn is_candidate(others: Others, user: Int, process: Process) -> Bool {
   process.group() == others.group
     and process.matched.all(group => group == others.group)
-    and process.id.pid != surveyor.pid
-    and (surveyor.user == 0 or process.user == surveyor.user)
+    and not process.is_oomorder
+    and (user == 0 or process.user == user)
 }
 
-fn standing(others: Others, surveyor: Surveyor, starts: Ledger, process: Process) -> Standing {
-  if not is_candidate(others, surveyor, process) { return :outside }
+fn standing(others: Others, user: Int, starts: Ledger, process: Process) -> Standing {
+  if not is_candidate(others, user, process) { return :outside }
   start = starts.start_of(process.id, process.bias)
   is_protected = start < 0 or process.is_exempt()
   if process.size > others.floor {
@@ -28,12 +28,12 @@ fn standing(others: Others, surveyor: Surveyor, starts: Ledger, process: Process
   if stays_in and not is_protected { :counted } else { :outside }
 }
 
-// Whether the process matches just `others`, isn't the tool, and is the tool's user's to raise.
+// Whether the process matches just `others`, isn't an oomorder, and is the tool's user's to raise.
 spec fn is_eligible(others: Others, survey: Survey, process: Process) -> Bool {
   process.matched.has(others.group)
     and (every group in process.matched { group == others.group })
-    and process.id.pid != survey.surveyor.pid
-    and if survey.surveyor.user != 0 { process.user == survey.surveyor.user }
+    and not process.is_oomorder
+    and if survey.user != 0 { process.user == survey.user }
 }
 
 pub spec fn is_protected(starts: Ledger, process: Process) -> Bool {
@@ -91,7 +91,7 @@ pub fn sort_out(wishes: Rules, survey: Survey, saved: Ledger) -> Survey {
   others = wishes.others else return survey
   starts = saved.as_of(survey)
   processes = survey.processes.map(process => {
-    if standing(others, survey.surveyor, starts, process) is :counted {
+    if standing(others, survey.user, starts, process) is :counted {
       process
     } else {
       Process { ..process, matched: process.matched.filter(group => group != others.group) }
@@ -100,6 +100,6 @@ pub fn sort_out(wishes: Rules, survey: Survey, saved: Ledger) -> Survey {
 
   // The survey is in order of pid, and the first wins a tie.
   left_out =
-    survey.processes.filter(each => standing(others, survey.surveyor, starts, each) is :left_out)
+    survey.processes.filter(each => standing(others, survey.user, starts, each) is :left_out)
   Survey { ..survey, processes, left_out: left_out.max_by(process => process.size) }
 }

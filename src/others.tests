@@ -181,7 +181,7 @@ test "the tool isn't one of the others, and only root's others run as any user" 
   pids = ["oomorder", "mine", "theirs", "roots"].map(name => Kernel.spawn(name, 60))
   for at, user in [1000, 1000, 1001, 0] { Kernel.set_user(pids[at], user) }
   (user, biases) = each((1000, [0, 68, 0, 0]), (0, [0, 68, 68, 68]))
-  Kernel.set_surveyor(Surveyor { pid: pids[0], user })
+  Kernel.run_as(user)
   _ = apply()
   expect pids.map(pid => Kernel.bias(pid) else -1) == biases
 }
@@ -224,7 +224,7 @@ test "a protected process isn't noted if anything else keeps it out" {
   _ = Kernel.spawn("d-roots", 60, -500)
   tool = Kernel.spawn("d-oomorder", 60, -500)
   for pid in [101, 102, 103, tool] { Kernel.set_user(pid, 1000) }
-  Kernel.set_surveyor(Surveyor { pid: tool, user: 1000 })
+  Kernel.run_as(1000)
   expect apply("others before controller\nothers = name d-*\nothers = name c*") == nobody_counts
 }
 

@@ -21,7 +21,7 @@ fn said(processes: [Process], changes: [Change] = [], growths: Str = "") -> List
   survey = Survey {
     boot: "",
     at: kernel.Instant { tick: 0, last_pid: 0 },
-    surveyor: kernel.Surveyor { pid: 99, user: 0 },
+    user: 0,
     memory: Memory { total: 1_024_000, step: 1024 },
     processes,
   }
