@@ -6,9 +6,11 @@ import ./selectors { Identity, Selector, matching_groups }
 
 // `start` is the last bias that the tool didn't write, and `started` is the time since the boot.
 // `mapped` is how many of its MiB are pages of files. A busy task's helpers have `helper_mib` each.
+// Tasks with the same `space` share their address space, and so their size and their bias.
 pub data Task {
   name: Text,
   started: Int,
+  space: Int,
   mib: Int,
   start: Bias,
   bias: Bias,
@@ -39,7 +41,7 @@ pub fn FakeKernel.new() -> FakeKernel { FakeKernel {} }
 pub fn FakeKernel.spawn(edit self, name: Str, mib: Int, bias: Bias = 0, pid: Int? = none) -> Int {
   @spawned += 1
   chosen = pid else (100 + @spawned)
-  @tasks[chosen] = Task { name, started: @spawned, mib, start: bias, bias }
+  @tasks[chosen] = Task { name, started: @spawned, space: @spawned, mib, start: bias, bias }
   chosen
 }
 
@@ -50,6 +52,21 @@ pub fn FakeKernel.fork(edit self, parent: Int, name: Str, mib: Int) -> Int {
   @tasks[child].start = start
   @tasks[child].parent = parent
   child
+}
+
+// Starts a child in its parent's address space.
+pub fn FakeKernel.share(edit self, parent: Int, name: Str) -> Int {
+  child = @fork(parent, name, 0)
+  Task { space, mib, mapped, .. } = @tasks[parent]
+  @tasks[child] = Task { ..@tasks[child], space, mib, mapped }
+  child
+}
+
+fn FakeKernel.edit_space(edit self, pid: Int, change: fn(edit Task)) {
+  space = @tasks.get(pid)?.space
+  for _, edit task in @tasks {
+    if task.space == space { change(edit task) }
+  }
 }
 
 // The same processes come back with the same pids and start times, and start from these biases.
@@ -70,19 +87,17 @@ pub fn FakeKernel.end(edit self, pid: Int) {
 }
 
 pub fn FakeKernel.resize(edit self, pid: Int, mib: Int) {
-  if edit @tasks.get(pid) is some(task) { task.mib = mib + task.mapped }
+  @edit_space(pid, (edit task) => { task.mib = mib + task.mapped })
 }
 
 // Sets how much a process has in mapped files, on top of its own memory.
 pub fn FakeKernel.map_files(edit self, pid: Int, mib: Int) {
-  if edit @tasks.get(pid) is some(task) {
-    (task.mib, task.mapped) = (task.mib - task.mapped + mib, mib)
-  }
+  @edit_space(pid, (edit task) => { (task.mib, task.mapped) = (task.mib - task.mapped + mib, mib) })
 }
 
 // Sets a bias as the owner or the process itself would.
 pub fn FakeKernel.set_by_hand(edit self, pid: Int, bias: Bias) {
-  if edit @tasks.get(pid) is some(task) { (task.start, task.bias) = (bias, bias) }
+  @edit_space(pid, (edit task) => { (task.start, task.bias) = (bias, bias) })
 }
 
 pub fn FakeKernel.set_user(edit self, pid: Int, user: Int) {
@@ -168,13 +183,13 @@ pub FakeKernel is Kernel {
       }
     }
 
-    edit task = @tasks.get(process.id.pid) else return :stale
+    task = @tasks.get(process.id.pid) else return :stale
     if task.started != process.id.started or task.bias != process.bias { return :stale }
     if sim.should_fail("stale") { return :stale }
     if task.is_locked or sim.should_fail("set_bias") { return :refused("permission denied") }
 
     expect bias >= task.start and task.start != -1000
-    task.bias = bias
+    @edit_space(process.id.pid, (edit each) => { each.bias = bias })
     :done(@now())
   }
 }

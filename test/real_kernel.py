@@ -1,8 +1,10 @@
 #!/usr/bin/env python3
 """Runs the built program on child processes of this script, and checks the kernel's own files."""
+import contextlib
 import os
 import re
 import resource
+import select
 import shutil
 import signal
 import subprocess
@@ -14,12 +16,15 @@ from tempfile import TemporaryDirectory
 
 # Takes a name, and then carries out each line of its input, which it answers with its pid.
 WORKER = """
-import mmap, os, signal, sys
+import ctypes, mmap, os, signal, sys
 signal.signal(signal.SIGCHLD, signal.SIG_IGN)
 
-def serve(name, orders, answers):
+def rename(name):
     with open("/proc/self/comm", "w") as comm:
         comm.write(name)
+
+def serve(name, orders, answers):
+    rename(name)
     print(os.getpid(), file=answers, flush=True)
     for line in orders:
         verb, *words = line.split()
@@ -31,6 +36,13 @@ def serve(name, orders, answers):
                 mapped = mmap.mmap(file.fileno(), 0, mmap.MAP_SHARED | mmap.MAP_POPULATE, mmap.PROT_READ)
         elif verb == "evict":
             mapped.madvise(mmap.MADV_DONTNEED)
+        elif verb == "share":  # It answers with the pid of a child that sleeps in this address space.
+            libc, stack, clone_vm = ctypes.CDLL(None), ctypes.create_string_buffer(1 << 16), 0x100
+            rename(words[0])
+            child = libc.clone(libc.sleep, ctypes.byref(stack, len(stack) - 64), clone_vm | signal.SIGCHLD, 120)
+            rename(name)
+            print(child, file=answers, flush=True)
+            continue
         elif verb == "fork" and os.fork() == 0:
             held = None
             answers.close()
@@ -56,7 +68,7 @@ class Worker:
 
     def tell(self, *words):
         print(*words, file=self.orders, flush=True)
-        self.answers.readline()
+        return self.answers.readline()
 
     def resize(self, mib):
         self.tell("hold", mib)
@@ -101,6 +113,20 @@ class RealKernel(unittest.TestCase):
         os.close(its_orders)
         os.close(its_answers)
         return self.take_on(worker, mib)
+
+    def share(self, parent, name):
+        """Starts a helper in its parent's address space. Returns its pid, and a function that ends it."""
+        pid = int(parent.tell("share", name))
+        handle = os.pidfd_open(pid)
+        self.addCleanup(os.close, handle)
+
+        def end():
+            with contextlib.suppress(ProcessLookupError):
+                signal.pidfd_send_signal(handle, signal.SIGKILL)
+            select.select([handle], [], [], 30)
+
+        self.addCleanup(end)
+        return pid, end
 
     def take_on(self, worker, mib):
         self.addCleanup(worker.end)
@@ -383,6 +409,23 @@ class RealKernel(unittest.TestCase):
         self.assertEqual(tool.returncode, 1)
         self.assertRegex(said, rf"others +{INDEXER}\[{self.indexer.pid}\]")
         self.assertNotIn(f"[{tool.pid}]", said)
+
+    def test_a_controller_is_not_raised_through_its_helper(self):
+        helper, end_helper = self.share(self.controller, HELPER)
+        self.rules.write_text(f"others before {CONTROLLER}\n{CONTROLLER} at most 0\n{NARROWED}")
+        writes = self.rules.with_name("writes")
+        counting = self.with_choom(f'echo >>"{writes}"; exec "{shutil.which("choom")}" "$@"')
+        watch = self.start_watch(stdout=subprocess.PIPE, text=True, env=counting)
+        reason = f"; {HELPER}[{helper}] shares its bias with {CONTROLLER}[{self.controller.pid}]\n"
+        self.assertRegex(watch.stdout.readline(), f"^UNMET .*{re.escape(reason)}")
+        time.sleep(0.5)
+        self.assertEqual((self.controller.bias(), writes.read_text().count("\n")), (START, 2))
+        self.assertIn(reason, self.run_tool(1, "check", self.rules))
+
+        watch.kill()
+        end_helper()
+        self.run_tool(0, "restore")
+        self.assertEqual(self.controller.bias(), START)
 
     def test_a_cycle_changes_nothing(self):
         self.rules.write_text(f"{INDEXER} before {CONTROLLER}\na before b before a\n")
