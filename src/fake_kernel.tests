@@ -62,6 +62,12 @@ pub fn FakeKernel.share(edit self, parent: Int, name: Str) -> Int {
   child
 }
 
+// Gives a process an address space of its own, as running a new program does.
+pub fn FakeKernel.exec(edit self, pid: Int) {
+  @spawned += 1
+  @tasks[pid].space = @spawned
+}
+
 fn FakeKernel.edit_space(edit self, pid: Int, change: fn(edit Task)) {
   space = @tasks.get(pid)?.space
   for _, edit task in @tasks {

@@ -408,3 +408,93 @@ test "through any family's history, our raises are taken back and nobody else's 
   family.round()
   expect_restored()
 }
+
+type SharingStep =
+  | share(Member, Name)
+  | fork(Member, Name)  // The child is as large as its parent, so only a write can tell them apart.
+  | exec(Member)
+  | resize(Member, Mib)
+  | end(Member)
+  | shelter(Member)
+  | wish(Wishes)
+  | recap(Caps)
+  | round
+
+// Whether this task shares its bias with one that counts as another name.
+fn is_entangled(task: Task, running: [Task]) -> Bool {
+  running.any(other => other.space == task.space and other.name != task.name)
+}
+
+fn expect_nobody_carried(wishes: Wishes, caps: Caps) {
+  planned = in_sight()
+  done = Kernel.set_bias.calls.size
+  is_well = wishes.run(caps)
+  running = in_sight()
+  is_ordered = not any_pair(wishes, running, (first, later) => first.score() <= later.score())
+  expect is_well == is_ordered
+  expect_starts_known()
+
+  // So each raise is one that the process needs for a pair of its own.
+  expect_caps_kept(wishes, caps, planned, running)
+
+  // Sharing shows in any write, and then those of different names have to be at their starts.
+  for call in Kernel.set_bias.calls[done..] {
+    task = Kernel.running()[call.args.process.id.pid]
+    expect task.bias == task.start or not is_entangled(task, running)
+  }
+
+  // The rest are planned around them.
+  held = running.map(task => Task { ..task, is_locked: is_entangled(task, running) })
+  expect is_ordered or not can_be_secured(wishes, caps, held)
+
+  // The next round raises nobody, even for a moment.
+  settled = Kernel.set_bias.calls.size
+  _ = wishes.run(caps)
+  expect Kernel.set_bias.calls[settled..].all(call => call.args.bias < call.args.process.bias)
+}
+
+type SharingSteps = List<SharingStep> where it.size <= 20
+
+test "whoever shares a bias, no round leaves a process raised through it" (steps: SharingSteps) {
+  var wishes = begin(), caps = Caps {}
+  for step in steps {
+    match step {
+      :share(member, name) => _ = Kernel.share(pid_of(member), name.name)
+      :fork(member, name) => {
+        _ = Kernel.fork(pid_of(member), name.name, Kernel.running()[pid_of(member)].mib)
+      }
+      :exec(member) => Kernel.exec(pid_of(member))
+      :resize(member, mib) => Kernel.resize(pid_of(member), mib)
+      :wish(other) => wishes = other
+      :recap(other) => caps = other
+      :round => expect_nobody_carried(wishes, caps)
+
+      // These can hide where a new child's bias came from, so a round comes first.
+      :end(member) => if Kernel.running().size > 1 {
+        expect_nobody_carried(wishes, caps)
+        Kernel.end(pid_of(member))
+      }
+      :shelter(member) => {
+        expect_nobody_carried(wishes, caps)
+        set_by_hand(pid_of(member), -900)
+      }
+    }
+  }
+
+  expect_nobody_carried(wishes, caps)
+  expect_restored()
+}
+
+type FewSharers = List<(Member, Name)> where it.size <= 3
+
+test "whoever shares a bias, kills and failures never lose a start" (sharers: FewSharers) {
+  wishes = begin()
+  for (member, name) in sharers { _ = Kernel.share(pid_of(member), name.name) }
+  simulate(except: [:late_request], () => sim.with_crashes(() => {
+    _ = wishes.run() catch _ {}
+  }))
+
+  expect_starts_known()
+  expect_nobody_carried(wishes, Caps {})
+  expect_restored()
+}
