@@ -7,10 +7,12 @@ import ./selectors { Identity, Selector, matching_groups }
 // `start` is the last bias that the tool didn't write, and `started` is the time since the boot.
 // `mapped` is how many of its MiB are pages of files. A busy task's helpers have `helper_mib` each.
 // Tasks with the same `space` share their address space, and so their size and their bias.
+// Forks only have the same `stack`.
 pub data Task {
   name: Text,
   started: Int,
   space: Int,
+  stack: Int,
   mib: Int,
   start: Bias,
   bias: Bias,
@@ -41,16 +43,26 @@ pub fn FakeKernel.new() -> FakeKernel { FakeKernel {} }
 pub fn FakeKernel.spawn(edit self, name: Str, mib: Int, bias: Bias = 0, pid: Int? = none) -> Int {
   @spawned += 1
   chosen = pid else (100 + @spawned)
-  @tasks[chosen] = Task { name, started: @spawned, space: @spawned, mib, start: bias, bias }
+  @tasks[chosen] = Task {
+    name,
+    started: @spawned,
+    space: @spawned,
+    stack: @spawned,
+    mib,
+    start: bias,
+    bias,
+  }
+
   chosen
 }
 
 // Starts a child, which gets its parent's bias. Any raise in that is still the tool's doing.
 pub fn FakeKernel.fork(edit self, parent: Int, name: Str, mib: Int) -> Int {
-  Task { start, bias, .. } = @tasks[parent]
+  Task { start, bias, stack, .. } = @tasks[parent]
   child = @spawn(name, mib, bias)
   @tasks[child].start = start
   @tasks[child].parent = parent
+  @tasks[child].stack = stack
   child
 }
 
@@ -66,6 +78,7 @@ pub fn FakeKernel.share(edit self, parent: Int, name: Str) -> Int {
 pub fn FakeKernel.exec(edit self, pid: Int) {
   @spawned += 1
   @tasks[pid].space = @spawned
+  @tasks[pid].stack = @spawned
 }
 
 fn FakeKernel.edit_space(edit self, pid: Int, change: fn(edit Task)) {
@@ -98,7 +111,9 @@ pub fn FakeKernel.resize(edit self, pid: Int, mib: Int) {
 
 // Sets how much a process has in mapped files, on top of its own memory.
 pub fn FakeKernel.map_files(edit self, pid: Int, mib: Int) {
-  @edit_space(pid, (edit task) => { (task.mib, task.mapped) = (task.mib - task.mapped + mib, mib) })
+  @edit_space(pid, (edit task) => {
+    (task.mib, task.mapped) = (task.mib - task.mapped + mib, mib)
+  })
 }
 
 // Sets a bias as the owner or the process itself would.
@@ -156,6 +171,7 @@ pub FakeKernel is Kernel {
       id: ProcessId { pid, started: task.started },
       parent: task.parent,
       user: task.user,
+      stack: u64(task.stack),
       name: task.name,
       is_oomorder: task.name.ends_with("oomorder"),
       matched: matching_groups(selectors, Identity { name: task.name }),
@@ -165,10 +181,11 @@ pub FakeKernel is Kernel {
       score: task.score(),
     })
 
-    processes.retain(
-      process => not process.matched.is_empty() or @is_followed(process.id.pid, tracked)
-    )
     processes.retain(process => not @tasks[process.id.pid].is_hidden)
+    stacks = processes
+      .filter(process => not process.matched.is_empty() or @is_followed(process.id.pid, tracked))
+      .map(process => process.stack)
+    processes.retain(process => stacks.has(process.stack))
     processes.sort_by(process => process.id.pid)
     ended = tracked.filter(id => @tasks.get(id.pid)?.started != id.started)
     :ok(Survey {

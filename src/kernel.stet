@@ -18,6 +18,7 @@ pub data Process {
   id: ProcessId,
   parent: Int = 0,  // Its parent's pid. An orphan has that of whichever process adopted it.
   user: Int = 0,    // The effective one.
+  stack: u64 = 0,   // Where its stack begins, which is the same in its forks and its sharers.
   name: Text,
   is_oomorder: Bool = false,  // This run, or another.
   matched: List<Size>,        // The groups that it matches, best first.
@@ -47,7 +48,7 @@ pub data Survey {
 
 pub port Kernel {
   // Measures each process that matches a selector, is among `tracked` or descends from one that is,
-  // if it's in sight.
+  // and each that has the same stack as one of those, if it's in sight.
   survey(selectors: [Selector], tracked: [ProcessId]) within forever -> ok(Survey) | failed(Text)
     // In order of pid, so none is there twice, and each has its own entry in the ledger.
     guarded claim if result is :ok(survey) {

@@ -167,6 +167,7 @@ fn survey_one(
     id,
     parent: stat.parent,
     user: thread.user,
+    stack: stat.stack,
     name: stat.name,
     is_oomorder,
     matched,
@@ -199,11 +200,18 @@ fn read_memory() -> Memory {
   })
 }
 
+fn read_stat_with_stack(pid: Int) -> procfs.Stat {
+  stat = read_stat(pid)
+  if stat.has_main_thread { return stat }
+  thread = find_live_thread(pid) else return stat
+  procfs.Stat { ..stat, stack: read_stat(thread.id).stack }
+}
+
 // The result is in order of pid.
 fn read_stats() -> Map<Int, procfs.Stat> {
   var stats = Map<Int, procfs.Stat>()
   for pid in io.list_names("/proc").filter_map(name => name.to_int()).sorted() {
-    stat = read_stat(pid) catch e {
+    stat = read_stat_with_stack(pid) catch e {
       if is_out_of_sight(pid, e) { continue }
       fail e
     }
@@ -228,11 +236,12 @@ fn with_descendants(tracked: [ProcessId], stats: Map<Int, procfs.Stat>) -> Set<I
   }
 }
 
-fn survey_all(selectors: [Selector], tracked: [ProcessId]) -> Survey {
-  stats = read_stats()
-  at = read_instant()
-  followed = with_descendants(tracked, stats)
-  own_names = oomorder_names(stats)
+fn survey_each(
+  stats: Map<Int, procfs.Stat>,
+  selectors: [Selector],
+  own_names: [Text],
+  followed: Set<Int>,
+) -> List<Process> {
   var processes = List<Process>()
   for pid, stat in stats {
     found = survey_one(pid, stat, selectors, own_names, followed.has(pid)) catch e {
@@ -242,6 +251,22 @@ fn survey_all(selectors: [Selector], tracked: [ProcessId]) -> Survey {
 
     if found is some(process) { processes.push(process) }
   }
+
+  processes
+}
+
+fn survey_all(selectors: [Selector], tracked: [ProcessId]) -> Survey {
+  var stats = read_stats()
+  at = read_instant()
+  own_names = oomorder_names(stats)
+  var processes = survey_each(stats, selectors, own_names, with_descendants(tracked, stats))
+
+  // A write to one of those may reach any other with its stack.
+  stacks = Set.of(processes.map(process => process.stack))
+  for process in processes { _ = stats.swap_remove(process.id.pid) }
+  stats.retain((_, stat) => stacks.has(stat.stack))
+  processes.extend(survey_each(stats, selectors, own_names, Set.of(stats.keys())))
+  processes.sort_by_int(process => process.id.pid)
 
   measured = Set.of(processes.map(process => process.id))
   Survey {

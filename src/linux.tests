@@ -7,6 +7,15 @@ import ./keeper
 import ./ledger
 import ./rules { Rules }
 
+fn stat_line(pid: Int, name: Str, parent: Int = 0, stack: Int? = none) -> Text {
+  "{pid} ({name}) S {parent} {"0 ".repeat(17)}77 {"0 ".repeat(5)}{stack else pid} 0\n"
+}
+
+// For a process whose main thread has exited.
+fn headless_stat_line(pid: Int, name: Str, threads: Int) -> Text {
+  "{pid} ({name}) Z {"0 ".repeat(16)}{threads} 0 77 {"0 ".repeat(6)}0\n"
+}
+
 fn add_process(edit disk: FakeDisk, pid: Int, name: Str, rss: Int?) {
   sizes = if rss is some(kib) {
     "VmRSS: {kib} kB\nRssFile: 4 kB\nVmPTE: 1 kB\nVmSwap: 2 kB\n"
@@ -14,7 +23,7 @@ fn add_process(edit disk: FakeDisk, pid: Int, name: Str, rss: Int?) {
     ""
   }
 
-  disk.write_file("/proc/{pid}/stat", "{pid} ({name}) S {"0 ".repeat(18)}77 0\n")
+  disk.write_file("/proc/{pid}/stat", stat_line(pid, name))
   disk.write_file("/proc/{pid}/status", "Name:\t{name}\nUid:\t0\t{pid}\t0\t0\n{sizes}")
   disk.write_file("/proc/{pid}/task/{pid}/comm", name)
   disk.write_file("/proc/{pid}/cmdline", if rss is none { "" } else { "/bin/{name}\0--serve\0" })
@@ -47,7 +56,17 @@ fn pids(kind: Kind, pattern: Str, tracked: [ProcessId] = []) -> List<Int> {
 
 fn hass() -> Process {
   id = ProcessId { pid: 30, started: 77 }
-  Process { id, user: 30, name: "hass", matched: [3], size: 503, mapped: 4, bias: -5, score: 670 }
+  Process {
+    id,
+    user: 30,
+    stack: 30,
+    name: "hass",
+    matched: [3],
+    size: 503,
+    mapped: 4,
+    bias: -5,
+    score: 670,
+  }
 }
 
 test "a survey measures the machine and the processes that match" {
@@ -74,12 +93,21 @@ test "a tracked process is measured though it doesn't match, unless its pid has 
 test "the descendants of a tracked process are measured too, whatever their pids" {
   Fs.write_file("/proc/20/status", read("/proc/100/status"))
   for (pid, parent) in [(20, 100), (100, 30)] {
-    Fs.write_file("/proc/{pid}/stat", "{pid} (helper) S {parent} {"0 ".repeat(17)}77 0\n")
+    Fs.write_file("/proc/{pid}/stat", stat_line(pid, "helper", parent))
   }
 
   expect survey_all([], [hass().id]).processes.map(each => each.parent) == [100, 0, 30]
   expect pids(:name, "x", [ProcessId { pid: 100, started: 77 }]) == [20, 100]
   expect pids(:name, "hass", [ProcessId { pid: 30, started: 5 }]) == [30]
+}
+
+test "a process with the same stack as a measured one is measured too" {
+  Fs.write_file("/proc/100/stat", stat_line(100, "indexer", stack: 30))
+  expect pids(:name, each("hass", "indexer")) == [30, 100] and pids(:name, "x") == []
+
+  Fs.write_file("/proc/40/stat", headless_stat_line(40, "server", 2))
+  Fs.write_file("/proc/40/task/30/comm", "worker")
+  expect pids(:name, "indexer") == [30, 40, 100]
 }
 
 test "a tracked process has ended if its pid is free or reused, or if it's a zombie" {
@@ -89,7 +117,7 @@ test "a tracked process has ended if its pid is free or reused, or if it's a zom
   })
 
   for (threads, ended) in [(1, "31 100 40 0"), (2, "31 100 0")] {
-    Fs.write_file("/proc/40/stat", "40 (server) Z {"0 ".repeat(16)}{threads} 0 77 0\n")
+    Fs.write_file("/proc/40/stat", headless_stat_line(40, "server", threads))
     expect survey_all([], ids).ended.map(id => "{id.pid}").join(" ") == ended
   }
 }
@@ -128,7 +156,7 @@ test "a running process that a round can't measure keeps its start" with Kernel 
 }
 
 test "a long name is recovered, though no selector is for a command" {
-  Fs.write_file("/proc/30/stat", "30 (tracker-miner-f) S {"0 ".repeat(18)}77 0\n")
+  Fs.write_file("/proc/30/stat", stat_line(30, "tracker-miner-f"))
   Fs.write_file("/proc/30/cmdline", "/opt/tracker-miner-fs-3\0")
   expect pids(:name, "tracker-miner-fs-3") == [30]
 }
@@ -167,7 +195,7 @@ test "another oomorder is known by its name, or by its program's file" {
     ("sudo", "sudo", false),
     ("oomorder-ui", "", false),
   )
-  Fs.write_file("/proc/30/stat", "30 ({name}) S {"0 ".repeat(18)}77 0\n")
+  Fs.write_file("/proc/30/stat", stat_line(30, name))
   if program != "" {
     Machine.processes[30] = unix.ProcessInfo { name: program, parent: 1, memory: none }
   }

@@ -1,21 +1,31 @@
 // The formats of the files in /proc. See proc(5).
 import ./badness { Kib }
 
-pub data Stat { name: Text, parent: Int, started: Int, is_zombie: Bool = false }
+// `stack` is where the stack begins. It's 0 if that's hidden, or if the main thread has exited.
+pub data Stat {
+  name: Text,
+  parent: Int,
+  started: Int,
+  stack: u64,
+  has_main_thread: Bool = true,
+  is_zombie: Bool = false,
+}
 
 // Reads /proc/PID/stat. A process chooses its own name, which may have spaces and parentheses.
 pub fn parse_stat(text: Str) -> Stat? {
   (_, some(after_pid)) = text.cut('(') else return none
   (name, some(fields)) = after_pid.cut_last(')') else return none
   words = fields.words().list()
-  start_time = try words.get(19)
-  (state, parent, thread_count) = (words[0], words[1], words[17])
+  stack = try words.get(25)
+  (state, parent, thread_count, start_time) = (words[0], words[1], words[17], words[19])
 
   // The state is the main thread's, which the others may outlive.
   Stat {
     name,
     parent: try parent.to_int(),
     started: try start_time.to_int(),
+    stack: try stack.to_u64(),
+    has_main_thread: state != "Z",
     is_zombie: state == "Z" and thread_count == "1",
   }
 }
@@ -74,8 +84,9 @@ pub fn parse_units(cgroup: Str) -> List<Text> {
 
 test "a name can't pose as other fields" {
   name = each("cat", "", "a) S 1 (b", "two\nlines")
-  fields = "R 1899 1899 1418 0 -1 4194304 105 0 0 0 0 0 0 0 20 0 1 0 3747 3133440 413"
-  expect parse_stat("1903 ({name}) {fields}\n") == Stat { name, parent: 1899, started: 3747 }
+  fields = "R 1899 1899 1418 0 -1 4194304 105 0 0 0 0 0 0 0 20 0 1 0 3747 3133440 413 9 8 7 1407"
+  expect parse_stat("1903 ({name}) {fields}\n")
+    == Stat { name, parent: 1899, started: 3747, stack: 1407 }
   expect parse_stat("1903 ({name}) R 1899") is none
 }
 
