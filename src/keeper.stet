@@ -8,6 +8,7 @@ import ./ledger { Ledger }
 import ./others
 import ./plan { Target }
 import ./rules { Rules }
+import ./sharing
 
 // An attempt to give a process a new bias, and why it failed if it did.
 // One that wasn't answered may still take effect.
@@ -102,7 +103,11 @@ fn ledger_for(targets: [Target], survey: Survey, saved: Ledger) -> Ledger {
 
   var next = saved.as_of(survey)
   next.forget(survey.ended)
-  for target in targets { next.record(target.process, target.start, target.wanted) }
+  nearby = sharing.nearby_biases(targets)
+  for target in targets {
+    next.record(target.process, target.start, target.wanted, nearby.of(target.process))
+  }
+
   next
 }
 

@@ -8,15 +8,23 @@ import ./kernel { Instant, Process, ProcessId, Survey }
 
 // An entry is saved before its bias is written, so the process may have either `was` or `wanted`.
 // Each of those has an instant by which the process had got it, if it's a raise and that's known.
+// It may also have any in `carried_to`, if it shares its bias with another that's being written.
 data Entry {
   start: Bias,
   was: Bias,
   wanted: Bias,
   was_since: Instant? = none,
   wanted_since: Instant? = none,
+  carried_to: List<Bias> = [],
 } where start <= was, start <= wanted
 
-fn Entry.is_raised(self) -> Bool { @was > @start or @wanted > @start }
+fn Entry.is_raised(self) -> Bool {
+  @was > @start or @wanted > @start or not @carried_to.is_empty()
+}
+
+fn Entry.is_ours(self, bias: Bias) -> Bool {
+  bias == @was or bias == @wanted or (bias > @start and @carried_to.has(bias))
+}
 
 fn Entry.since(self, bias: Bias) -> Instant? {
   if bias == @was { @was_since } else if bias == @wanted { @wanted_since } else { none }
@@ -33,15 +41,17 @@ pub fn Ledger.start_of(self, id: ProcessId, bias: Bias) -> Bias {
   claim result <= bias
 
   entry = @entries.get(id) else return bias
-  if bias == entry.was or bias == entry.wanted { entry.start } else { bias }
+  if entry.is_ours(bias) { entry.start } else { bias }
 }
 
-// Notes that a process is about to be given the bias `wanted`.
-pub fn Ledger.record(edit self, process: Process, start: Bias, wanted: Bias) {
+// Notes that a process is about to be given the bias `wanted`, and that writes to other processes
+// may give it any of `nearby`.
+pub fn Ledger.record(edit self, process: Process, start: Bias, wanted: Bias, nearby: [Bias] = []) {
   require start <= process.bias, start <= wanted
 
   // The start is remembered whether or not the write then happens.
   claim @start_of(process.id, process.bias) == start and @start_of(process.id, wanted) == start
+  claim every bias in nearby { @start_of(process.id, bias) == min(start, bias) }
   claim every other: ProcessId {
     every bias: Bias {
       if other != process.id { @start_of(other, bias) == (old self).start_of(other, bias) }
@@ -49,7 +59,8 @@ pub fn Ledger.record(edit self, process: Process, start: Bias, wanted: Bias) {
   }
 
   was_since = @entries.get(process.id)?.since(process.bias)
-  entry = Entry { start, was: process.bias, wanted, was_since }
+  carried_to = nearby.filter(bias => bias > start and bias != process.bias and bias != wanted)
+  entry = Entry { start, was: process.bias, wanted, was_since, carried_to }
 
   // The child of a raised process has an entry even at its start. Without one, it would pass for a
   // new heir if the owner gave it its parent's bias.
@@ -76,7 +87,8 @@ pub fn Ledger.date(edit self, id: ProcessId, bias: Bias, instant: Instant) {
   if bias == entry.start or entry.since(bias) is not none { return }
   if bias == entry.was {
     entry.was_since = instant
-  } else if bias == entry.wanted {
+  } else if entry.is_ours(bias) {
+    if bias != entry.wanted { entry.carried_to.push(replace(edit entry.wanted, bias)) }
     entry.wanted_since = instant
   }
 }
@@ -137,6 +149,7 @@ pub fn Ledger.with_heirs(self, survey: Survey) -> Ledger {
         wanted: process.bias,
         was_since: since,
         wanted_since: none,
+        carried_to: [],
       }
     }
 

@@ -17,6 +17,17 @@ test "only our own biases lead back to the start" {
   expect ledger.start_of(indexer, 300) == 300 and ledger.start_of(indexer, -500) == -500
 }
 
+test "so does a bias that a write to another process may bring, until the writes are over" {
+  var ledger = Ledger("monday")
+  process = Process { id: indexer, name: "indexer", matched: [], size: 1, bias: 10, score: 1 }
+  ledger.record(process, 10, 10, [5, 50, 80])
+  expect ledger.start_of(indexer, each(50, 80)) == 10 and ledger.start_of(indexer, 5) == 5
+  expect ledger.raised() == [indexer]
+
+  ledger.settle([process])
+  expect ledger.start_of(indexer, 50) == 50 and ledger.tracked() == []
+}
+
 test "a start isn't passed on to a process that reuses the pid" {
   ledger = moving(10, 50, 80)
   expect ledger.start_of(ProcessId { pid: 7, started: 101 }, 80) == 80
