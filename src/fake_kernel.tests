@@ -215,4 +215,10 @@ pub FakeKernel is Kernel {
     @edit_space(process.id.pid, (edit each) => { each.bias = bias })
     :done(@now())
   }
+
+  fn read_bias(self, id: ProcessId) -> Kernel.read_bias {
+    if sim.should_fail("read_bias") { return :unseen }
+    task = @tasks.get(id.pid) else return :unseen
+    if task.started != id.started or task.is_hidden { :unseen } else { :ok(task.bias) }
+  }
 }

@@ -1,5 +1,6 @@
 // One round of work: measure, solve, write the biases, and measure again. If a write is refused,
-// that's repeated with its bias taken as stuck.
+// that's repeated with its bias taken as stuck. If one carries another process along, it's taken
+// back, and that's repeated with what it showed.
 import error
 import system
 import ./badness { Bias }
@@ -21,7 +22,8 @@ pub data Change {
 }
 
 // The survey is from after the changes, and the ledger gives the starts of its processes.
-pub data Round { changes: List<Change>, survey: Survey, saved: Ledger }
+// `carried` has the changes that the last plan's writes seem to have made to other processes.
+pub data Round { changes: List<Change>, survey: Survey, saved: Ledger, carried: List<Change> = [] }
 
 // Planning around a refusal can move a bias twice, or there and back, which is no news.
 pub fn Round.net_changes(self) -> List<Change> {
@@ -38,9 +40,11 @@ pub fn Round.net_changes(self) -> List<Change> {
   net.filter(change => change.bias != change.process.bias)
 }
 
-// Whether a write was refused and each was answered, so that it's known which biases are stuck.
-fn calls_for_a_new_plan(changes: [Change]) -> Bool {
-  changes.any(change => change.refusal is not none) and changes.all(change => change.is_answered)
+// Whether a write was refused or carried another process, and each was answered, so that it's known
+// where the biases stand.
+fn Round.calls_for_a_new_plan(self) -> Bool {
+  (@changes.any(change => change.refusal is not none) or not @carried.is_empty())
+    and @changes.all(change => change.is_answered)
 }
 
 spec fn has_refused_write() -> Bool {
@@ -233,6 +237,15 @@ fn attempt(wishes: Rules, folder: Path, movable: read Set<ProcessId>?) -> Round 
     }
   }
 
+  // Nor is one that's known to share its bias with a process of another name.
+  claim before Kernel.set_bias(process, bias) {
+    if bias > process.bias {
+      last ledger.load returned was
+        and last measure returned seen
+        and not sharing.held(seen, was).has(process.id)
+    }
+  }
+
   // What's written is the plan for the owner's rules, the kernel's survey and the saved ledger.
   claim before Kernel.set_bias(process, bias) {
     last plan.targets returned targets
@@ -268,6 +281,11 @@ fn attempt(wishes: Rules, folder: Path, movable: read Set<ProcessId>?) -> Round 
       } else {
         every target in targets { leads_back(was, seen.boot, target) }
       }
+  }
+
+  // So does the ledger that `take_back` goes by.
+  claim if succeeds and not result.carried.is_empty() {
+    last remember returned was and result.saved.has_same_starts(was)
   }
 
   // Each save keeps the start of a process that's out of sight.
@@ -322,21 +340,82 @@ fn attempt(wishes: Rules, folder: Path, movable: read Set<ProcessId>?) -> Round 
   changes = write_biases(writes)
   written = dated(pending, changes)
   latest = measure(wishes, written)
-  if changes.all(change => change.is_answered) { settle(latest, written, folder) }
-  Round { changes, survey: latest, saved: written }
+  carried = sharing.carried(survey, changes, latest)
+  if carried.is_empty() and changes.all(change => change.is_answered) {
+    settle(latest, written, folder)
+  }
+
+  Round { changes, survey: latest, saved: written, carried }
+}
+
+// Takes back each write that may have carried a process that it isn't known to share its bias with.
+// That's done one at a time, and whoever follows is a sharer. It needs no save first, since any
+// ledger leads a start back to itself.
+fn take_back(wishes: Rules, round: Round, folder: Path) -> List<Change> {
+  // It only lowers a process that the round wrote to, and only to its start.
+  claim before Kernel.set_bias(process, bias) {
+    bias < process.bias
+      and bias == round.saved.start_of(process.id, process.bias)
+      and any write in round.changes {
+        write.process.id == process.id and write.bias == process.bias
+      }
+  }
+
+  // Its saves keep every start, and only add those of heirs.
+  claim before Ledger.save(now, _) {
+    if measure called {
+      last measure(_, was) returned seen
+        and was.has_same_starts(round.saved)
+        and keeps_the_unseen(now, was, seen)
+        and has_starts_of(now, was.with_heirs(seen), seen)
+    } else {
+      now.has_same_starts(round.saved)
+    }
+  }
+
+  claim if succeeds {
+    has_failed_write() == any change in result { change.refusal is not none }
+  }
+
+  var known = dated(round.saved, round.carried), undone = List<Change>()
+  var unexplained = round.carried.filter(carried => not round.changes.any(write => {
+    sharing.could_carry(write, carried) and known.are_joined(write.process.id, carried.process.id)
+  }))
+
+  for write in reverse round.changes {
+    start = round.saved.start_of(write.process.id, write.bias)
+    suspects = unexplained.filter(carried => sharing.could_carry(write, carried))
+    if suspects.is_empty() or start == write.bias { continue }
+
+    process = Process { ..copy write.process, bias: write.bias }
+    undone.extend(write_biases([Target { process, start, wanted: start }]))
+    for suspect in suspects {
+      if Kernel.read_bias(suspect.process.id) == :ok(start) {
+        known.join(process, suspect.process)
+        unexplained.retain(carried => carried.process.id != suspect.process.id)
+      }
+    }
+  }
+
+  // The next plan has to know who shares, or it would make the same write.
+  if known.sharers != round.saved.sharers { known.save(folder) }
+  settle(measure(wishes, known), known, folder)
+  undone
 }
 
 // The caller has to hold the lock on `folder`, where the ledger is.
 pub fn enforce(wishes: Rules, folder: Path) -> Round {
-  // Every write and every save is covered by the claims on `attempt`.
-  claim never uses Kernel.set_bias except [attempt]
-  claim never uses Ledger.save except [attempt]
+  // Every write and every save is covered by the claims on `attempt` and `take_back`.
+  claim never uses Kernel.set_bias except [attempt, take_back]
+  claim never uses Ledger.save except [attempt, take_back]
   claim before attempt(planned_for, _, _) { planned_for == wishes }
+  claim before take_back(_, round, _) { last attempt returned made and round == made }
 
-  // It goes on until a plan has been carried out with no refusal, and is judged after that.
+  // It goes on until a plan has been carried out with no refusal and nobody carried, and is
+  // judged after that.
   claim if succeeds {
     last attempt returned final
-      and not calls_for_a_new_plan(final.changes)
+      and not final.calls_for_a_new_plan()
       and result.survey == final.survey
   }
 
@@ -349,9 +428,19 @@ pub fn enforce(wishes: Rules, folder: Path) -> Round {
 
   // Processes that begin from here on wait for the next round, or this one might never end.
   var movable = Set.of(latest.survey.processes.map(process => process.id))
-  while calls_for_a_new_plan(latest.changes) {
-    for change in latest.changes {
+  var carriers = Set<ProcessId>()
+  while latest.calls_for_a_new_plan() {
+    if not latest.carried.is_empty() { changes.extend(take_back(wishes, latest, folder)) }
+    for change in changes {
       if change.refusal is not none { _ = movable.swap_remove(change.process.id) }
+    }
+
+    // So does one that has carried another twice.
+    for write in latest.changes {
+      if latest.carried.any(carried => sharing.could_carry(write, carried))
+          and not carriers.add(write.process.id) {
+        _ = movable.swap_remove(write.process.id)
+      }
     }
 
     latest = attempt(wishes, folder, movable)

@@ -61,6 +61,9 @@ pub port Kernel {
   // changed since it was measured. Once it has answered, no write is still under way.
   // `:done` has an instant just after the write, if one could be read.
   set_bias(process: Process, bias: Bias) within forever -> done(Instant?) | stale | refused(Text)
+
+  // The bias that one process has now.
+  read_bias(id: ProcessId) within forever -> ok(Bias) | unseen
 }
 
 test "only a bias of -1000, or being the machine's init, makes a process exempt" {

@@ -30,7 +30,14 @@ fn Entry.since(self, bias: Bias) -> Instant? {
   if bias == @was { @was_since } else if bias == @wanted { @wanted_since } else { none }
 }
 
-pub type Ledger { boot: Text, entries: Map<ProcessId, Entry> }
+// A process that was seen to share its bias. The others that do have the same `set`.
+pub data Sharer { name: Text, set: ProcessId }
+
+pub type Ledger {
+  boot: Text,
+  entries: Map<ProcessId, Entry>,
+  pub readonly sharers: Map<ProcessId, Sharer> = Map(),
+}
 
 pub Ledger is Json { is_saved = true }
 
@@ -201,13 +208,32 @@ pub fn Ledger.forget(edit self, ended: [ProcessId]) {
 
   claim @boot == old @boot
 
-  for id in ended { _ = @entries.swap_remove(id) }
+  for id in ended {
+    _ = @entries.swap_remove(id)
+    _ = @sharers.swap_remove(id)
+  }
 }
 
-pub fn Ledger.tracked(self) -> List<ProcessId> { @entries.keys() }
+// Notes that `follower` shares its bias with `process`.
+pub fn Ledger.join(edit self, process: Process, follower: Process) {
+  claim @has_same_starts(old self)
+
+  set = @sharers.get(process.id)?.set else process.id
+  for each in [process, follower] { @sharers[each.id] = Sharer { name: each.name, set } }
+}
+
+pub fn Ledger.are_joined(self, one: ProcessId, other: ProcessId) -> Bool {
+  @sharers.get(one) is some(sharer) and @sharers.get(other)?.set == sharer.set
+}
+
+pub fn Ledger.tracked(self) -> List<ProcessId> {
+  @entries.keys() + @sharers.keys().filter(id => not @entries.has(id))
+}
 
 // The processes that may be above their starts.
-pub fn Ledger.raised(self) -> List<ProcessId> { @tracked().filter(id => @entries[id].is_raised()) }
+pub fn Ledger.raised(self) -> List<ProcessId> {
+  @entries.keys().filter(id => @entries[id].is_raised())
+}
 
 // After the machine restarts, the same ids can name other processes.
 pub fn Ledger.for_boot(self, boot: Str) -> Ledger {

@@ -34,6 +34,11 @@ pub Linux is Kernel {
     now = read_instant() catch _ { return :done(none) }
     :done(now)
   }
+
+  fn read_bias(self, id: ProcessId) -> Kernel.read_bias {
+    bias = read_bias_of(id) catch _ { none }
+    :ok(bias else return :unseen)
+  }
 }
 
 // What choom said when it failed.
@@ -70,10 +75,12 @@ fn read_instant() -> Instant {
   Instant { tick, last_pid: read_as("/proc/loadavg", procfs.parse_last_pid) }
 }
 
-fn is_as_measured(process: Process) -> Bool {
-  pid = process.id.pid
-  read_stat(pid).started == process.id.started and read_bias(pid) == process.bias
+// Returns none if another process has the pid.
+fn read_bias_of(id: ProcessId) -> Bias? {
+  if read_stat(id.pid).started == id.started { read_bias(id.pid) } else { none }
 }
+
+fn is_as_measured(process: Process) -> Bool { read_bias_of(process.id) == process.bias }
 
 // Whether a read failed because the process has ended, or is hidden from this user.
 fn is_out_of_sight(pid: Int, failure: io.Error) -> Bool {

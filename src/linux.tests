@@ -248,6 +248,11 @@ test "a process that ends while choom starts hasn't refused anything" {
   expect outcome is :stale
 }
 
+test "one process's bias is read, unless its pid is free or reused" {
+  expect Linux {}.read_bias(hass().id) is :ok(-5)
+  expect Linux {}.read_bias(ProcessId { pid: each(30, 31), started: 76 }) is :unseen
+}
+
 test "a missing choom is named" {
   Exec.only_scripts = true
   expect Linux {}.set_bias(hass(), 9) is :refused(`can't run "choom": no such file or folder`)

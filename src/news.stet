@@ -13,6 +13,7 @@ type Gist =
   | idle
   | exempt
   | refused
+  | shared
   | out_of_range
   | unplanned
   | too_low
@@ -29,6 +30,7 @@ fn gist(verdict: Verdict) -> Gist {
     :idle(_) => :idle
     :unmet(_, :exempt) => :exempt
     :unmet(_, :refused(_, _)) => :refused
+    :unmet(_, :shared(_)) => :shared
     :unmet(_, :out_of_range(_, _, _)) => :out_of_range
     :unmet(_, :unplanned) => :unplanned
     :unmet(_, :too_low(_)) => :too_low

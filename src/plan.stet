@@ -5,10 +5,18 @@ import ./badness { Bias, Kib, Memory, max_bias }
 import ./kernel { Process, ProcessId, Survey }
 import ./ledger { Ledger }
 import ./rules { Rules }
+import ./sharing
 import ./solver { Contender, Problem }
 
-// A process that's stuck has to keep the bias that it has.
-pub data Target { process: Process, start: Bias, wanted: Bias, is_stuck: Bool }
+// A process that's stuck has to keep the bias that it has. Otherwise one that's held, for sharing
+// its bias, has to be at its start.
+pub data Target {
+  process: Process,
+  start: Bias,
+  wanted: Bias,
+  is_stuck: Bool = false,
+  is_held: Bool = false,
+}
 
 // The cap of the name that this process counts as.
 spec fn stated_cap(wishes: Rules, process: Process) -> Bias {
@@ -17,10 +25,14 @@ spec fn stated_cap(wishes: Rules, process: Process) -> Bias {
   wishes.groups[group].cap
 }
 
+// The most that this process may be raised to.
+spec fn top(wishes: Rules, target: Target) -> Bias {
+  if target.is_held { target.start } else { stated_cap(wishes, target.process) }
+}
+
 spec fn is_allowed(wishes: Rules, target: Target) -> Bool {
   if target.is_stuck { return target.wanted == target.process.bias }
-  target.wanted == target.start
-    or target.start < target.wanted <= stated_cap(wishes, target.process)
+  target.wanted == target.start or target.start < target.wanted <= top(wishes, target)
 }
 
 // The size that the owner's `grows` line, or the default, lets this process reach.
@@ -59,6 +71,7 @@ spec fn is_as_good(wishes: Rules, memory: Memory, other: [Target], plan: [Target
     other[a].process == first.process
       and other[a].start == first.start
       and other[a].is_stuck == first.is_stuck
+      and other[a].is_held == first.is_held
       and is_allowed(wishes, other[a])
       and every b, later in plan {
         if is_secured(wishes, memory, first, later) {
@@ -75,6 +88,17 @@ spec fn is_ahead(wishes: Rules, memory: Memory, first: Target, later: Target) ->
       > memory.badness(later.process.size, later.wanted)
 }
 
+// Whether each process that's ahead in `other`, where it's no higher, is ahead in `plan`.
+spec fn keeps_leads(wishes: Rules, memory: Memory, plan: [Target], other: [Target]) -> Bool {
+  other.size == plan.size and every a, first in plan {
+    every b, later in plan {
+      if other[a].wanted <= first.wanted and is_ahead(wishes, memory, other[a], other[b]) {
+        is_ahead(wishes, memory, first, later)
+      }
+    }
+  }
+}
+
 // Whether `first` is ahead of `later`, or could be once it's raised for a pair that it secures.
 spec fn may_be_ahead(
   wishes: Rules,
@@ -86,12 +110,7 @@ spec fn may_be_ahead(
   is_ahead(wishes, memory, first, later)
     or (not first.is_stuck
       and (any rival in plan { is_secured(wishes, memory, first, rival) })
-      and is_ahead(
-        wishes,
-        memory,
-        Target { ..first, wanted: stated_cap(wishes, first.process) },
-        later,
-      ))
+      and is_ahead(wishes, memory, Target { ..first, wanted: top(wishes, first) }, later))
 }
 
 // Whether `other` raises nobody whom a process may lead by too little to be secured.
@@ -137,6 +156,7 @@ fn problem_for(
   stuck: [ProcessId],
 ) -> Problem {
   starts = saved.as_of(survey)
+  held = sharing.held(survey, saved)
   contenders = processes.map(process => Contender {
     // An exempt process stays exempt, and every other is ahead of it already.
     group: if process.is_exempt() { none } else { process.group() },
@@ -146,6 +166,7 @@ fn problem_for(
     start: starts.start_of(process.id, process.bias),
     current: process.bias,
     cap: cap_for(wishes, process),
+    is_held: held.has(process.id),
     is_stuck: stuck.has(process.id),
   })
 
@@ -171,6 +192,7 @@ pub fn targets(wishes: Rules, survey: Survey, saved: Ledger, stuck: [ProcessId])
     target.start == saved.as_of(survey).start_of(target.process.id, target.process.bias)
       and target.wanted >= target.start
       and target.is_stuck == stuck.has(target.process.id)
+      and target.is_held == sharing.held(survey, saved).has(target.process.id)
       and is_allowed(wishes, target)
   }
 
@@ -220,14 +242,7 @@ pub fn targets(wishes: Rules, survey: Survey, saved: Ledger, stuck: [ProcessId])
   // same pairs and raises it no further, it's ahead in this one.
   claim every other: List<Target> {
     if is_as_good(wishes, survey.memory, other, result) {
-      every a, first in result {
-        every b, later in result {
-          if other[a].wanted <= first.wanted
-              and is_ahead(wishes, survey.memory, other[a], other[b]) {
-            is_ahead(wishes, survey.memory, first, later)
-          }
-        }
-      }
+      keeps_leads(wishes, survey.memory, result, other)
     }
   }
 
@@ -240,6 +255,7 @@ pub fn targets(wishes: Rules, survey: Survey, saved: Ledger, stuck: [ProcessId])
       start: problem.contenders[at].start,
       wanted: biases[at],
       is_stuck: problem.contenders[at].is_stuck,
+      is_held: problem.contenders[at].is_held,
     }
   })
 
@@ -258,6 +274,15 @@ pub fn targets(wishes: Rules, survey: Survey, saved: Ledger, stuck: [ProcessId])
     compare_as_the_solver_does(problem, wishes, other, planned)
     prove problem.is_as_good(biases, biases_of(other))
     compare_as_the_solver_does(problem, wishes, planned, other)
+  }
+
+  prove every other: List<Target> {
+    if is_as_good(wishes, survey.memory, other, planned) {
+      keeps_leads(wishes, survey.memory, planned, other)
+    }
+  } by {
+    prove describes(problem, wishes, other)
+    lead_as_the_solver_does(problem, wishes, other, planned)
   }
 
   planned

@@ -28,6 +28,7 @@ fn obstacle_text(closest: Closest, obstacle: Obstacle) -> Text {
   match obstacle {
     :exempt => "the kernel never kills {label(first)}, which is left that way"
     :refused(process, why) => "the bias of {label(process)} couldn't be set: {why}"
+    :shared(partner) => "{label(first)} shares its bias with {partner.name}[{partner.pid}]"
     :out_of_range(needed, cap, to_pass) =>
       "to pass a size of {size_text(later.size)} and a bias of {to_pass}, "
         + "{label(first)} would need a bias of {needed}, and the most is {cap}"

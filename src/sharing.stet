@@ -2,7 +2,9 @@
 // are, so it only shows when a write to one *carries* another along. Until then, any two with the
 // same stack and the same bias may share it.
 import ./badness { Bias }
-import ./kernel { Process }
+import ./keeper { Change }
+import ./kernel { Process, ProcessId, Survey }
+import ./ledger { Ledger }
 import ./plan { Target }
 
 // The biases that are about to be written, by the stack and the bias of the process that gets each.
@@ -24,4 +26,68 @@ pub fn nearby_biases(targets: [Target]) -> Nearby {
 // The biases that this process may be carried to.
 pub fn Nearby.of(self, process: Process) -> List<Bias> {
   @biases.get((process.stack, process.bias)) else []
+}
+
+// Whether this write could be what moved the `carried` process.
+pub fn could_carry(write: Change, carried: Change) -> Bool {
+  write.refusal is none
+    and write.process.stack == carried.process.stack
+    and write.process.bias == carried.process.bias
+    and write.bias == carried.bias
+}
+
+// The changes between two surveys that weren't written, but that one of the `writes` could explain.
+pub fn carried(before: Survey, writes: [Change], after: Survey) -> List<Change> {
+  earlier = Map.of(before.processes, process => (process.id, process))
+  sizes = Map.of(after.processes, process => (process.id, process.size))
+  written = Set.of(writes.map(write => (write.process.id, write.bias)))
+  after.processes.filter_map(now => {
+    if written.has((now.id, now.bias)) { return none }
+    if earlier.get(now.id) is some(process) {
+      if process.bias == now.bias { return none }
+      moved = Change { process, bias: now.bias, refusal: none }
+      write = try writes.last_where(each => could_carry(each, moved))
+      return Change { ..moved, made_at: write.made_at }
+    }
+
+    // A process that has only just begun is far likelier to be a fork, unless it's the same size.
+    write = try writes.last_where(each => {
+      each.refusal is none
+        and each.process.stack == now.stack
+        and each.bias == now.bias
+        and sizes.get(each.process.id) == now.size
+    })
+
+    Change { ..write, process: Process { ..now, bias: write.process.bias } }
+  })
+}
+
+// The process that another is held at its start for.
+pub data Partner { pid: Int, name: Text }
+
+// Whether these two are known to share a bias, and count as different names, or one as none. Two
+// that no longer look alike have stopped sharing, as they do when one runs a new program.
+fn is_entangled(known: Ledger, process: Process, other: Process) -> Bool {
+  other.stack == process.stack
+    and other.bias == process.bias
+    and other.group() != process.group()
+    and known.are_joined(process.id, other.id)
+}
+
+// Each process that's entangled, or that may be with one that's out of sight.
+pub fn held(survey: Survey, saved: Ledger) -> Map<ProcessId, Partner> {
+  known = saved.for_boot(survey.boot)
+  sharers = survey.processes.filter(process => known.sharers.has(process.id))
+  accounted_for = Set.of(sharers.map(process => process.id) + survey.ended)
+  unseen = known.sharers.keys().filter(id => not accounted_for.has(id))
+  var partners = Map<ProcessId, Partner>()
+  for process in sharers {
+    if sharers.first_where(each => is_entangled(known, process, each)) is some(other) {
+      partners[process.id] = Partner { pid: other.id.pid, name: other.name }
+    } else if unseen.first_where(id => known.are_joined(process.id, id)) is some(id) {
+      partners[process.id] = Partner { pid: id.pid, name: known.sharers[id].name }
+    }
+  }
+
+  partners
 }

@@ -15,7 +15,8 @@ import ./badness { Bias, Kib, Memory, max_bias }
 const slack = 4
 
 // A process, which may grow from `size` to `grown`, or lose its mapped files and shrink to
-// `evicted`. With no group, it just goes back to its start. One that's stuck keeps its bias.
+// `evicted`. With no group, it just goes back to its start. One that's stuck keeps its bias, and
+// one that's held isn't raised.
 pub data Contender {
   group: Size?,
   size: Kib,
@@ -25,6 +26,7 @@ pub data Contender {
   current: Bias,
   cap: Bias = max_bias,
   is_stuck: Bool = false,
+  is_held: Bool = false,
 } where evicted <= size <= grown
 
 pub fn Contender.lowest(self) -> Bias {
@@ -33,7 +35,7 @@ pub fn Contender.lowest(self) -> Bias {
 
 // The top of its range. A cap only limits raises, so one that started above its cap stays there.
 pub fn Contender.highest(self) -> Bias {
-  if @is_stuck { @current } else { max(@start, @cap) }
+  if @is_stuck { @current } else if @is_held { @start } else { max(@start, @cap) }
 }
 
 // `order` is a `Rules.order()`, and the contenders are sorted by group.

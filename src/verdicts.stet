@@ -4,6 +4,7 @@ import ./keeper { Round }
 import ./kernel { Process, ProcessId, Survey }
 import ./plan
 import ./rules { Cap, Preference, Rules }
+import ./sharing { Partner }
 
 // The pair that decides a preference: the lowest score that should go first, and the highest that
 // should go later.
@@ -16,6 +17,7 @@ pub type Room = unlimited | enough(Int) | short(Int)
 pub type Obstacle =
   | exempt                  // The kernel never kills the first process.
   | refused(Process, Text)  // This one's bias couldn't be written.
+  | shared(Partner)         // The first process is held at its start.
   | out_of_range(needed: Int, cap: Cap, to_pass: Bias)
   | unplanned  // The later process's bias is out of reach, but it's planned to come down.
   | too_low(needed: Int)  // The biases haven't been applied, or sizes have changed since.
@@ -66,8 +68,10 @@ fn room(wishes: Rules, survey: Survey, firsts: [Process], laters: [Process]) -> 
   if is_enough { :enough(kib) } else { :short(kib) }
 }
 
-// `bare` has the biases that are planned without room.
-fn obstacle(round: Round, closest: Closest, cap: Cap, bare: Map<ProcessId, Bias>) -> Obstacle {
+// What the plan has to go by. `bare` has its biases without room.
+data Limits { bare: Map<ProcessId, Bias>, held: Map<ProcessId, Partner> }
+
+fn obstacle(round: Round, closest: Closest, cap: Cap, limits: Limits) -> Obstacle {
   Closest { first, later } = closest
   if first.is_exempt() { return :exempt }
   for change in round.changes {
@@ -77,23 +81,19 @@ fn obstacle(round: Round, closest: Closest, cap: Cap, bare: Map<ProcessId, Bias>
   }
 
   if later.is_exempt() { return :unconfirmed }
+  if limits.held.get(first.id) is some(partner) { return :shared(partner) }
 
   // The plan gives up room before a pair, so it secures this one unless the cap is too low.
   lead = round.survey.memory.lead_needed(first.size, later.size)
-  to_pass = bare[later.id]
-  if bare[first.id] < to_pass + lead { return :out_of_range(to_pass + lead, cap, to_pass) }
+  to_pass = limits.bare[later.id]
+  if limits.bare[first.id] < to_pass + lead { return :out_of_range(to_pass + lead, cap, to_pass) }
 
   needed = later.bias + lead
   if needed <= first.bias { return :unconfirmed }
   if needed > cap { :unplanned } else { :too_low(needed) }
 }
 
-fn judge(
-  wishes: Rules,
-  round: Round,
-  preference: Preference,
-  bare: Map<ProcessId, Bias>,
-) -> Verdict {
+fn judge(wishes: Rules, round: Round, preference: Preference, limits: Limits) -> Verdict {
   claim (result is :met(_, _)) == is_confirmed(round.survey, preference)
   claim (result is :idle(_)) == is_idle(round.survey, preference)
 
@@ -105,7 +105,7 @@ fn judge(
   if first.score > later.score {
     :met(closest, room(wishes, round.survey, firsts, laters))
   } else {
-    :unmet(closest, obstacle(round, closest, wishes.groups[preference.first].cap, bare))
+    :unmet(closest, obstacle(round, closest, wishes.groups[preference.first].cap, limits))
   }
 }
 
@@ -126,12 +126,15 @@ pub fn findings(wishes: Rules, round: Round) -> List<Finding> {
   is_running =
     List.filled_by(wishes.groups.size, group => not members(round.survey, group).is_empty())
   preferences = wishes.preferences + wishes.implied(is_running)
-  refused = round.changes.filter(change => change.refusal is not none)
-  bare =
-    plan.without_room(wishes, round.survey, round.saved, refused.map(change => change.process.id))
+  refused = round.changes.filter_map(change => change.refusal.map(_ => change.process.id))
+  limits = Limits {
+    bare: plan.without_room(wishes, round.survey, round.saved, refused),
+    held: sharing.held(round.survey, round.saved),
+  }
+
   List.filled_by(preferences.size, at => Finding {
     preference: preferences[at],
     is_implied: at >= wishes.preferences.size,
-    verdict: judge(wishes, round, preferences[at], bare),
+    verdict: judge(wishes, round, preferences[at], limits),
   })
 }

@@ -427,6 +427,24 @@ class RealKernel(unittest.TestCase):
         self.run_tool(0, "restore")
         self.assertEqual(self.controller.bias(), START)
 
+    def test_a_kill_just_after_a_shared_write_keeps_both_starts(self):
+        _, end_helper = self.share(self.controller, HELPER)
+        self.rules.write_text(f"{HELPER} before {CONTROLLER}\n")
+        killing = self.with_choom(f'"{shutil.which("choom")}" "$@"; kill -9 $PPID')
+        self.run_tool(-signal.SIGKILL, "apply", self.rules, env=killing)
+        self.assertGreater(self.controller.bias(), START)
+        end_helper()
+        self.run_tool(0, "restore")
+        self.assertEqual(self.controller.bias(), START)
+
+    def test_forks_are_not_taken_for_sharers(self):
+        parent = self.spawn(MEDIA, 0)
+        forks = [self.fork(parent, INDEXER) for _ in range(3)]
+        helper, _ = self.share(forks[1], HELPER)
+        said = self.run_tool(1, "apply", self.rules)
+        self.assertIn(f"{INDEXER}[{forks[1].pid}] shares its bias with {HELPER}[{helper}]", said)
+        self.assertEqual([worker.bias() > START for worker in (parent, *forks)], [True, True, False, True])
+
     def test_a_cycle_changes_nothing(self):
         self.rules.write_text(f"{INDEXER} before {CONTROLLER}\na before b before a\n")
         self.assertIn("circular: a before b before a", self.run_tool(2, "apply", self.rules))

@@ -9,6 +9,7 @@ spec fn describes(problem: Problem, wishes: Rules, plan: [Target]) -> Bool {
     problem.contenders[a].start == first.start
       and problem.contenders[a].current == first.process.bias
       and problem.contenders[a].is_stuck == first.is_stuck
+      and problem.contenders[a].is_held == first.is_held
       and problem.contenders[a].cap == stated_cap(wishes, first.process)
       and problem.contenders[a].size == first.process.size
       and every b, later in plan {
@@ -36,5 +37,13 @@ proof fn compare_as_the_solver_does(
     if problem.secures_any(biases_of(plan), a) {
       any rival in plan { is_secured(wishes, problem.memory, first, rival) }
     }
+  }
+}
+
+proof fn lead_as_the_solver_does(problem: Problem, wishes: Rules, other: [Target], plan: [Target]) {
+  require describes(problem, wishes, plan), describes(problem, wishes, other)
+  require every at, target in plan { other[at].process == target.process }
+  claim if problem.keeps_leads(biases_of(plan), biases_of(other)) {
+    keeps_leads(wishes, problem.memory, plan, other)
   }
 }
