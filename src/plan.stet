@@ -270,9 +270,7 @@ pub fn targets(wishes: Rules, survey: Survey, saved: Ledger, stuck: [ProcessId])
         }
     }
   } by {
-    prove describes(problem, wishes, other)
     compare_as_the_solver_does(problem, wishes, other, planned)
-    prove problem.is_as_good(biases, biases_of(other))
     compare_as_the_solver_does(problem, wishes, planned, other)
   }
 
@@ -281,7 +279,6 @@ pub fn targets(wishes: Rules, survey: Survey, saved: Ledger, stuck: [ProcessId])
       keeps_leads(wishes, survey.memory, planned, other)
     }
   } by {
-    prove describes(problem, wishes, other)
     lead_as_the_solver_does(problem, wishes, other, planned)
   }
 

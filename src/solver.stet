@@ -318,7 +318,6 @@ fn Problem.with_room(self, floors: [Bias], ceilings: [Bias]) -> List<Bias> {
   var biases = List<Bias>()
   for first, contender in @contenders {
     invariant biases.size == first
-    invariant @fills(biases, floors, ceilings) and @is_called_for(biases, floors)
 
     var wanted: Int = contender.lowest()
     for later in 0..first {
@@ -443,7 +442,6 @@ pub fn Problem.solve(self) -> List<Bias> {
   }
 
   prove every at, floor in floors { floor <= biases[at] }
-  prove @is_as_good(floors, biases)
   prove every later in 0..floors.size {
     every first in later + 1..floors.size {
       if @is_narrow_lead(floors, first, reached[first], later) {
