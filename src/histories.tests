@@ -439,15 +439,20 @@ fn expect_nobody_carried(wishes: Wishes, caps: Caps) {
 
   // Sharing shows in any write, and then those of different names have to be at their starts.
   for call in Kernel.set_bias.calls[done..] {
-    task = Kernel.running()[call.args.process.id.pid]
-    expect task.bias == task.start or not is_entangled(task, running)
+    for task in running.filter(each => each.started == call.args.process.id.started) {
+      expect task.bias == task.start or not is_entangled(task, running)
+    }
   }
 
-  // The rest are planned around them.
-  held = running.map(task => Task { ..task, is_locked: is_entangled(task, running) })
+  // The rest are planned around them, by who counted as one of the others beforehand.
+  held = List.filled_by(running.size, at => {
+    Task { ..running[at], name: planned[at].name, is_locked: is_entangled(running[at], running) }
+  })
+
   expect is_ordered or not can_be_secured(wishes, caps, held)
 
-  // The next round raises nobody, even for a moment.
+  // If the same ones still count, the next round raises nobody, even for a moment.
+  if planned.map(task => task.name) != running.map(task => task.name) { return }
   settled = Kernel.set_bias.calls.size
   _ = wishes.run(caps)
   expect Kernel.set_bias.calls[settled..].all(call => call.args.bias < call.args.process.bias)
