@@ -32,9 +32,9 @@ None.
 - A refused bias is stuck for the rest of its round, which plans the other writes again around it, and the next round tries it again. A process that begins in the meantime may wait for that round too.
 - If a process is ahead of another by less than the 0.3%, and is stuck or can't be raised enough to secure that, the other gets no room, and loses any that it has. It's still raised to secure a more precious pair. The lead is judged with the other's room left out, and with the first's room for its other pairs counted. In a long chain, holding the other back can take that room away too, and then there's neither lead nor room.
 - A process that goes before a refused one may be raised for it and then brought back. Only a round's net change is printed.
-- A write that shows sharing is taken back to the start, and so may be the same write to its process's forks. Those that may be raised then are, in the same round. A change that a process only gets by sharing isn't printed.
+- A write that shows sharing is taken back to the start, and so may be the same write to its process's forks. Those that may be raised then are, in the same round. A process that only changes by sharing gets no `set` line.
 - Known sharers stop counting as such when one ends, or when their stacks or biases differ, as after one runs a new program. While one is out of sight, the rest stay at their starts. If several could be named in the reason, it's the lowest pid.
-- A process whose writes have moved another twice in a round is stuck for the rest of it.
+- If a process's writes twice move another in one round, and show no new sharer, it's stuck for the rest of that round.
 - A raised bias comes down when it's more than 4 above what's needed, and goes back to its start when no raise is needed. When the range runs short, those 4 can come out of its own room to grow. Along a chain, they add up.
 - Whether a process inherited a raise is settled by the first round that sees it. So if I give a child its parent's bias by hand after that, it's the child's start. If I've set the parent by hand since the child began, the child still takes the start that the parent had.
 - `check` lists a process that no rule names, and that isn't one of the `others`, only while it's raised.

@@ -12,32 +12,38 @@ import ./rules { Rules }
 import ./sharing
 
 // An attempt to give a process a new bias, and why it failed if it did.
-// One that wasn't answered may still take effect.
+// One that wasn't answered may still take effect. One that `is_carried` wasn't written, but came
+// with a write to another process.
 pub data Change {
   process: Process,
   bias: Bias,
   refusal: Text?,
   is_answered: Bool = true,
   made_at: Instant? = none,
+  is_carried: Bool = false,
 }
 
 // The survey is from after the changes, and the ledger gives the starts of its processes.
-// `carried` has the changes that the last plan's writes seem to have made to other processes.
+// `carried` has the changes that the last writes seem to have made to other processes.
 pub data Round { changes: List<Change>, survey: Survey, saved: Ledger, carried: List<Change> = [] }
+  where carried.all(change => change.refusal is none)
 
-// Planning around a refusal can move a bias twice, or there and back, which is no news.
+// Planning again can move a bias twice, or there and back, which is no news. A process that was
+// only carried is left out.
 pub fn Round.net_changes(self) -> List<Change> {
   var net = List<Change>()
   for change in @changes {
     if change.refusal is none
-        and net.find_where(each => each.process.id == change.process.id) is some(at) {
+        and net.find_where(each => each.process.id == change.process.id and each.refusal is none)
+          is some(at) {
       net[at].bias = change.bias
+      net[at].is_carried = net[at].is_carried and change.is_carried
     } else {
       net.push(change)
     }
   }
 
-  net.filter(change => change.bias != change.process.bias)
+  net.filter(change => change.bias != change.process.bias and not change.is_carried)
 }
 
 // Whether a write was refused or carried another process, and each was answered, so that it's known
@@ -45,6 +51,13 @@ pub fn Round.net_changes(self) -> List<Change> {
 fn Round.calls_for_a_new_plan(self) -> Bool {
   (@changes.any(change => change.refusal is not none) or not @carried.is_empty())
     and @changes.all(change => change.is_answered)
+}
+
+// The processes whose writes may have carried another.
+fn Round.carriers(self) -> List<ProcessId> {
+  @changes
+    .filter(write => @carried.any(carried => sharing.could_carry(write, carried)))
+    .map(write => write.process.id)
 }
 
 spec fn has_refused_write() -> Bool {
@@ -351,7 +364,7 @@ fn attempt(wishes: Rules, folder: Path, movable: read Set<ProcessId>?) -> Round 
 // Takes back each write that may have carried a process that it isn't known to share its bias with.
 // That's done one at a time, and whoever follows is a sharer. It needs no save first, since any
 // ledger leads a start back to itself.
-fn take_back(wishes: Rules, round: Round, folder: Path) -> List<Change> {
+fn take_back(wishes: Rules, round: Round, folder: Path) -> Round {
   // It only lowers a process that the round wrote to, and only to its start.
   claim before Kernel.set_bias(process, bias) {
     bias < process.bias
@@ -374,7 +387,7 @@ fn take_back(wishes: Rules, round: Round, folder: Path) -> List<Change> {
   }
 
   claim if succeeds {
-    has_failed_write() == any change in result { change.refusal is not none }
+    has_failed_write() == any change in result.changes { change.refusal is not none }
   }
 
   var known = dated(round.saved, round.carried), undone = List<Change>()
@@ -399,8 +412,14 @@ fn take_back(wishes: Rules, round: Round, folder: Path) -> List<Change> {
 
   // The next plan has to know who shares, or it would make the same write.
   if known.sharers != round.saved.sharers { known.save(folder) }
-  settle(measure(wishes, known), known, folder)
-  undone
+  latest = measure(wishes, known)
+  settle(latest, known, folder)
+  Round {
+    changes: undone,
+    survey: latest,
+    saved: known,
+    carried: sharing.carried(round.survey, undone, latest),
+  }
 }
 
 // The caller has to hold the lock on `folder`, where the ledger is.
@@ -430,17 +449,24 @@ pub fn enforce(wishes: Rules, folder: Path) -> Round {
   var movable = Set.of(latest.survey.processes.map(process => process.id))
   var carriers = Set<ProcessId>()
   while latest.calls_for_a_new_plan() {
-    if not latest.carried.is_empty() { changes.extend(take_back(wishes, latest, folder)) }
-    for change in changes {
-      if change.refusal is not none { _ = movable.swap_remove(change.process.id) }
+    if not latest.carried.is_empty() {
+      undone = take_back(wishes, latest, folder)
+      changes.extend(latest.carried)
+      changes.extend(undone.changes)
+      changes.extend(undone.carried)
+
+      // So does a process whose writes twice carry another, and show no new sharer.
+      is_progress =
+        undone.saved.sharers.any((id, _) => movable.has(id) and not latest.saved.sharers.has(id))
+      if not is_progress {
+        for id in latest.carriers() {
+          if not carriers.add(id) { _ = movable.swap_remove(id) }
+        }
+      }
     }
 
-    // So does one that has carried another twice.
-    for write in latest.changes {
-      if latest.carried.any(carried => sharing.could_carry(write, carried))
-          and not carriers.add(write.process.id) {
-        _ = movable.swap_remove(write.process.id)
-      }
+    for change in changes {
+      if change.refusal is not none { _ = movable.swap_remove(change.process.id) }
     }
 
     latest = attempt(wishes, folder, movable)

@@ -45,7 +45,7 @@ pub fn carried(before: Survey, writes: [Change], after: Survey) -> List<Change> 
     if written.has((now.id, now.bias)) { return none }
     if earlier.get(now.id) is some(process) {
       if process.bias == now.bias { return none }
-      moved = Change { process, bias: now.bias, refusal: none }
+      moved = Change { process, bias: now.bias, refusal: none, is_carried: true }
       write = try writes.last_where(each => could_carry(each, moved))
       return Change { ..moved, made_at: write.made_at }
     }
@@ -58,7 +58,7 @@ pub fn carried(before: Survey, writes: [Change], after: Survey) -> List<Change> 
         and sizes.get(each.process.id) == now.size
     })
 
-    Change { ..write, process: Process { ..now, bias: write.process.bias } }
+    Change { ..write, process: Process { ..now, bias: write.process.bias }, is_carried: true }
   })
 }
 

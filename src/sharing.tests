@@ -176,3 +176,24 @@ test "a write is taken back though the disk has filled up since it was made" {
   )
   expect biases() == [0, 0, 0]
 }
+
+test "a fork is raised again, however often it's taken back along with a sharer" {
+  controller = Kernel.spawn("controller", 200)
+  indexer = Kernel.spawn("indexer", 10)
+  _ = apply("indexer before controller")
+  Kernel.resize(controller, 100)
+  _ = Kernel.fork(indexer, "indexer", 10)
+  _ = Kernel.share(Kernel.fork(indexer, "helper", 10), "indexer")
+  _ = Kernel.share(indexer, "indexer")
+
+  said = apply("indexer before controller", is_well: false)
+  expect biases() == [0, 118, 118, 0, 0, 118]
+  expect said.starts_with("""
+    set    helper[104] from 243 to 0
+    set    indexer[102] from 243 to 118
+    set    indexer[103] from 243 to 118
+    set    indexer[105] from 243 to 0
+    set    indexer[106] from 243 to 118
+    UNMET
+    """)
+}
