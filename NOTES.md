@@ -4,10 +4,10 @@
 None.
 
 ## Rules that must always hold
-1. No process is given a bias below the one it started with, or outside -1000 to 1000. Only a raise that the tool made is ever taken back, in the process that got it or in one that inherited it.
+1. No process is given a bias below the one it started with, or outside -1000 to 1000. Only a raise that the tool made is ever taken back, in the process that got it or in one that inherited or shared it.
 2. I'm told that a preference is met only if the kernel's own scores say so.
 3. Circular preferences are refused, I'm shown the cycle, and nothing is changed.
-4. If my order can be secured within my caps, and with the refused biases left as they are, it is, with room for growth and with biases no larger than that takes.
+4. If my order can be secured within my caps, with the refused biases left as they are and those that two names share at their starts, it is, with room for growth and with biases no larger than that takes.
 5. A process that I didn't ask to go before anything, or that the kernel would never kill, is never raised, but for the moment in rule 13.
 6. Stopping or killing the tool never makes it forget where a bias started.
 7. `others` never takes a process that's protected or that another name matches, and so never raises one. A process is protected if its start is below 0, or if the kernel would never kill it.

@@ -25,6 +25,14 @@ test "circular preferences are refused before anything is touched" with scenario
   )
 }
 
+test "a cap doesn't excuse a cycle" with scenarios {
+  with_tool(() => {
+    chain = "zq-index before zq-media before zq-ctl\nzq-ctl before zq-index\n"
+    scenarios.write_file("home.rules", "{chain}zq-index at most 0\n")
+    expect complaint("--state state watch home.rules").contains("circular")
+  })
+}
+
 test "a bad floor is refused before anything is touched" with scenarios {
   with_tool(() => {
     scenarios.write_file("floor", "others before zq-controller\nothers over 5%\n")

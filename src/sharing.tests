@@ -136,6 +136,21 @@ test "sharers that no longer count as one name come down, though each would get 
   expect biases() == [0, 0, 0]
 }
 
+test "with nothing running, the rules for a guarded controller are idle" {
+  expect apply("others before zq-ctl\nothers = name zq-*\nzq-ctl at most 0\n")
+    == "idle   others before zq-ctl: no process matches others\n"
+  Stdout.out = []
+  expect commands.restore("state") and Stdout.out.is_empty()
+
+  text = "controller before zq-db\ncontroller = command *zq-hass*\ncontroller at most 0\n"
+  expect commands.check(rules.parse(text), "state") and Stdout.out.utf8_lossy() == """
+    GROUP  PROCESS  SIZE  SCORE  START  BIAS  PLANNED
+
+    idle   controller before zq-db: no process matches controller
+
+    """
+}
+
 fn wait_for_the_raise() {
   while Kernel.bias(102) == 0 { _ = tasks.sleep(100us) }
 }
