@@ -6,6 +6,7 @@ import tasks
 import ./keeper { Round }
 import ./kernel { Kernel, ProcessId }
 import ./ledger
+import ./moves
 import ./news { News }
 import ./others
 import ./overlaps
@@ -55,10 +56,10 @@ fn print_findings(wishes: Rules, round: Round) -> Bool {
 
 // Returns whether each change was made.
 fn print_changes(round: Round) -> Bool {
-  claim result == not any change in round.changes { change.refusal is not none }
+  claim result == every write in round.writes() { write.is_made() }
 
-  for change in round.net_changes() { Stdout.write(report.change_line(change)) }
-  round.changes.all(change => change.refusal is none)
+  for change in moves.net_changes(round.moves) { Stdout.write(report.change_line(change)) }
+  round.writes().all(write => write.is_made())
 }
 
 spec fn is_in_sight(ids: [ProcessId], round: Round) -> Bool {
@@ -91,7 +92,7 @@ pub fn check(wishes: Rules, folder: Path) -> Bool {
   saved = ledger.load(folder)
   survey = keeper.measure(wishes, saved)
   Console.print(report.victim_table(wishes, plan.targets(wishes, survey, saved, [])))
-  print_findings(wishes, Round { changes: [], survey, saved })
+  print_findings(wishes, Round { moves: [], survey, saved })
 }
 
 pub fn apply(wishes: Rules, folder: Path) -> Bool {

@@ -4,61 +4,40 @@
 import error
 import system
 import ./badness { Bias }
-import ./kernel { Instant, Kernel, Process, ProcessId, Survey }
+import ./kernel { Kernel, Process, ProcessId, Survey }
 import ./ledger { Ledger }
+import ./moves { Carry, Move, Write }
 import ./others
 import ./plan { Target }
 import ./rules { Rules }
 import ./sharing
 
-// An attempt to give a process a new bias, and why it failed if it did.
-// One that wasn't answered may still take effect. One that `is_carried` wasn't written, but came
-// with a write to another process.
-pub data Change {
-  process: Process,
-  bias: Bias,
-  refusal: Text?,
-  is_answered: Bool = true,
-  made_at: Instant? = none,
-  is_carried: Bool = false,
+// What a whole round did, in order. The survey is from after that, and the ledger gives the starts
+// of its processes.
+pub data Round { moves: List<Move>, survey: Survey, saved: Ledger }
+
+pub fn Round.writes(self) -> List<Write> {
+  @moves.filter_map(move => if move is :written(write) { write } else { none })
 }
 
-// The survey is from after the changes, and the ledger gives the starts of its processes.
-// `carried` has the changes that the last writes seem to have made to other processes.
-pub data Round { changes: List<Change>, survey: Survey, saved: Ledger, carried: List<Change> = [] }
-  where carried.all(change => change.refusal is none)
+// What came of one plan. The survey and the ledger are as in a Round.
+data Attempt { writes: List<Write>, carries: List<Carry>, survey: Survey, saved: Ledger }
 
-// Planning again can move a bias twice, or there and back, which is no news. A process that was
-// only carried is left out.
-pub fn Round.net_changes(self) -> List<Change> {
-  var net = List<Change>()
-  for change in @changes {
-    if change.refusal is none
-        and net.find_where(each => each.process.id == change.process.id and each.refusal is none)
-          is some(at) {
-      net[at].bias = change.bias
-      net[at].is_carried = net[at].is_carried and change.is_carried
-    } else {
-      net.push(change)
-    }
-  }
-
-  net.filter(change => change.bias != change.process.bias and not change.is_carried)
-}
-
-// Whether a write was refused or carried another process, and each was answered, so that it's known
-// where the biases stand.
-fn Round.calls_for_a_new_plan(self) -> Bool {
-  (@changes.any(change => change.refusal is not none) or not @carried.is_empty())
-    and @changes.all(change => change.is_answered)
+// After a write that wasn't answered, it isn't known where the biases stand, so no plan can help.
+fn Attempt.calls_for_a_new_plan(self) -> Bool {
+  (@writes.any(write => not write.is_made()) or not @carries.is_empty())
+    and @writes.all(write => write.outcome is not :unanswered)
 }
 
 // The processes whose writes may have carried another.
-fn Round.carriers(self) -> List<ProcessId> {
-  @changes
-    .filter(write => @carried.any(carried => sharing.could_carry(write, carried)))
+fn Attempt.carriers(self) -> List<ProcessId> {
+  @writes
+    .filter(write => @carries.any(carry => sharing.could_carry(write, carry)))
     .map(write => write.process.id)
 }
+
+// The writes that took an attempt's back, whom they carried, and whom that first showed to share.
+data TakeBack { writes: List<Write>, carries: List<Carry>, new_sharers: List<ProcessId> }
 
 spec fn has_refused_write() -> Bool {
   any Kernel.set_bias(_, _) returned outcome { outcome is :refused(_) }
@@ -112,6 +91,16 @@ spec fn keeps_the_unseen(now: Ledger, was: Ledger, survey: Survey) -> Bool {
   }
 }
 
+fn nearby_biases(targets: [Target]) -> sharing.Nearby {
+  var nearby = sharing.Nearby()
+  for target in targets {
+    if target.wanted == target.process.bias { continue }
+    nearby.add(target.process, target.start, target.wanted)
+  }
+
+  nearby
+}
+
 fn ledger_for(targets: [Target], survey: Survey, saved: Ledger) -> Ledger {
   proved require has_no_repeats(targets),
     every target in targets { survey.processes.has(target.process) }
@@ -120,7 +109,7 @@ fn ledger_for(targets: [Target], survey: Survey, saved: Ledger) -> Ledger {
 
   var next = saved.as_of(survey)
   next.forget(survey.ended)
-  nearby = sharing.nearby_biases(targets)
+  nearby = nearby_biases(targets)
   for target in targets {
     next.record(target.process, target.start, target.wanted, nearby.of(target.process))
   }
@@ -151,13 +140,25 @@ spec fn has_starts_of(now: Ledger, was: Ledger, survey: Survey) -> Bool {
   }
 }
 
-// Adds when each of these changes was made.
-fn dated(saved: Ledger, changes: [Change]) -> Ledger {
+// Adds when each of these writes was made.
+fn with_writes(saved: Ledger, writes: [Write]) -> Ledger {
   claim result.has_same_starts(saved)
 
   var next = copy saved
-  for change in changes {
-    if change.made_at is some(instant) { next.date(change.process.id, change.bias, instant) }
+  for write in writes {
+    if write.made_at() is some(instant) { next.date(write.process.id, write.bias, instant) }
+  }
+
+  next
+}
+
+// Adds when each of these processes was carried.
+fn with_carries(saved: Ledger, carries: [Carry]) -> Ledger {
+  claim result.has_same_starts(saved)
+
+  var next = copy saved
+  for carry in carries {
+    if carry.made_at is some(instant) { next.date(carry.process.id, carry.bias, instant) }
   }
 
   next
@@ -184,34 +185,33 @@ fn settle(survey: Survey, saved: Ledger, folder: Path) {
 
 // After a refusal, it stops at the first write to another group, which may have counted on that
 // one.
-fn write_biases(writes: [Target]) -> List<Change> {
-  claim has_refused_write() or every target in writes { is_attempted(target) }
-  claim has_failed_write() == any change in result { change.refusal is not none }
+fn write_biases(targets: [Target]) -> List<Write> {
+  claim has_refused_write() or every target in targets { is_attempted(target) }
+  claim has_failed_write() == any write in result { not write.is_made() }
 
-  var changes = List<Change>(), refused_group: Size? = none
-  for target in writes {
+  var writes = List<Write>(), refused_group: Size? = none
+  for target in targets {
     group = target.process.group()
     if refused_group is not none and group is not none and group != refused_group { break }
 
-    made = Change { process: target.process, bias: target.wanted, refusal: none }
-    change = match take Kernel.set_bias(target.process, target.wanted) {
-      :done(instant) => Change { ..made, made_at: instant }
+    outcome: moves.Outcome = match take Kernel.set_bias(target.process, target.wanted) {
+      :done(instant) => :made(instant)
       :stale => continue
       :refused(why) => {
         refused_group = refused_group else group
-        Change { ..made, refusal: why }
+        :refused(why)
       }
-      else => Change { ..made, refusal: "the kernel didn't answer", is_answered: false }
+      else => :unanswered
     }
 
-    changes.push(change)
+    writes.push(Write { process: target.process, bias: target.wanted, outcome })
   }
 
-  changes
+  writes
 }
 
 // Makes one plan and carries it out. If `movable` is given, every other process is stuck.
-fn attempt(wishes: Rules, folder: Path, movable: read Set<ProcessId>?) -> Round {
+fn attempt(wishes: Rules, folder: Path, movable: read Set<ProcessId>?) -> Attempt {
   // No bias is written below its start.
   claim before Kernel.set_bias(process, bias) {
     last ledger.load returned was
@@ -297,7 +297,7 @@ fn attempt(wishes: Rules, folder: Path, movable: read Set<ProcessId>?) -> Round 
   }
 
   // So does the ledger that `take_back` goes by.
-  claim if succeeds and not result.carried.is_empty() {
+  claim if succeeds and not result.carries.is_empty() {
     last remember returned was and result.saved.has_same_starts(was)
   }
 
@@ -317,7 +317,7 @@ fn attempt(wishes: Rules, folder: Path, movable: read Set<ProcessId>?) -> Round 
     if Kernel.set_bias called {
       last remember returned was
         and last measure returned seen
-        and last dated returned timed
+        and last with_writes returned timed
         and timed.has_same_starts(was)
         and has_starts_of(now, timed.with_heirs(seen), seen)
     }
@@ -334,42 +334,43 @@ fn attempt(wishes: Rules, folder: Path, movable: read Set<ProcessId>?) -> Round 
 
   // A write that fails is never passed over.
   claim if succeeds {
-    has_failed_write() == any change in result.changes { change.refusal is not none }
+    has_failed_write() == any write in result.writes { not write.is_made() }
   }
 
   saved = ledger.load(folder)
   survey = measure(wishes, saved)
   stuck = survey.processes.map(process => process.id).filter(id => movable?.has(id) == false)
   targets = plan.targets(wishes, survey, saved, stuck)
-  writes = plan.writes(targets)
-
-  // An earlier attempt has saved the starts, so a failing disk needn't cost the round its report.
-  if writes.is_empty() and movable is not none { return Round { changes: [], survey, saved } }
+  due = plan.writes(targets)
+  if due.is_empty() {
+    // An earlier attempt has saved the starts, so a failing disk needn't cost the round its report.
+    if movable is none { _ = remember(targets, survey, saved, folder) }
+    return Attempt { writes: [], carries: [], survey, saved }
+  }
 
   pending = remember(targets, survey, saved, folder)
-  if writes.is_empty() { return Round { changes: [], survey, saved } }
+  writes = write_biases(due)
+  written = with_writes(pending, writes)
 
   // Even a write that's dropped as stale shows that the first survey is out of date.
-  changes = write_biases(writes)
-  written = dated(pending, changes)
   latest = measure(wishes, written)
-  carried = sharing.carried(survey, changes, latest)
-  if carried.is_empty() and changes.all(change => change.is_answered) {
+  carries = sharing.carries(survey, writes, latest)
+  if carries.is_empty() and writes.all(write => write.outcome is not :unanswered) {
     settle(latest, written, folder)
   }
 
-  Round { changes, survey: latest, saved: written, carried }
+  Attempt { writes, carries, survey: latest, saved: written }
 }
 
 // Takes back each write that may have carried a process that it isn't known to share its bias with.
 // That's done one at a time, and whoever follows is a sharer. It needs no save first, since any
 // ledger leads a start back to itself.
-fn take_back(wishes: Rules, round: Round, folder: Path) -> Round {
-  // It only lowers a process that the round wrote to, and only to its start.
+fn take_back(wishes: Rules, made: Attempt, folder: Path) -> TakeBack {
+  // It only lowers a process that the attempt wrote to, and only to its start.
   claim before Kernel.set_bias(process, bias) {
     bias < process.bias
-      and bias == round.saved.start_of(process.id, process.bias)
-      and any write in round.changes {
+      and bias == made.saved.start_of(process.id, process.bias)
+      and any write in made.writes {
         write.process.id == process.id and write.bias == process.bias
       }
   }
@@ -378,48 +379,51 @@ fn take_back(wishes: Rules, round: Round, folder: Path) -> Round {
   claim before Ledger.save(now, _) {
     if measure called {
       last measure(_, was) returned seen
-        and was.has_same_starts(round.saved)
+        and was.has_same_starts(made.saved)
         and keeps_the_unseen(now, was, seen)
         and has_starts_of(now, was.with_heirs(seen), seen)
     } else {
-      now.has_same_starts(round.saved)
+      now.has_same_starts(made.saved)
     }
   }
 
   claim if succeeds {
-    has_failed_write() == any change in result.changes { change.refusal is not none }
+    has_failed_write() == any write in result.writes { not write.is_made() }
   }
 
-  var known = dated(round.saved, round.carried), undone = List<Change>()
-  var unexplained = round.carried.filter(carried => not round.changes.any(write => {
-    sharing.could_carry(write, carried) and known.are_joined(write.process.id, carried.process.id)
+  var known = with_carries(made.saved, made.carries), writes = List<Write>()
+  var unexplained = made.carries.filter(carry => not made.writes.any(write => {
+    sharing.could_carry(write, carry) and known.are_joined(write.process.id, carry.process.id)
   }))
 
-  for write in reverse round.changes {
-    start = round.saved.start_of(write.process.id, write.bias)
-    suspects = unexplained.filter(carried => sharing.could_carry(write, carried))
+  for write in reverse made.writes {
+    start = made.saved.start_of(write.process.id, write.bias)
+    suspects = unexplained.filter(carry => sharing.could_carry(write, carry))
     if suspects.is_empty() or start == write.bias { continue }
 
     process = Process { ..copy write.process, bias: write.bias }
-    undone.extend(write_biases([Target { process, start, wanted: start }]))
+    writes.extend(write_biases([Target { process, start, wanted: start }]))
     for suspect in suspects {
       if Kernel.read_bias(suspect.process.id) == :ok(start) {
         known.join(process, suspect.process)
-        unexplained.retain(carried => carried.process.id != suspect.process.id)
+        unexplained.retain(carry => carry.process.id != suspect.process.id)
       }
     }
   }
 
   // The next plan has to know who shares, or it would make the same write.
-  if known.sharers != round.saved.sharers { known.save(folder) }
+  if known.sharers != made.saved.sharers { known.save(folder) }
   latest = measure(wishes, known)
   settle(latest, known, folder)
-  Round {
-    changes: undone,
-    survey: latest,
-    saved: known,
-    carried: sharing.carried(round.survey, undone, latest),
+  TakeBack {
+    carries: sharing.carries(made.survey, writes, latest),
+    writes,
+    new_sharers: known.sharers.keys().filter(id => not made.saved.sharers.has(id)),
   }
+}
+
+fn moves_of(writes: [Write], carries: [Carry]) -> List<Move> {
+  writes.map(write => Move.written(write)) + carries.map(carry => Move.carried(carry))
 }
 
 // The caller has to hold the lock on `folder`, where the ledger is.
@@ -428,7 +432,7 @@ pub fn enforce(wishes: Rules, folder: Path) -> Round {
   claim never uses Kernel.set_bias except [attempt, take_back]
   claim never uses Ledger.save except [attempt, take_back]
   claim before attempt(planned_for, _, _) { planned_for == wishes }
-  claim before take_back(_, round, _) { last attempt returned made and round == made }
+  claim before take_back(_, undone, _) { last attempt returned made and undone == made }
 
   // It goes on until a plan has been carried out with no refusal and nobody carried, and is
   // judged after that.
@@ -440,38 +444,36 @@ pub fn enforce(wishes: Rules, folder: Path) -> Round {
 
   // A write that fails is never passed over.
   claim if succeeds {
-    has_failed_write() == any change in result.changes { change.refusal is not none }
+    has_failed_write() == any write in result.writes() { not write.is_made() }
   }
 
-  var latest = attempt(wishes, folder, none), changes = copy latest.changes
+  var latest = attempt(wishes, folder, none), made = moves_of(latest.writes, [])
 
   // Processes that begin from here on wait for the next round, or this one might never end.
   var movable = Set.of(latest.survey.processes.map(process => process.id))
   var carriers = Set<ProcessId>()
   while latest.calls_for_a_new_plan() {
-    if not latest.carried.is_empty() {
+    var writes = copy latest.writes
+    if not latest.carries.is_empty() {
       undone = take_back(wishes, latest, folder)
-      changes.extend(latest.carried)
-      changes.extend(undone.changes)
-      changes.extend(undone.carried)
+      made += moves_of([], latest.carries) + moves_of(undone.writes, undone.carries)
+      writes += undone.writes
 
       // So does a process whose writes twice carry another, and show no new sharer.
-      is_progress =
-        undone.saved.sharers.any((id, _) => movable.has(id) and not latest.saved.sharers.has(id))
-      if not is_progress {
+      if not undone.new_sharers.any(id => movable.has(id)) {
         for id in latest.carriers() {
           if not carriers.add(id) { _ = movable.swap_remove(id) }
         }
       }
     }
 
-    for change in changes {
-      if change.refusal is not none { _ = movable.swap_remove(change.process.id) }
+    for write in writes {
+      if not write.is_made() { _ = movable.swap_remove(write.process.id) }
     }
 
     latest = attempt(wishes, folder, movable)
-    changes.extend(latest.changes)
+    made += moves_of(latest.writes, [])
   }
 
-  Round { ..latest, changes }
+  Round { moves: made, survey: latest.survey, saved: latest.saved }
 }

@@ -12,7 +12,7 @@ fn apply(text: Str = "indexer before media before controller") -> Round {
 fn restore() { _ = enforce(Rules.empty(), ".") }
 
 fn Round.summary(self) -> Text {
-  @changes.map(change => "{change.process.name}={change.bias}").join(" ")
+  @writes().map(write => "{write.process.name}={write.bias}").join(" ")
 }
 
 test "biases follow sizes up and down, in an order that never exposes the precious" {
@@ -70,7 +70,7 @@ test "a process that's only on the right of `before` keeps its start, whatever i
   _ = Kernel.spawn("backup", 400)
   _ = Kernel.spawn("indexer", 10, each(-1000, 0, 1000))
   round = apply("indexer before controller\nindexer before backup")
-  expect round.changes.all(change => change.process.name == "indexer")
+  expect round.writes().all(write => write.process.name == "indexer")
   expect Kernel.bias(controller) == -50
 }
 
@@ -205,7 +205,7 @@ test "one refusal doesn't stop the other writes" {
   _ = Kernel.spawn("controller", 200)
   media = Kernel.spawn("media", 100)
   Kernel.lock(Kernel.spawn("indexer", 20))
-  expect apply().changes[0].refusal == "permission denied"
+  expect apply().writes()[0].failure() == "permission denied"
   expect Kernel.bias(media) == 153
 }
 
@@ -230,7 +230,7 @@ test "room isn't added past a refused process, however narrow its lead" {
 test "a whole group's refusals cost one more plan, and each is tried once" {
   _ = Kernel.spawn("controller", 200)
   for _ in 0..5 { Kernel.lock(Kernel.spawn("indexer", 20)) }
-  expect apply().changes.size == 5 and Kernel.survey.calls.size == 3
+  expect apply().moves.size == 5 and Kernel.survey.calls.size == 3
 }
 
 test "a round ends, though each refused write brings another process that refuses" {
@@ -246,7 +246,7 @@ test "a process that ends just before its write is neither a change nor a refusa
   _ = Kernel.spawn("controller", 200)
   _ = Kernel.spawn("indexer", 20)
   Kernel.set_bias.answer_next(:stale)
-  expect apply().changes.is_empty()
+  expect apply().moves.is_empty()
 }
 
 test "a write that finds its process changed is followed by a fresh survey" {
@@ -256,7 +256,7 @@ test "a write that finds its process changed is followed by a fresh survey" {
   Kernel.set_by_hand(indexer, 0)
   Kernel.survey.answer_next(:ok(outdated))
   round = apply("indexer before controller")
-  expect round.changes.is_empty()
+  expect round.moves.is_empty()
   expect round.survey.processes.map(process => Int(process.bias)) == [0, 0]
 }
 
@@ -272,8 +272,8 @@ test "a write that takes effect after it went unanswered is still known to be ou
   _ = Kernel.spawn("controller", 100)
   _ = Kernel.spawn("indexer", 10)
   Kernel.set_bias.answer_next(:malformed)
-  change = apply().changes[0]
-  expect Kernel.set_bias(change.process, change.bias) is :done(_)
+  write = apply().writes()[0]
+  expect Kernel.set_bias(write.process, write.bias) is :done(_)
   restore()
   expect Kernel.is_as_it_started()
 }
@@ -360,7 +360,7 @@ test "through any history, each round leaves the kernel's scores in order" (even
     // A tie is sorted the wrong way, so that it fails.
     by_score = apply().survey.processes.sorted_by(each => (each.score, -each.matched[0]))
     expect by_score.map(each => each.matched[0]).is_sorted()
-    expect apply().changes.is_empty()
+    expect apply().moves.is_empty()
   }
 
   restore()

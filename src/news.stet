@@ -1,6 +1,7 @@
 // Picks what a long-running watch prints, so that a quiet machine has a quiet log.
 import ./keeper { Round }
 import ./kernel { ProcessId }
+import ./moves
 import ./overlaps
 import ./report
 import ./rules { Preference, Rules }
@@ -52,8 +53,8 @@ pub fn News.new() -> News { News {} }
 pub fn News.tell(edit self, wishes: Rules, round: Round) -> Text {
   known = replace(edit self, News())
   var text = ""
-  for change in round.net_changes() {
-    if change.refusal is not none {
+  for change in moves.net_changes(round.moves) {
+    if change.failure is not none {
       @refused.add(change.process.id)
       if known.refused.has(change.process.id) { continue }
     }

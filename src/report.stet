@@ -1,8 +1,8 @@
 // Puts findings and plans into words.
 import printf
 import unicode
-import ./keeper { Change }
 import ./kernel { Process, ProcessId, Survey }
+import ./moves { Change }
 import ./overlaps { Overlap }
 import ./plan { Target }
 import ./rules { Rules }
@@ -71,7 +71,7 @@ pub fn left_out_line(process: Process) -> Text {
 
 pub fn change_line(change: Change) -> Text {
   what = "{label(change.process)} from {change.process.bias} to {change.bias}"
-  line(if change.refusal is some(why) { "FAILED to set {what}: {why}" } else { "set    {what}" })
+  line(if change.failure is some(why) { "FAILED to set {what}: {why}" } else { "set    {what}" })
 }
 
 pub fn unseen_line(id: ProcessId) -> Text {

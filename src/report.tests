@@ -2,6 +2,7 @@
 import ./badness { Bias, Memory }
 import ./keeper { Round }
 import ./ledger { Ledger }
+import ./moves { Write }
 
 fn process(name: Str, mib: Int, bias: Bias, score: Int, pid: Int = 7) -> Process {
   matched = copy name.bytes.map(letter => Size(Int('c') - Int(letter)))
@@ -16,7 +17,7 @@ fn process(name: Str, mib: Int, bias: Bias, score: Int, pid: Int = 7) -> Process
 }
 
 // Each process matches the groups whose letters are in its name.
-fn said(processes: [Process], changes: [Change] = [], growths: Str = "") -> List<Text> {
+fn said(processes: [Process], writes: [Write] = [], growths: Str = "") -> List<Text> {
   wishes = rules.parse("a before b before c\n{growths}")
   survey = Survey {
     boot: "",
@@ -26,7 +27,12 @@ fn said(processes: [Process], changes: [Change] = [], growths: Str = "") -> List
     processes,
   }
 
-  found = verdicts.findings(wishes, Round { survey, changes, saved: Ledger("") })
+  found = verdicts.findings(wishes, Round {
+    survey,
+    moves: writes.map(write => :written(write)),
+    saved: Ledger(""),
+  })
+
   found.map(finding => copy finding_line(wishes, survey, finding).trim_end())
 }
 
@@ -82,9 +88,9 @@ test "a preference that can't be secured is explained" {
   expect said([exempt, b])[0].contains("; the kernel never kills a[")
 
   a = process("a", 200, 0, 800)
-  expect said([a, b], [Change { process: a, bias: 878, refusal: "denied" }])[0]
+  expect said([a, b], [Write { process: a, bias: 878, outcome: :refused("denied") }])[0]
     .ends_with("; the bias of a[7] couldn't be set: denied")
-  expect said([a, b], [Change { process: b, bias: 0, refusal: "denied" }])[0]
+  expect said([a, b], [Write { process: b, bias: 0, outcome: :refused("denied") }])[0]
     .ends_with("; the bias of b[7] couldn't be set: denied")
 }
 
@@ -103,6 +109,6 @@ test "a process that matches both sides is explained" {
 
 test "a process's name can't forge a line" {
   forger = Process { ..process("a", 1, 0, 0), name: "\nmet" }
-  expect change_line(Change { process: forger, bias: 5, refusal: none })
+  expect change_line(Change { process: forger, bias: 5, failure: none })
     == "set    \u{fffd}met[7] from 0 to 5\n"
 }

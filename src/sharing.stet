@@ -2,25 +2,20 @@
 // are, so it only shows when a write to one *carries* another along. Until then, any two with the
 // same stack and the same bias may share it.
 import ./badness { Bias }
-import ./keeper { Change }
 import ./kernel { Process, ProcessId, Survey }
 import ./ledger { Ledger }
-import ./plan { Target }
+import ./moves { Carry, Write }
 
 // The biases that are about to be written, by the stack and the bias of the process that gets each.
-pub type Nearby { biases: Map<(u64, Bias), List<Bias>> }
+pub type Nearby { biases: Map<(u64, Bias), List<Bias>> = Map() }
 
-// A write may be taken back, so its process's start counts too.
-pub fn nearby_biases(targets: [Target]) -> Nearby {
-  var biases = Map<(u64, Bias), List<Bias>>()
-  for target in targets {
-    if target.wanted == target.process.bias { continue }
-    edit found = biases.get_or_insert((target.process.stack, target.process.bias), [])
-    found.push_unique(target.wanted)
-    found.push_unique(target.start)
-  }
+pub fn Nearby.new() -> Nearby { Nearby {} }
 
-  Nearby { biases }
+// Notes a write of `wanted` to this process. It may be taken back, so `start` counts too.
+pub fn Nearby.add(edit self, process: Process, start: Bias, wanted: Bias) {
+  edit found = @biases.get_or_insert((process.stack, process.bias), [])
+  found.push_unique(wanted)
+  found.push_unique(start)
 }
 
 // The biases that this process may be carried to.
@@ -28,16 +23,16 @@ pub fn Nearby.of(self, process: Process) -> List<Bias> {
   @biases.get((process.stack, process.bias)) else []
 }
 
-// Whether this write could be what moved the `carried` process.
-pub fn could_carry(write: Change, carried: Change) -> Bool {
-  write.refusal is none
-    and write.process.stack == carried.process.stack
-    and write.process.bias == carried.process.bias
-    and write.bias == carried.bias
+// Whether this write could be what caused the carry.
+pub fn could_carry(write: Write, carry: Carry) -> Bool {
+  write.is_made()
+    and write.process.stack == carry.process.stack
+    and write.process.bias == carry.process.bias
+    and write.bias == carry.bias
 }
 
 // The changes between two surveys that weren't written, but that one of the `writes` could explain.
-pub fn carried(before: Survey, writes: [Change], after: Survey) -> List<Change> {
+pub fn carries(before: Survey, writes: [Write], after: Survey) -> List<Carry> {
   earlier = Map.of(before.processes, process => (process.id, process))
   sizes = Map.of(after.processes, process => (process.id, process.size))
   written = Set.of(writes.map(write => (write.process.id, write.bias)))
@@ -45,20 +40,21 @@ pub fn carried(before: Survey, writes: [Change], after: Survey) -> List<Change> 
     if written.has((now.id, now.bias)) { return none }
     if earlier.get(now.id) is some(process) {
       if process.bias == now.bias { return none }
-      moved = Change { process, bias: now.bias, refusal: none, is_carried: true }
-      write = try writes.last_where(each => could_carry(each, moved))
-      return Change { ..moved, made_at: write.made_at }
+      carry = Carry { process, bias: now.bias, made_at: none }
+      write = try writes.last_where(each => could_carry(each, carry))
+      return Carry { ..carry, made_at: write.made_at() }
     }
 
     // A process that has only just begun is far likelier to be a fork, unless it's the same size.
     write = try writes.last_where(each => {
-      each.refusal is none
+      each.is_made()
         and each.process.stack == now.stack
         and each.bias == now.bias
         and sizes.get(each.process.id) == now.size
     })
 
-    Change { ..write, process: Process { ..now, bias: write.process.bias }, is_carried: true }
+    process = Process { ..now, bias: write.process.bias }
+    Carry { process, bias: now.bias, made_at: write.made_at() }
   })
 }
 

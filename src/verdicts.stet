@@ -2,6 +2,7 @@
 import ./badness { Bias }
 import ./keeper { Round }
 import ./kernel { Process, ProcessId, Survey }
+import ./moves { Write }
 import ./plan
 import ./rules { Cap, Preference, Rules }
 import ./sharing { Partner }
@@ -69,14 +70,14 @@ fn room(wishes: Rules, survey: Survey, firsts: [Process], laters: [Process]) -> 
 }
 
 // What the plan has to go by. `bare` has its biases without room.
-data Limits { bare: Map<ProcessId, Bias>, held: Map<ProcessId, Partner> }
+data Limits { bare: Map<ProcessId, Bias>, held: Map<ProcessId, Partner>, failed: List<Write> }
 
 fn obstacle(round: Round, closest: Closest, cap: Cap, limits: Limits) -> Obstacle {
   Closest { first, later } = closest
   if first.is_exempt() { return :exempt }
-  for change in round.changes {
-    if change.refusal is some(why) and [first.id, later.id].has(change.process.id) {
-      return :refused(change.process, why)
+  for write in limits.failed {
+    if write.failure() is some(why) and [first.id, later.id].has(write.process.id) {
+      return :refused(write.process, why)
     }
   }
 
@@ -126,10 +127,12 @@ pub fn findings(wishes: Rules, round: Round) -> List<Finding> {
   is_running =
     List.filled_by(wishes.groups.size, group => not members(round.survey, group).is_empty())
   preferences = wishes.preferences + wishes.implied(is_running)
-  refused = round.changes.filter_map(change => change.refusal.map(_ => change.process.id))
+  failed = round.writes().filter(write => not write.is_made())
+  refused = failed.map(write => write.process.id)
   limits = Limits {
     bare: plan.without_room(wishes, round.survey, round.saved, refused),
     held: sharing.held(round.survey, round.saved),
+    failed,
   }
 
   List.filled_by(preferences.size, at => Finding {
