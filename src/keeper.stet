@@ -1,6 +1,5 @@
-// One round of work: measure, solve, write the biases, and measure again. If a write is refused,
-// that's repeated with its bias taken as stuck. If one carries another process along, it's taken
-// back, and that's repeated with what it showed.
+// One round of work. An *attempt* measures, plans, writes the biases and measures again. If a write
+// is refused, or carries another process along, the round makes a new attempt around what it found.
 import error
 import system
 import ./badness { Bias }
@@ -11,6 +10,7 @@ import ./others
 import ./plan { Target }
 import ./rules { Rules }
 import ./sharing
+import ./stuck { Stuck }
 
 // What a whole round did, in order. The survey is from after that, and the ledger gives the starts
 // of its processes.
@@ -210,8 +210,8 @@ fn write_biases(targets: [Target]) -> List<Write> {
   writes
 }
 
-// Makes one plan and carries it out. If `movable` is given, every other process is stuck.
-fn attempt(wishes: Rules, folder: Path, movable: read Set<ProcessId>?) -> Attempt {
+// Makes one plan and carries it out. In a round's first attempt, `stuck` is none.
+fn attempt(wishes: Rules, folder: Path, stuck: read Stuck?) -> Attempt {
   // No bias is written below its start.
   claim before Kernel.set_bias(process, bias) {
     last ledger.load returned was
@@ -265,14 +265,14 @@ fn attempt(wishes: Rules, folder: Path, movable: read Set<ProcessId>?) -> Attemp
       and any target in targets { target.process == process and target.wanted == bias }
   }
 
-  claim before plan.targets(planned_for, survey, saved, stuck) {
+  claim before plan.targets(planned_for, survey, saved, stuck_ids) {
     planned_for == wishes
       and last Kernel.survey returned :ok(seen)
       and last ledger.load returned was
       and survey == others.sort_out(wishes, seen, was)
       and identical(was, saved)
       and every process in survey.processes {
-        stuck.has(process.id) == (movable is some(ids) and not ids.has(process.id))
+        stuck_ids.has(process.id) == (stuck is some(given) and given.has(process.id))
       }
   }
 
@@ -339,12 +339,12 @@ fn attempt(wishes: Rules, folder: Path, movable: read Set<ProcessId>?) -> Attemp
 
   saved = ledger.load(folder)
   survey = measure(wishes, saved)
-  stuck = survey.processes.map(process => process.id).filter(id => movable?.has(id) == false)
-  targets = plan.targets(wishes, survey, saved, stuck)
+  stuck_ids = survey.processes.map(process => process.id).filter(id => stuck?.has(id) == true)
+  targets = plan.targets(wishes, survey, saved, stuck_ids)
   due = plan.writes(targets)
   if due.is_empty() {
     // An earlier attempt has saved the starts, so a failing disk needn't cost the round its report.
-    if movable is none { _ = remember(targets, survey, saved, folder) }
+    if stuck is none { _ = remember(targets, survey, saved, folder) }
     return Attempt { writes: [], carries: [], survey, saved }
   }
 
@@ -448,30 +448,20 @@ pub fn enforce(wishes: Rules, folder: Path) -> Round {
   }
 
   var latest = attempt(wishes, folder, none), made = moves_of(latest.writes, [])
+  var stuck = Stuck.all_but(latest.survey.processes)
 
-  // Processes that begin from here on wait for the next round, or this one might never end.
-  var movable = Set.of(latest.survey.processes.map(process => process.id))
-  var carriers = Set<ProcessId>()
+  // This ends, since a later attempt only writes to processes that aren't stuck. Each setback costs
+  // one of those a chance or shows it to be a sharer, and neither can happen to it for ever.
   while latest.calls_for_a_new_plan() {
-    var writes = copy latest.writes
     if not latest.carries.is_empty() {
       undone = take_back(wishes, latest, folder)
       made += moves_of([], latest.carries) + moves_of(undone.writes, undone.carries)
-      writes += undone.writes
-
-      // So does a process whose writes twice carry another, and show no new sharer.
-      if not undone.new_sharers.any(id => movable.has(id)) {
-        for id in latest.carriers() {
-          if not carriers.add(id) { _ = movable.swap_remove(id) }
-        }
-      }
+      stuck.note_carries(latest.carriers(), undone.new_sharers)
+      stuck.note_failures(undone.writes)
     }
 
-    for write in writes {
-      if not write.is_made() { _ = movable.swap_remove(write.process.id) }
-    }
-
-    latest = attempt(wishes, folder, movable)
+    stuck.note_failures(latest.writes)
+    latest = attempt(wishes, folder, stuck)
     made += moves_of(latest.writes, [])
   }
 
