@@ -6,9 +6,9 @@ import tasks
 import ./keeper { Round }
 import ./kernel { Kernel, ProcessId }
 import ./ledger
-import ./moves
+import ./moves { Write }
 import ./news { News }
-import ./others
+import ./others { Snapshot }
 import ./overlaps
 import ./plan
 import ./report
@@ -40,17 +40,17 @@ spec fn is_none_unmet(findings: [verdicts.Finding]) -> Bool {
 }
 
 // Returns whether no preference is unmet.
-fn print_findings(wishes: Rules, round: Round) -> Bool {
-  findings = verdicts.findings(wishes, round)
+fn print_findings(wishes: Rules, snapshot: Snapshot, writes: [Write]) -> Bool {
+  findings = verdicts.findings(wishes, snapshot, writes)
   for finding in findings {
-    Stdout.write(report.finding_line(wishes, round.survey, finding))
+    Stdout.write(report.finding_line(wishes, snapshot.survey, finding))
   }
 
-  for overlap in overlaps.find(wishes, round.survey) {
+  for overlap in overlaps.find(wishes, snapshot) {
     Stdout.write(report.overlap_line(wishes, overlap))
   }
 
-  if round.survey.left_out is some(process) { Stdout.write(report.left_out_line(process)) }
+  if snapshot.left_out is some(process) { Stdout.write(report.left_out_line(process)) }
   not findings.any(finding => finding.verdict is :unmet(_, _))
 }
 
@@ -64,7 +64,7 @@ fn print_changes(round: Round) -> Bool {
 
 spec fn is_in_sight(ids: [ProcessId], round: Round) -> Bool {
   every id in ids {
-    any process in round.survey.processes { process.id == id }
+    any process in round.snapshot.survey.processes { process.id == id }
   }
 }
 
@@ -72,7 +72,7 @@ spec fn is_in_sight(ids: [ProcessId], round: Round) -> Bool {
 fn print_unseen(raised: [ProcessId], round: Round) -> Bool {
   claim result == is_in_sight(raised, round)
 
-  unseen = raised.filter(id => round.survey.processes.all(process => process.id != id))
+  unseen = raised.filter(id => round.snapshot.survey.processes.all(process => process.id != id))
   for id in unseen { Stdout.write(report.unseen_line(id)) }
   unseen.is_empty()
 }
@@ -83,32 +83,33 @@ pub fn check(wishes: Rules, folder: Path) -> Bool {
   claim if succeeds {
     last Kernel.survey returned :ok(survey)
       and last ledger.load returned was
-      and last verdicts.findings(judged, judged_round) returned findings
+      and last verdicts.findings(judged, judged_snapshot, writes) returned findings
       and judged == wishes
-      and judged_round.survey == others.sort_out(wishes, survey, was)
+      and judged_snapshot == others.sort_out(wishes, survey, was)
+      and writes.is_empty()
       and result == is_none_unmet(findings)
   }
 
-  saved = ledger.load(folder)
-  survey = keeper.measure(wishes, saved)
-  Console.print(report.victim_table(wishes, plan.targets(wishes, survey, saved, [])))
-  print_findings(wishes, Round { moves: [], survey, saved })
+  snapshot = keeper.measure(wishes, ledger.load(folder))
+  Console.print(report.victim_table(wishes, plan.targets(wishes, snapshot, [])))
+  print_findings(wishes, snapshot, [])
 }
 
 pub fn apply(wishes: Rules, folder: Path) -> Bool {
   // All is well just when no write has failed and no preference is unmet.
   claim if succeeds {
     last keeper.enforce returned round
-      and last verdicts.findings(judged, judged_round) returned findings
+      and last verdicts.findings(judged, judged_snapshot, writes) returned findings
       and judged == wishes
-      and judged_round == round
+      and judged_snapshot == round.snapshot
+      and writes == round.writes()
       and result == (not keeper.has_failed_write() and is_none_unmet(findings))
   }
 
   _lock = lock(folder)
   round = keeper.enforce(wishes, folder)
   is_written = print_changes(round)
-  print_findings(wishes, round) and is_written
+  print_findings(wishes, round.snapshot, round.writes()) and is_written
 }
 
 pub fn restore(folder: Path) -> Bool {

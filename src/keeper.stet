@@ -6,22 +6,21 @@ import ./badness { Bias }
 import ./kernel { Kernel, Process, ProcessId, Survey }
 import ./ledger { Ledger }
 import ./moves { Carry, Move, Write }
-import ./others
+import ./others { Snapshot }
 import ./plan { Target }
 import ./rules { Rules }
 import ./sharing
 import ./stuck { Stuck }
 
-// What a whole round did, in order. The survey is from after that, and the ledger gives the starts
-// of its processes.
-pub data Round { moves: List<Move>, survey: Survey, saved: Ledger }
+// What a whole round did, in order, and how things stood after that.
+pub data Round { moves: List<Move>, snapshot: Snapshot }
 
 pub fn Round.writes(self) -> List<Write> {
   @moves.filter_map(move => if move is :written(write) { write } else { none })
 }
 
-// What came of one plan. The survey and the ledger are as in a Round.
-data Attempt { writes: List<Write>, carries: List<Carry>, survey: Survey, saved: Ledger }
+// The writes of one plan, whom they carried, and how things stood after them.
+data Attempt { writes: List<Write>, carries: List<Carry>, snapshot: Snapshot }
 
 // After a write that wasn't answered, it isn't known where the biases stand, so no plan can help.
 fn Attempt.calls_for_a_new_plan(self) -> Bool {
@@ -54,10 +53,11 @@ spec fn is_attempted(target: Target) -> Bool {
   }
 }
 
-pub fn measure(wishes: Rules, saved: Ledger) -> Survey {
+pub fn measure(wishes: Rules, take saved: Ledger) -> Snapshot {
+  claim if succeeds { identical(result.saved, saved) }
   claim if succeeds {
-    every b, later in result.processes {
-      every a in 0..b { result.processes[a].id != later.id }
+    every b, later in result.survey.processes {
+      every a in 0..b { result.survey.processes[a].id != later.id }
     }
   }
 
@@ -101,14 +101,14 @@ fn nearby_biases(targets: [Target]) -> sharing.Nearby {
   nearby
 }
 
-fn ledger_for(targets: [Target], survey: Survey, saved: Ledger) -> Ledger {
+fn ledger_for(targets: [Target], seen: Snapshot) -> Ledger {
   proved require has_no_repeats(targets),
-    every target in targets { survey.processes.has(target.process) }
-  claim every target in targets { leads_back(result, survey.boot, target) }
-  claim keeps_the_unseen(result, saved, survey)
+    every target in targets { seen.survey.processes.has(target.process) }
+  claim every target in targets { leads_back(result, seen.survey.boot, target) }
+  claim keeps_the_unseen(result, seen.saved, seen.survey)
 
-  var next = saved.as_of(survey)
-  next.forget(survey.ended)
+  var next = seen.starts()
+  next.forget(seen.survey.ended)
   nearby = nearby_biases(targets)
   for target in targets {
     next.record(target.process, target.start, target.wanted, nearby.of(target.process))
@@ -117,20 +117,20 @@ fn ledger_for(targets: [Target], survey: Survey, saved: Ledger) -> Ledger {
   next
 }
 
-fn remember(targets: [Target], survey: Survey, saved: Ledger, folder: Path) -> Ledger {
+fn remember(targets: [Target], seen: Snapshot, folder: Path) -> Ledger {
   proved require has_no_repeats(targets),
-    every target in targets { survey.processes.has(target.process) }
+    every target in targets { seen.survey.processes.has(target.process) }
   claim before Ledger.save(now, _) {
-    keeps_the_unseen(now, saved, survey)
-      and every target in targets { leads_back(now, survey.boot, target) }
+    keeps_the_unseen(now, seen.saved, seen.survey)
+      and every target in targets { leads_back(now, seen.survey.boot, target) }
   }
 
   claim if succeeds {
-    every target in targets { leads_back(result, survey.boot, target) }
+    every target in targets { leads_back(result, seen.survey.boot, target) }
   }
 
-  next = ledger_for(targets, survey, saved)
-  if next != saved { next.save(folder) }
+  next = ledger_for(targets, seen)
+  if next != seen.saved { next.save(folder) }
   next
 }
 
@@ -166,19 +166,21 @@ fn with_carries(saved: Ledger, carries: [Carry]) -> Ledger {
 
 // Without this, the owner could set a bias that we've just replaced or been refused, and the next
 // run would take it for ours and lower it.
-fn settle(survey: Survey, saved: Ledger, folder: Path) {
-  proved require every b, later in survey.processes {
-    every a in 0..b { survey.processes[a].id != later.id }
+fn settle(seen: Snapshot, folder: Path) {
+  proved require every b, later in seen.survey.processes {
+    every a in 0..b { seen.survey.processes[a].id != later.id }
   }
 
-  claim before Ledger.save(now, _) { keeps_the_unseen(now, saved, survey) }
-  claim before Ledger.save(now, _) { has_starts_of(now, saved.with_heirs(survey), survey) }
+  claim before Ledger.save(now, _) { keeps_the_unseen(now, seen.saved, seen.survey) }
+  claim before Ledger.save(now, _) {
+    has_starts_of(now, seen.saved.with_heirs(seen.survey), seen.survey)
+  }
 
-  var next = saved.with_heirs(survey)
-  next.settle(survey.processes)
+  var next = seen.saved.with_heirs(seen.survey)
+  next.settle(seen.survey.processes)
 
   // The ledger that's there holds every start, so a failure needn't cost the round its report.
-  if next != saved {
+  if next != seen.saved {
     next.save(folder) catch _ {}
   }
 }
@@ -216,7 +218,7 @@ fn attempt(wishes: Rules, folder: Path, stuck: read Stuck?) -> Attempt {
   claim before Kernel.set_bias(process, bias) {
     last ledger.load returned was
       and last measure returned seen
-      and bias >= was.as_of(seen).start_of(process.id, process.bias)
+      and bias >= was.as_of(seen.survey).start_of(process.id, process.bias)
   }
 
   // A process is only put in more danger if the owner asked for it to go before something. That
@@ -255,7 +257,8 @@ fn attempt(wishes: Rules, folder: Path, stuck: read Stuck?) -> Attempt {
     if bias > process.bias {
       last ledger.load returned was
         and last measure returned seen
-        and not sharing.held(seen, was).has(process.id)
+        and identical(seen.saved, was)
+        and not sharing.held(seen).has(process.id)
     }
   }
 
@@ -265,13 +268,14 @@ fn attempt(wishes: Rules, folder: Path, stuck: read Stuck?) -> Attempt {
       and any target in targets { target.process == process and target.wanted == bias }
   }
 
-  claim before plan.targets(planned_for, survey, saved, stuck_ids) {
+  claim before plan.targets(planned_for, snapshot, stuck_ids) {
     planned_for == wishes
       and last Kernel.survey returned :ok(seen)
       and last ledger.load returned was
-      and survey == others.sort_out(wishes, seen, was)
-      and identical(was, saved)
-      and every process in survey.processes {
+      and last measure returned measured
+      and identical(snapshot, measured)
+      and identical(snapshot, others.sort_out(wishes, seen, was))
+      and every process in snapshot.survey.processes {
         stuck_ids.has(process.id) == (stuck is some(given) and given.has(process.id))
       }
   }
@@ -290,24 +294,24 @@ fn attempt(wishes: Rules, folder: Path, stuck: read Stuck?) -> Attempt {
       and last plan.targets returned targets
       and if Ledger.save called {
         last Ledger.save(now, _) returned _
-          and every target in targets { leads_back(now, seen.boot, target) }
+          and every target in targets { leads_back(now, seen.survey.boot, target) }
       } else {
-        every target in targets { leads_back(was, seen.boot, target) }
+        every target in targets { leads_back(was, seen.survey.boot, target) }
       }
   }
 
   // So does the ledger that `take_back` goes by.
   claim if succeeds and not result.carries.is_empty() {
-    last remember returned was and result.saved.has_same_starts(was)
+    last remember returned was and result.snapshot.saved.has_same_starts(was)
   }
 
   // Each save keeps the start of a process that's out of sight.
   claim before Ledger.save(now, _) {
     last measure returned seen
       and if remember returned _ {
-        last remember returned was and keeps_the_unseen(now, was, seen)
+        last remember returned was and keeps_the_unseen(now, was, seen.survey)
       } else {
-        last ledger.load returned was and keeps_the_unseen(now, was, seen)
+        last ledger.load returned was and keeps_the_unseen(now, was, seen.survey)
       }
   }
 
@@ -319,7 +323,7 @@ fn attempt(wishes: Rules, folder: Path, stuck: read Stuck?) -> Attempt {
         and last measure returned seen
         and last with_writes returned timed
         and timed.has_same_starts(was)
-        and has_starts_of(now, timed.with_heirs(seen), seen)
+        and has_starts_of(now, timed.with_heirs(seen.survey), seen.survey)
     }
   }
 
@@ -327,7 +331,7 @@ fn attempt(wishes: Rules, folder: Path, stuck: read Stuck?) -> Attempt {
   claim if succeeds {
     last Kernel.survey returned :ok(seen)
       and last measure(_, known) returned _
-      and result.survey == others.sort_out(wishes, seen, known)
+      and result.snapshot == others.sort_out(wishes, seen, known)
   }
 
   claim after Kernel.set_bias(_, _) returned _ { Kernel.survey called }
@@ -337,29 +341,28 @@ fn attempt(wishes: Rules, folder: Path, stuck: read Stuck?) -> Attempt {
     has_failed_write() == any write in result.writes { not write.is_made() }
   }
 
-  saved = ledger.load(folder)
-  survey = measure(wishes, saved)
-  stuck_ids = survey.processes.map(process => process.id).filter(id => stuck?.has(id) == true)
-  targets = plan.targets(wishes, survey, saved, stuck_ids)
+  snapshot = measure(wishes, ledger.load(folder))
+  stuck_ids =
+    snapshot.survey.processes.map(process => process.id).filter(id => stuck?.has(id) == true)
+  targets = plan.targets(wishes, snapshot, stuck_ids)
   due = plan.writes(targets)
   if due.is_empty() {
     // An earlier attempt has saved the starts, so a failing disk needn't cost the round its report.
-    if stuck is none { _ = remember(targets, survey, saved, folder) }
-    return Attempt { writes: [], carries: [], survey, saved }
+    if stuck is none { _ = remember(targets, snapshot, folder) }
+    return Attempt { writes: [], carries: [], snapshot }
   }
 
-  pending = remember(targets, survey, saved, folder)
+  pending = remember(targets, snapshot, folder)
   writes = write_biases(due)
-  written = with_writes(pending, writes)
 
   // Even a write that's dropped as stale shows that the first survey is out of date.
-  latest = measure(wishes, written)
-  carries = sharing.carries(survey, writes, latest)
+  latest = measure(wishes, with_writes(pending, writes))
+  carries = sharing.carries(snapshot.survey, writes, latest.survey)
   if carries.is_empty() and writes.all(write => write.outcome is not :unanswered) {
-    settle(latest, written, folder)
+    settle(latest, folder)
   }
 
-  Attempt { writes, carries, survey: latest, saved: written }
+  Attempt { writes, carries, snapshot: latest }
 }
 
 // Takes back each write that may have carried a process that it isn't known to share its bias with.
@@ -369,7 +372,7 @@ fn take_back(wishes: Rules, made: Attempt, folder: Path) -> TakeBack {
   // It only lowers a process that the attempt wrote to, and only to its start.
   claim before Kernel.set_bias(process, bias) {
     bias < process.bias
-      and bias == made.saved.start_of(process.id, process.bias)
+      and bias == made.snapshot.saved.start_of(process.id, process.bias)
       and any write in made.writes {
         write.process.id == process.id and write.bias == process.bias
       }
@@ -378,12 +381,12 @@ fn take_back(wishes: Rules, made: Attempt, folder: Path) -> TakeBack {
   // Its saves keep every start, and only add those of heirs.
   claim before Ledger.save(now, _) {
     if measure called {
-      last measure(_, was) returned seen
-        and was.has_same_starts(made.saved)
-        and keeps_the_unseen(now, was, seen)
-        and has_starts_of(now, was.with_heirs(seen), seen)
+      last measure returned seen
+        and seen.saved.has_same_starts(made.snapshot.saved)
+        and keeps_the_unseen(now, seen.saved, seen.survey)
+        and has_starts_of(now, seen.saved.with_heirs(seen.survey), seen.survey)
     } else {
-      now.has_same_starts(made.saved)
+      now.has_same_starts(made.snapshot.saved)
     }
   }
 
@@ -391,13 +394,14 @@ fn take_back(wishes: Rules, made: Attempt, folder: Path) -> TakeBack {
     has_failed_write() == any write in result.writes { not write.is_made() }
   }
 
-  var known = with_carries(made.saved, made.carries), writes = List<Write>()
+  saved = made.snapshot.saved
+  var known = with_carries(saved, made.carries), writes = List<Write>()
   var unexplained = made.carries.filter(carry => not made.writes.any(write => {
     sharing.could_carry(write, carry) and known.are_joined(write.process.id, carry.process.id)
   }))
 
   for write in reverse made.writes {
-    start = made.saved.start_of(write.process.id, write.bias)
+    start = saved.start_of(write.process.id, write.bias)
     suspects = unexplained.filter(carry => sharing.could_carry(write, carry))
     if suspects.is_empty() or start == write.bias { continue }
 
@@ -412,13 +416,13 @@ fn take_back(wishes: Rules, made: Attempt, folder: Path) -> TakeBack {
   }
 
   // The next plan has to know who shares, or it would make the same write.
-  if known.sharers != made.saved.sharers { known.save(folder) }
+  if known.sharers != saved.sharers { known.save(folder) }
   latest = measure(wishes, known)
-  settle(latest, known, folder)
+  settle(latest, folder)
   TakeBack {
-    carries: sharing.carries(made.survey, writes, latest),
+    carries: sharing.carries(made.snapshot.survey, writes, latest.survey),
     writes,
-    new_sharers: known.sharers.keys().filter(id => not made.saved.sharers.has(id)),
+    new_sharers: latest.saved.sharers.keys().filter(id => not saved.sharers.has(id)),
   }
 }
 
@@ -439,7 +443,7 @@ pub fn enforce(wishes: Rules, folder: Path) -> Round {
   claim if succeeds {
     last attempt returned final
       and not final.calls_for_a_new_plan()
-      and result.survey == final.survey
+      and result.snapshot == final.snapshot
   }
 
   // A write that fails is never passed over.
@@ -448,7 +452,7 @@ pub fn enforce(wishes: Rules, folder: Path) -> Round {
   }
 
   var latest = attempt(wishes, folder, none), made = moves_of(latest.writes, [])
-  var stuck = Stuck.all_but(latest.survey.processes)
+  var stuck = Stuck.all_but(latest.snapshot.survey.processes)
 
   // This ends, since a later attempt only writes to processes that aren't stuck. Each setback costs
   // one of those a chance or shows it to be a sharer, and neither can happen to it for ever.
@@ -465,5 +469,5 @@ pub fn enforce(wishes: Rules, folder: Path) -> Round {
     made += moves_of(latest.writes, [])
   }
 
-  Round { moves: made, survey: latest.survey, saved: latest.saved }
+  Round { moves: made, snapshot: latest.snapshot }
 }

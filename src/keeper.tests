@@ -61,7 +61,7 @@ test "the round's survey is from after its writes" {
   _ = Kernel.spawn("controller", 100)
   _ = Kernel.spawn("indexer", 10)
   round = apply("indexer before controller\ncontroller grows 200M")
-  expect round.survey.processes.map(process => Int(process.bias)) == [0, 293]
+  expect round.snapshot.survey.processes.map(process => Int(process.bias)) == [0, 293]
 }
 
 test "a process that's only on the right of `before` keeps its start, whatever its rivals do" {
@@ -252,12 +252,12 @@ test "a process that ends just before its write is neither a change nor a refusa
 test "a write that finds its process changed is followed by a fresh survey" {
   _ = Kernel.spawn("controller", 200)
   indexer = Kernel.spawn("indexer", 20, 200)
-  outdated = measure(rules.parse("indexer before controller"), Ledger(""))
+  outdated = measure(rules.parse("indexer before controller"), Ledger("")).survey
   Kernel.set_by_hand(indexer, 0)
   Kernel.survey.answer_next(:ok(outdated))
   round = apply("indexer before controller")
   expect round.moves.is_empty()
-  expect round.survey.processes.map(process => Int(process.bias)) == [0, 0]
+  expect round.snapshot.survey.processes.map(process => Int(process.bias)) == [0, 0]
 }
 
 test "nothing is raised if its start can't be saved" {
@@ -282,8 +282,8 @@ test "a disk that fills up after the starts are saved doesn't spoil the round" {
   _ = Kernel.spawn("controller", 100)
   _ = Kernel.spawn("indexer", 10)
   wishes = rules.parse("indexer before controller")
-  survey = measure(wishes, Ledger(""))
-  _ = remember(plan.targets(wishes, survey, Ledger(""), []), survey, Ledger(""), ".")
+  snapshot = measure(wishes, Ledger(""))
+  _ = remember(plan.targets(wishes, snapshot, []), snapshot, ".")
   Fs.free_bytes = 0
   if each(false, true) { Kernel.set_bias.answer_next(:refused("denied")) }
   expect enforce(wishes, ".").summary() == "indexer=118"
@@ -358,7 +358,7 @@ test "through any history, each round leaves the kernel's scores in order" (even
     }
 
     // A tie is sorted the wrong way, so that it fails.
-    by_score = apply().survey.processes.sorted_by(each => (each.score, -each.matched[0]))
+    by_score = apply().snapshot.survey.processes.sorted_by(each => (each.score, -each.matched[0]))
     expect by_score.map(each => each.matched[0]).is_sorted()
     expect apply().moves.is_empty()
   }

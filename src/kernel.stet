@@ -43,7 +43,6 @@ pub data Survey {
   memory: Memory,
   processes: List<Process>,
   ended: List<ProcessId> = [],  // The tracked ones that are gone, and not just out of sight.
-  left_out: Process? = none,    // `others.sort_out` sets this, and the kernel doesn't.
 }
 
 pub port Kernel {

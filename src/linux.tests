@@ -151,7 +151,7 @@ test "a running process that a round can't measure keeps its start" with Kernel 
     else => Fs.write_file("/proc/30/status", "Name:\thass\n")
   }
 
-  expect keeper.enforce(Rules.empty(), ".").survey.processes.is_empty()
+  expect keeper.enforce(Rules.empty(), ".").snapshot.survey.processes.is_empty()
   expect ledger.load(".").start_of(hass().id, -5) == -50
 }
 

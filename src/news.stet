@@ -62,20 +62,20 @@ pub fn News.tell(edit self, wishes: Rules, round: Round) -> Text {
     text += report.change_line(change)
   }
 
-  for finding in verdicts.findings(wishes, round) {
+  for finding in verdicts.findings(wishes, round.snapshot, round.writes()) {
     now = gist(finding.verdict)
     @gists[finding.preference] = now
     if known.gists.get(finding.preference) != now {
-      text += report.finding_line(wishes, round.survey, finding)
+      text += report.finding_line(wishes, round.snapshot.survey, finding)
     }
   }
 
-  for overlap in overlaps.find(wishes, round.survey) {
+  for overlap in overlaps.find(wishes, round.snapshot) {
     @overlapping.add(overlap.groups)
     if not known.overlapping.has(overlap.groups) { text += report.overlap_line(wishes, overlap) }
   }
 
-  if round.survey.left_out is some(process) {
+  if round.snapshot.left_out is some(process) {
     @has_left_out = true
     if not known.has_left_out { text += report.left_out_line(process) }
   }

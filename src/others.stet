@@ -4,6 +4,17 @@ import ./kernel { Process, Survey }
 import ./ledger { Ledger }
 import ./rules { Others, Rules }
 
+// A survey in which only those that count still match `others`, so that it's a name like any other.
+// Only `sort_out` can make one, and plans and verdicts take nothing else.
+pub type Snapshot {
+  pub readonly survey: Survey,
+  pub readonly saved: Ledger,       // The ledger that it was sorted out by.
+  pub readonly left_out: Process?,  // The largest process that only its protection keeps out.
+}
+
+// The ledger as of the survey, which also has the starts of newly found heirs.
+pub fn Snapshot.starts(self) -> Ledger { @saved.as_of(@survey) }
+
 // A process is left out if it's over the floor, and would count but for being protected.
 type Standing = counted | left_out | outside
 
@@ -53,24 +64,27 @@ spec fn is_left_out(others: Others, survey: Survey, starts: Ledger, process: Pro
     and process.size > others.floor
 }
 
-// Takes `others` off the matches of each process that doesn't count. From then on, it's a name like
-// any other. The result also has the largest process that's left out.
-pub fn sort_out(wishes: Rules, survey: Survey, saved: Ledger) -> Survey {
-  claim if wishes.others is none { result == survey }
+// Takes `others` off the matches of each process that doesn't count.
+pub fn sort_out(wishes: Rules, take survey: Survey, take saved: Ledger) -> Snapshot {
+  claim if wishes.others is none { result.survey == survey and result.left_out is none }
+  claim identical(result.saved, saved)
 
   // All that the kernel measured stays as it is.
-  claim result == Survey { ..survey, processes: result.processes, left_out: result.left_out }
-  claim result.processes.size == survey.processes.size and every at, process in result.processes {
-    process == Process { ..survey.processes[at], matched: process.matched }
-  }
+  claim result.survey == Survey { ..survey, processes: result.survey.processes }
+  claim result.survey.processes.size == survey.processes.size
+    and every at, process in result.survey.processes {
+      process == Process { ..survey.processes[at], matched: process.matched }
+    }
 
   // Just those that count are among the others, and the rest keep their other names, in order.
   claim if wishes.others is some(others) {
     every at, process in survey.processes {
       if counts(others, survey, saved.as_of(survey), process) {
-        result.processes[at].group() == others.group and result.processes[at] == process
+        result.survey.processes[at].group() == others.group
+          and result.survey.processes[at] == process
       } else {
-        result.processes[at].matched == process.matched.filter(group => group != others.group)
+        result.survey.processes[at].matched
+          == process.matched.filter(group => group != others.group)
       }
     }
   }
@@ -88,7 +102,7 @@ pub fn sort_out(wishes: Rules, survey: Survey, saved: Ledger) -> Survey {
     }
   }
 
-  others = wishes.others else return survey
+  others = wishes.others else return Snapshot { survey, saved, left_out: none }
   starts = saved.as_of(survey)
   processes = survey.processes.map(process => {
     if standing(others, survey.user, starts, process) is :counted {
@@ -99,7 +113,11 @@ pub fn sort_out(wishes: Rules, survey: Survey, saved: Ledger) -> Survey {
   })
 
   // The survey is in order of pid, and the first wins a tie.
-  left_out =
+  protected =
     survey.processes.filter(each => standing(others, survey.user, starts, each) is :left_out)
-  Survey { ..survey, processes, left_out: left_out.max_by(process => process.size) }
+  Snapshot {
+    left_out: protected.max_by(process => process.size),
+    survey: Survey { ..survey, processes },
+    saved,
+  }
 }

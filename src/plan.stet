@@ -3,7 +3,7 @@ part proofs/plan
 
 import ./badness { Bias, Kib, Memory, max_bias }
 import ./kernel { Process, ProcessId, Survey }
-import ./ledger { Ledger }
+import ./others { Snapshot }
 import ./rules { Rules }
 import ./sharing
 import ./solver { Contender, Problem }
@@ -151,18 +151,18 @@ fn in_order(survey: Survey) -> List<Process> {
 fn problem_for(
   processes: [Process],
   wishes: Rules,
-  survey: Survey,
-  saved: Ledger,
+  snapshot: Snapshot,
   stuck: [ProcessId],
 ) -> Problem {
-  starts = saved.as_of(survey)
-  held = sharing.held(survey, saved)
+  memory = snapshot.survey.memory
+  starts = snapshot.starts()
+  held = sharing.held(snapshot)
   contenders = processes.map(process => Contender {
     // An exempt process stays exempt, and every other is ahead of it already.
     group: if process.is_exempt() { none } else { process.group() },
     size: process.size,
     evicted: process.evicted_size(),
-    grown: grown_size(wishes, survey.memory, process),
+    grown: grown_size(wishes, memory, process),
     start: starts.start_of(process.id, process.bias),
     current: process.bias,
     cap: cap_for(wishes, process),
@@ -170,29 +170,25 @@ fn problem_for(
     is_stuck: stuck.has(process.id),
   })
 
-  Problem { memory: survey.memory, order: wishes.order(), contenders }
+  Problem { memory, order: wishes.order(), contenders }
 }
 
 // The bias that each process would be planned if none were given any room.
-pub fn without_room(
-  wishes: Rules,
-  survey: Survey,
-  saved: Ledger,
-  stuck: [ProcessId],
-) -> Map<ProcessId, Bias> {
-  processes = in_order(survey)
-  floors = problem_for(processes, wishes, survey, saved, stuck).floors()
+pub fn without_room(wishes: Rules, snapshot: Snapshot, stuck: [ProcessId]) -> Map<ProcessId, Bias> {
+  processes = in_order(snapshot.survey)
+  floors = problem_for(processes, wishes, snapshot, stuck).floors()
   Map.of_pairs(List.filled_by(floors.size, at => (processes[at].id, floors[at])))
 }
 
 // The targets run from the most precious group to the most disposable.
-pub fn targets(wishes: Rules, survey: Survey, saved: Ledger, stuck: [ProcessId]) -> List<Target> {
-  claim is_permutation(result.map(target => target.process), survey.processes)
+pub fn targets(wishes: Rules, snapshot: Snapshot, stuck: [ProcessId]) -> List<Target> {
+  spec memory = snapshot.survey.memory
+  claim is_permutation(result.map(target => target.process), snapshot.survey.processes)
   claim every target in result {
-    target.start == saved.as_of(survey).start_of(target.process.id, target.process.bias)
+    target.start == snapshot.starts().start_of(target.process.id, target.process.bias)
       and target.wanted >= target.start
       and target.is_stuck == stuck.has(target.process.id)
-      and target.is_held == sharing.held(survey, saved).has(target.process.id)
+      and target.is_held == sharing.held(snapshot).has(target.process.id)
       and is_allowed(wishes, target)
   }
 
@@ -211,27 +207,25 @@ pub fn targets(wishes: Rules, survey: Survey, saved: Ledger, stuck: [ProcessId])
   // A bias is only raised to lead a rival that it does then lead, and by no more than that takes.
   claim every first in result {
     first.is_stuck or first.wanted == first.start or any later in result {
-      is_secured(wishes, survey.memory, first, later)
-        and first.wanted <= roomy_bias(wishes, survey.memory, first, later) + 4
+      is_secured(wishes, memory, first, later)
+        and first.wanted <= roomy_bias(wishes, memory, first, later) + 4
     }
   }
 
   // No plan secures these pairs and another too. So if any plan gives the whole order, this does.
   claim every other: List<Target> {
-    if is_as_good(wishes, survey.memory, other, result) {
-      is_as_good(wishes, survey.memory, result, other)
-    }
+    if is_as_good(wishes, memory, other, result) { is_as_good(wishes, memory, result, other) }
   }
 
   // A process is only short of room if it can't go higher without giving up a secured pair, or
   // closing on one that narrowly leads.
   claim every other: List<Target> {
-    if is_as_good(wishes, survey.memory, other, result)
-        and spares_narrow_leads(wishes, survey.memory, other, result) {
+    if is_as_good(wishes, memory, other, result)
+        and spares_narrow_leads(wishes, memory, other, result) {
       every at, first in result {
         every later in result {
-          if is_secured(wishes, survey.memory, first, later) and other[at].wanted > first.wanted {
-            first.wanted >= roomy_bias(wishes, survey.memory, first, later)
+          if is_secured(wishes, memory, first, later) and other[at].wanted > first.wanted {
+            first.wanted >= roomy_bias(wishes, memory, first, later)
           }
         }
       }
@@ -241,13 +235,11 @@ pub fn targets(wishes: Rules, survey: Survey, saved: Ledger, stuck: [ProcessId])
   // Room never costs a process its lead, however narrow. If it's ahead in any plan that secures the
   // same pairs and raises it no further, it's ahead in this one.
   claim every other: List<Target> {
-    if is_as_good(wishes, survey.memory, other, result) {
-      keeps_leads(wishes, survey.memory, result, other)
-    }
+    if is_as_good(wishes, memory, other, result) { keeps_leads(wishes, memory, result, other) }
   }
 
-  processes = in_order(survey)
-  problem = problem_for(processes, wishes, survey, saved, stuck)
+  processes = in_order(snapshot.survey)
+  problem = problem_for(processes, wishes, snapshot, stuck)
   biases = problem.solve()
   planned = List.filled_by(processes.size, at => {
     Target {
@@ -262,10 +254,10 @@ pub fn targets(wishes: Rules, survey: Survey, saved: Ledger, stuck: [ProcessId])
   prove describes(problem, wishes, planned)
   prove biases_of(planned) == biases
   prove every other: List<Target> {
-    if is_as_good(wishes, survey.memory, other, planned) {
+    if is_as_good(wishes, memory, other, planned) {
       problem.is_as_good(biases_of(other), biases)
-        and is_as_good(wishes, survey.memory, planned, other)
-        and if spares_narrow_leads(wishes, survey.memory, other, planned) {
+        and is_as_good(wishes, memory, planned, other)
+        and if spares_narrow_leads(wishes, memory, other, planned) {
           problem.spares_narrow_leads(biases_of(other), biases)
         }
     }
@@ -275,9 +267,7 @@ pub fn targets(wishes: Rules, survey: Survey, saved: Ledger, stuck: [ProcessId])
   }
 
   prove every other: List<Target> {
-    if is_as_good(wishes, survey.memory, other, planned) {
-      keeps_leads(wishes, survey.memory, planned, other)
-    }
+    if is_as_good(wishes, memory, other, planned) { keeps_leads(wishes, memory, planned, other) }
   } by {
     lead_as_the_solver_does(problem, wishes, other, planned)
   }

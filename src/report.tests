@@ -1,8 +1,8 @@
 // These test the verdicts too, by the words that the owner sees.
 import ./badness { Bias, Memory }
-import ./keeper { Round }
 import ./ledger { Ledger }
 import ./moves { Write }
+import ./others
 
 fn process(name: Str, mib: Int, bias: Bias, score: Int, pid: Int = 7) -> Process {
   matched = copy name.bytes.map(letter => Size(Int('c') - Int(letter)))
@@ -27,12 +27,7 @@ fn said(processes: [Process], writes: [Write] = [], growths: Str = "") -> List<T
     processes,
   }
 
-  found = verdicts.findings(wishes, Round {
-    survey,
-    moves: writes.map(write => :written(write)),
-    saved: Ledger(""),
-  })
-
+  found = verdicts.findings(wishes, others.sort_out(wishes, survey, Ledger("")), writes)
   found.map(finding => copy finding_line(wishes, survey, finding).trim_end())
 }
 

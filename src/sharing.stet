@@ -5,6 +5,7 @@ import ./badness { Bias }
 import ./kernel { Process, ProcessId, Survey }
 import ./ledger { Ledger }
 import ./moves { Carry, Write }
+import ./others { Snapshot }
 
 // The biases that are about to be written, by the stack and the bias of the process that gets each.
 pub type Nearby { biases: Map<(u64, Bias), List<Bias>> = Map() }
@@ -71,8 +72,9 @@ fn is_entangled(known: Ledger, process: Process, other: Process) -> Bool {
 }
 
 // Each process that's entangled, or that may be with one that's out of sight.
-pub fn held(survey: Survey, saved: Ledger) -> Map<ProcessId, Partner> {
-  known = saved.for_boot(survey.boot)
+pub fn held(snapshot: Snapshot) -> Map<ProcessId, Partner> {
+  survey = snapshot.survey
+  known = snapshot.saved.for_boot(survey.boot)
   sharers = survey.processes.filter(process => known.sharers.has(process.id))
   accounted_for = Set.of(sharers.map(process => process.id) + survey.ended)
   unseen = known.sharers.keys().filter(id => not accounted_for.has(id))

@@ -1,8 +1,8 @@
 // Judges each preference by the kernel's scores. Sizes and biases only serve to explain a verdict.
-import ./badness { Bias }
-import ./keeper { Round }
+import ./badness { Bias, Memory }
 import ./kernel { Process, ProcessId, Survey }
 import ./moves { Write }
+import ./others { Snapshot }
 import ./plan
 import ./rules { Cap, Preference, Rules }
 import ./sharing { Partner }
@@ -69,10 +69,10 @@ fn room(wishes: Rules, survey: Survey, firsts: [Process], laters: [Process]) -> 
   if is_enough { :enough(kib) } else { :short(kib) }
 }
 
-// What the plan has to go by. `bare` has its biases without room.
+// What a plan has to go by. `bare` has its biases without room.
 data Limits { bare: Map<ProcessId, Bias>, held: Map<ProcessId, Partner>, failed: List<Write> }
 
-fn obstacle(round: Round, closest: Closest, cap: Cap, limits: Limits) -> Obstacle {
+fn obstacle(memory: Memory, closest: Closest, cap: Cap, limits: Limits) -> Obstacle {
   Closest { first, later } = closest
   if first.is_exempt() { return :exempt }
   for write in limits.failed {
@@ -85,7 +85,7 @@ fn obstacle(round: Round, closest: Closest, cap: Cap, limits: Limits) -> Obstacl
   if limits.held.get(first.id) is some(partner) { return :shared(partner) }
 
   // The plan gives up room before a pair, so it secures this one unless the cap is too low.
-  lead = round.survey.memory.lead_needed(first.size, later.size)
+  lead = memory.lead_needed(first.size, later.size)
   to_pass = limits.bare[later.id]
   if limits.bare[first.id] < to_pass + lead { return :out_of_range(to_pass + lead, cap, to_pass) }
 
@@ -94,50 +94,51 @@ fn obstacle(round: Round, closest: Closest, cap: Cap, limits: Limits) -> Obstacl
   if needed > cap { :unplanned } else { :too_low(needed) }
 }
 
-fn judge(wishes: Rules, round: Round, preference: Preference, limits: Limits) -> Verdict {
-  claim (result is :met(_, _)) == is_confirmed(round.survey, preference)
-  claim (result is :idle(_)) == is_idle(round.survey, preference)
+fn judge(wishes: Rules, survey: Survey, preference: Preference, limits: Limits) -> Verdict {
+  claim (result is :met(_, _)) == is_confirmed(survey, preference)
+  claim (result is :idle(_)) == is_idle(survey, preference)
 
-  firsts = members(round.survey, preference.first)
-  laters = members(round.survey, preference.later)
+  firsts = members(survey, preference.first)
+  laters = members(survey, preference.later)
   first = firsts.min_by(process => process.score) else return :idle(preference.first)
   later = laters.max_by(process => process.score) else return :idle(preference.later)
   closest = Closest { first, later }
   if first.score > later.score {
-    :met(closest, room(wishes, round.survey, firsts, laters))
+    :met(closest, room(wishes, survey, firsts, laters))
   } else {
-    :unmet(closest, obstacle(round, closest, wishes.groups[preference.first].cap, limits))
+    :unmet(closest, obstacle(survey.memory, closest, wishes.groups[preference.first].cap, limits))
   }
 }
 
-// A finding for each stated preference, and then for each implied one.
-pub fn findings(wishes: Rules, round: Round) -> List<Finding> {
+// A finding for each stated preference, and then for each implied one. `writes` are those that were
+// tried just before the snapshot, since one that failed can explain a verdict.
+pub fn findings(wishes: Rules, snapshot: Snapshot, writes: [Write]) -> List<Finding> {
   claim every finding in result {
-    (finding.verdict is :met(_, _)) == is_confirmed(round.survey, finding.preference)
+    (finding.verdict is :met(_, _)) == is_confirmed(snapshot.survey, finding.preference)
   }
 
   // So a preference that's broken can't pass for idle.
   claim every finding in result {
-    (finding.verdict is :idle(_)) == is_idle(round.survey, finding.preference)
+    (finding.verdict is :idle(_)) == is_idle(snapshot.survey, finding.preference)
   }
 
   claim result.size >= wishes.preferences.size
     and every at, preference in wishes.preferences { result[at].preference == preference }
 
-  is_running =
-    List.filled_by(wishes.groups.size, group => not members(round.survey, group).is_empty())
+  survey = snapshot.survey
+  is_running = List.filled_by(wishes.groups.size, group => not members(survey, group).is_empty())
   preferences = wishes.preferences + wishes.implied(is_running)
-  failed = round.writes().filter(write => not write.is_made())
+  failed = writes.filter(write => not write.is_made())
   refused = failed.map(write => write.process.id)
   limits = Limits {
-    bare: plan.without_room(wishes, round.survey, round.saved, refused),
-    held: sharing.held(round.survey, round.saved),
+    bare: plan.without_room(wishes, snapshot, refused),
+    held: sharing.held(snapshot),
     failed,
   }
 
   List.filled_by(preferences.size, at => Finding {
     preference: preferences[at],
     is_implied: at >= wishes.preferences.size,
-    verdict: judge(wishes, round, preferences[at], limits),
+    verdict: judge(wishes, survey, preferences[at], limits),
   })
 }
