@@ -6,10 +6,9 @@ import tasks
 import ./keeper { Round }
 import ./kernel { Kernel, ProcessId }
 import ./ledger
-import ./moves { Write }
+import ./moves { Move }
 import ./news { News }
 import ./others { Snapshot }
-import ./overlaps
 import ./plan
 import ./report
 import ./rules { Rules }
@@ -40,26 +39,10 @@ spec fn is_none_unmet(findings: [verdicts.Finding]) -> Bool {
 }
 
 // Returns whether no preference is unmet.
-fn print_findings(wishes: Rules, snapshot: Snapshot, writes: [Write]) -> Bool {
-  findings = verdicts.findings(wishes, snapshot, writes)
-  for finding in findings {
-    Stdout.write(report.finding_line(wishes, snapshot.survey, finding))
-  }
-
-  for overlap in overlaps.find(wishes, snapshot) {
-    Stdout.write(report.overlap_line(wishes, overlap))
-  }
-
-  if snapshot.left_out is some(process) { Stdout.write(report.left_out_line(process)) }
-  not findings.any(finding => finding.verdict is :unmet(_, _))
-}
-
-// Returns whether each change was made.
-fn print_changes(round: Round) -> Bool {
-  claim result == every write in round.writes() { write.is_made() }
-
-  for change in moves.net_changes(round.moves) { Stdout.write(report.change_line(change)) }
-  round.writes().all(write => write.is_made())
+fn print_report(wishes: Rules, snapshot: Snapshot, made: [Move]) -> Bool {
+  items = report.items(wishes, snapshot, made)
+  for item in items { Stdout.write(item.line(wishes, snapshot.survey)) }
+  not items.any(item => item.is_unmet())
 }
 
 spec fn is_in_sight(ids: [ProcessId], round: Round) -> Bool {
@@ -92,7 +75,7 @@ pub fn check(wishes: Rules, folder: Path) -> Bool {
 
   snapshot = keeper.measure(wishes, ledger.load(folder))
   Console.print(report.victim_table(wishes, plan.targets(wishes, snapshot, [])))
-  print_findings(wishes, snapshot, [])
+  print_report(wishes, snapshot, [])
 }
 
 pub fn apply(wishes: Rules, folder: Path) -> Bool {
@@ -108,8 +91,7 @@ pub fn apply(wishes: Rules, folder: Path) -> Bool {
 
   _lock = lock(folder)
   round = keeper.enforce(wishes, folder)
-  is_written = print_changes(round)
-  print_findings(wishes, round.snapshot, round.writes()) and is_written
+  print_report(wishes, round.snapshot, round.moves) and round.is_fully_written()
 }
 
 pub fn restore(folder: Path) -> Bool {
@@ -126,7 +108,8 @@ pub fn restore(folder: Path) -> Bool {
     invariant not keeper.has_failed_write()
 
     round = keeper.enforce(Rules.empty(), folder)
-    is_written = print_changes(round)
+    for change in moves.net_changes(round.moves) { Stdout.write(report.change_line(change)) }
+    is_written = round.is_fully_written()
     raised = ledger.load(folder).raised()
     if not is_written or raised.all(id => known.has(id)) {
       return print_unseen(raised, round) and is_written
@@ -137,35 +120,11 @@ pub fn restore(folder: Path) -> Bool {
   }
 }
 
-// What a watch has printed, and whether its last write was lost.
-type Output { told: News = News(), is_lost: Bool = false }
-
-// Stdout.write won't do here, since it drops all that follows a failure, and doesn't say so.
-fn Output.print_news(edit self, wishes: Rules, round: Round) {
-  news = @told.tell(wishes, round)
-  if news.is_empty() { return }
-
-  // A write that failed may have left part of a line.
-  io.write_stdout(if @is_lost { "\n{news}" } else { news }) catch e {
-    if e.reason is :closed {
-      // This ends the program by SIGPIPE, as a closed pipe does in the other commands.
-      Stdout.write(news)
-      _ = Stdout.flush()
-    }
-
-    if not @is_lost { Log.line("oomorder: output was lost: {e.reason}") }
-    self = Output { is_lost: true }
-    return
-  }
-
-  @is_lost = false
-}
-
 // Runs until it's stopped, and leaves the biases in place then. Only the first round can fail it,
 // since later ones are likeliest to fail when memory is short, which is when they're needed.
 pub fn watch(wishes: Rules, folder: Path, interval: Duration) {
-  var held = lock(folder), output = Output {}, last_failure: Text? = none
-  output.print_news(wishes, keeper.enforce(wishes, folder))
+  var held = lock(folder), log = News(), last_failure: Text? = none
+  log.tell(wishes, keeper.enforce(wishes, folder))
   while tasks.sleep(interval) is :woke {
     round = {
       renew_lock(edit held, folder)
@@ -173,11 +132,11 @@ pub fn watch(wishes: Rules, folder: Path, interval: Duration) {
     } catch e {
       if last_failure != "{e}" { Log.line("oomorder: the order is unconfirmed for now: {e}") }
       last_failure = "{e}"
-      output.told = News()
+      log.forget()
       continue
     }
 
     last_failure = none
-    output.print_news(wishes, round)
+    log.tell(wishes, round)
   }
 }

@@ -15,8 +15,12 @@ import ./stuck { Stuck }
 // What a whole round did, in order, and how things stood after that.
 pub data Round { moves: List<Move>, snapshot: Snapshot }
 
-pub fn Round.writes(self) -> List<Write> {
-  @moves.filter_map(move => if move is :written(write) { write } else { none })
+pub fn Round.writes(self) -> List<Write> { moves.writes_among(@moves) }
+
+pub fn Round.is_fully_written(self) -> Bool {
+  claim result == every write in @writes() { write.is_made() }
+
+  @writes().all(write => write.is_made())
 }
 
 // The writes of one plan, whom they carried, and how things stood after them.

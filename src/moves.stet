@@ -31,6 +31,10 @@ pub data Carry { process: Process, bias: Bias, made_at: Instant? }
 
 pub type Move = written(Write) | carried(Carry)
 
+pub fn writes_among(moves: [Move]) -> List<Write> {
+  moves.filter_map(move => if move is :written(write) { write } else { none })
+}
+
 // What the owner is told: that `process` has ended up at `bias`, or why it couldn't be set to that.
 pub data Change { process: Process, bias: Bias, failure: Text? }
 

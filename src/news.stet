@@ -1,9 +1,8 @@
-// Picks what a long-running watch prints, so that a quiet machine has a quiet log.
+// Prints what's new in each round of a watch, so that a quiet machine has a quiet log.
+import io
 import ./keeper { Round }
 import ./kernel { ProcessId }
-import ./moves
-import ./overlaps
-import ./report
+import ./report { Item }
 import ./rules { Preference, Rules }
 import ./verdicts { Verdict }
 
@@ -39,46 +38,57 @@ fn gist(verdict: Verdict) -> Gist {
   }
 }
 
-// How things stood after the last round.
-pub type News {
-  gists: Map<Preference, Gist> = Map(),
-  refused: Set<ProcessId> = Set(),
-  overlapping: Set<Preference> = Set(),
-  has_left_out: Bool = false,
+// What an item says, as far as that can be news.
+type Topic = failure(ProcessId) | verdict(Preference, Gist) | overlap(Preference) | left_out
+
+// A change that was made has none, since it's always news.
+fn topic(item: Item) -> Topic? {
+  match item {
+    :change(change) => change.failure.map(_ => Topic.failure(change.process.id))
+    :finding(finding) => :verdict(finding.preference, gist(finding.verdict))
+    :overlap(overlap) => :overlap(overlap.groups)
+    :left_out(_) => :left_out
+  }
 }
+
+// What the owner is known to have been told of the last round, and whether the last write was lost.
+pub type News { told: Set<Topic> = Set(), is_lost: Bool = false }
 
 pub fn News.new() -> News { News {} }
 
-// Returns the lines for what's new in this round.
-pub fn News.tell(edit self, wishes: Rules, round: Round) -> Text {
-  known = replace(edit self, News())
+// Has the next round report afresh.
+pub fn News.forget(edit self) { @told = Set() }
+
+pub fn News.tell(edit self, wishes: Rules, round: Round) {
+  known = replace(edit @told, Set())
   var text = ""
-  for change in moves.net_changes(round.moves) {
-    if change.failure is not none {
-      @refused.add(change.process.id)
-      if known.refused.has(change.process.id) { continue }
+  for item in report.items(wishes, round.snapshot, round.moves) {
+    if topic(item) is some(subject) {
+      @told.add(subject)
+      if known.has(subject) { continue }
     }
 
-    text += report.change_line(change)
+    text += item.line(wishes, round.snapshot.survey)
   }
 
-  for finding in verdicts.findings(wishes, round.snapshot, round.writes()) {
-    now = gist(finding.verdict)
-    @gists[finding.preference] = now
-    if known.gists.get(finding.preference) != now {
-      text += report.finding_line(wishes, round.snapshot.survey, finding)
+  if not text.is_empty() { @print(text) }
+}
+
+// Stdout.write won't do here, since it drops all that follows a failure, and doesn't say so.
+fn News.print(edit self, text: Str) {
+  // A write that failed may have left part of a line.
+  io.write_stdout(if @is_lost { "\n{text}" } else { text }) catch e {
+    if e.reason is :closed {
+      // This ends the program by SIGPIPE, as a closed pipe does in the other commands.
+      Stdout.write(text)
+      _ = Stdout.flush()
     }
+
+    if not @is_lost { Log.line("oomorder: output was lost: {e.reason}") }
+    @is_lost = true
+    @forget()
+    return
   }
 
-  for overlap in overlaps.find(wishes, round.snapshot) {
-    @overlapping.add(overlap.groups)
-    if not known.overlapping.has(overlap.groups) { text += report.overlap_line(wishes, overlap) }
-  }
-
-  if round.snapshot.left_out is some(process) {
-    @has_left_out = true
-    if not known.has_left_out { text += report.left_out_line(process) }
-  }
-
-  text
+  @is_lost = false
 }

@@ -1,12 +1,39 @@
-// Puts findings and plans into words.
+// What a report is made of, and the words for each part.
 import printf
 import unicode
 import ./kernel { Process, ProcessId, Survey }
-import ./moves { Change }
+import ./moves { Change, Move }
+import ./others { Snapshot }
 import ./overlaps { Overlap }
 import ./plan { Target }
 import ./rules { Rules }
 import ./verdicts { Closest, Finding, Obstacle, Room }
+
+// One line of a report.
+pub type Item = change(Change) | finding(Finding) | overlap(Overlap) | left_out(Process)
+
+// The whole report, in order, on these moves and on how things stood after them.
+pub fn items(wishes: Rules, snapshot: Snapshot, made: [Move]) -> List<Item> {
+  findings = verdicts.findings(wishes, snapshot, moves.writes_among(made))
+  var all = moves.net_changes(made).map(change => Item.change(change))
+  all += findings.map(finding => Item.finding(finding))
+  all += overlaps.find(wishes, snapshot).map(overlap => Item.overlap(overlap))
+  if snapshot.left_out is some(process) { all.push(:left_out(process)) }
+  all
+}
+
+pub fn Item.is_unmet(self) -> Bool {
+  self is :finding(finding) and finding.verdict is :unmet(_, _)
+}
+
+pub fn Item.line(self, wishes: Rules, survey: Survey) -> Text {
+  match self {
+    :change(change) => change_line(change)
+    :finding(finding) => finding_line(wishes, survey, finding)
+    :overlap(overlap) => overlap_line(wishes, overlap)
+    :left_out(process) => left_out_line(process)
+  }
+}
 
 fn size_text(kib: Int) -> Text { printf.format_size(kib * 1024, :binary) }
 
@@ -45,7 +72,7 @@ fn idle_text(wishes: Rules, survey: Survey, group: Size) -> Text {
   "{name} has no process of its own: {label(taken)} counts as {wishes.groups[taken.matched[0]].name}"
 }
 
-pub fn finding_line(wishes: Rules, survey: Survey, finding: Finding) -> Text {
+fn finding_line(wishes: Rules, survey: Survey, finding: Finding) -> Text {
   first = wishes.groups[finding.preference.first].name
   later = wishes.groups[finding.preference.later].name
   subject = "{first} before {later}{if finding.is_implied { " (implied)" } else { "" }}"
@@ -58,13 +85,13 @@ pub fn finding_line(wishes: Rules, survey: Survey, finding: Finding) -> Text {
   })
 }
 
-pub fn overlap_line(wishes: Rules, overlap: Overlap) -> Text {
+fn overlap_line(wishes: Rules, overlap: Overlap) -> Text {
   first = wishes.groups[overlap.groups.first].name
   later = wishes.groups[overlap.groups.later].name
   line("note   {label(overlap.process)} counts as {first}, but also matches {later}")
 }
 
-pub fn left_out_line(process: Process) -> Text {
+fn left_out_line(process: Process) -> Text {
   holding = "{label(process)} holds {size_text(process.size)}"
   line("note   {holding}, but is protected and isn't one of the others")
 }
