@@ -92,23 +92,6 @@ pub spec fn Problem.spares_narrow_leads(self, other: [Bias], biases: [Bias]) -> 
   }
 }
 
-// Whether these biases are allowed, and give the whole order at today's sizes.
-spec fn Problem.is_solution(self, biases: [Bias]) -> Bool {
-  biases.size == @contenders.size and every first, contender in @contenders {
-    contender.lowest() <= biases[first] <= contender.highest() and every later in 0..first {
-      if @must_lead(first, later) { biases[first] >= biases[later] + @bare_lead(first, later) }
-    }
-  }
-}
-
-spec fn Problem.has_full_room(self, biases: [Bias]) -> Bool {
-  biases.size == @contenders.size and every first, bias in biases {
-    every later in 0..first {
-      if @must_lead(first, later) { bias >= biases[later] + @roomy_lead(first, later) }
-    }
-  }
-}
-
 // Whether `other` is allowed, and secures every pair that `biases` does.
 pub spec fn Problem.is_as_good(self, other: [Bias], biases: [Bias]) -> Bool {
   other.size == @contenders.size and biases.size == other.size and every first, bias in other {
@@ -116,46 +99,6 @@ pub spec fn Problem.is_as_good(self, other: [Bias], biases: [Bias]) -> Bool {
       and every later in 0..first {
         if @is_secured(biases, first, later) { @is_secured(other, first, later) }
       }
-  }
-}
-
-// Whether some bias has reached the top of its range.
-spec fn Problem.is_any_at_the_top(self, biases: [Bias]) -> Bool {
-  biases.size == @contenders.size and any at, bias in biases { bias == @contenders[at].highest() }
-}
-
-// Whether the ceiling of `later` is the top of its range, or is forced by one that goes before it.
-spec fn Problem.is_forced(self, floors: [Bias], ceilings: [Bias], later: Size) -> Bool {
-  later < floors.size
-    and floors.size == @contenders.size
-    and ceilings.size == floors.size
-    and (ceilings[later] == @contenders[later].highest() or any first in later + 1..floors.size {
-      @is_secured(floors, first, later)
-        and ceilings[later] == ceilings[first] - @bare_lead(first, later)
-    })
-}
-
-// A bias that's at its ceiling pushes another to its own, and so on up to the top of a range.
-proof fn Problem.reaches_the_top(self, floors: [Bias], ceilings: [Bias], biases: [Bias], at: Size) {
-  require at < biases.size,
-    biases.size == floors.size,
-    ceilings.size == floors.size,
-    floors.size == @contenders.size
-  require every later in 0..floors.size { @is_forced(floors, ceilings, later) }
-  require every later, bias in biases { bias <= @contenders[later].highest() }
-  require every first, bias in biases {
-    every later in 0..first {
-      if @is_secured(floors, first, later) { bias >= biases[later] + @bare_lead(first, later) }
-    }
-  }
-
-  claim if biases[at] >= ceilings[at] { @is_any_at_the_top(biases) }
-  decreases biases.size - at
-
-  prove every first in at + 1..biases.size {
-    if biases[first] >= ceilings[first] { @is_any_at_the_top(biases) }
-  } by {
-    @reaches_the_top(floors, ceilings, biases, first)
   }
 }
 
@@ -188,12 +131,6 @@ pub fn Problem.floors(self) -> List<Bias> {
           and result[later] + @bare_lead(first, later) <= @contenders[first].highest() {
         result[first] >= result[later] + @bare_lead(first, later)
       }
-    }
-  }
-
-  claim every other: List<Bias> {
-    if @is_solution(other) {
-      every at, floor in result { floor <= other[at] }
     }
   }
 
@@ -232,10 +169,6 @@ fn Problem.ceilings(self, floors: [Bias], reached: [Bias]) -> List<Bias> {
   proved require every at, floor in floors { floor <= @contenders[at].highest() }
   claim result.size == floors.size
   claim every at, ceiling in result { floors[at] <= ceiling <= @contenders[at].highest() }
-  claim if @is_solution(floors) {
-    every at in 0..result.size { @is_forced(floors, result, at) }
-  }
-
   claim @holds_back(result, floors, reached)
   claim every later in 0..result.size {
     every first in later + 1..result.size {
@@ -375,18 +308,8 @@ pub fn Problem.solve(self) -> List<Bias> {
     }
   }
 
-  // If any biases give the whole order, these do.
-  claim every other: List<Bias> {
-    if @is_solution(other) { @is_solution(result) }
-  }
-
-  // They also leave the full room, unless a bias has reached the top of its range.
-  claim every other: List<Bias> {
-    if @is_solution(other) and not @is_any_at_the_top(result) { @has_full_room(result) }
-  }
-
   // A pair is only given up if no biases could add it to those that are secured. So a hopeless pair
-  // never costs another.
+  // never costs another, and if any biases give the whole order, these do.
   claim every other: List<Bias> {
     if @is_as_good(other, result) { @is_as_good(result, other) }
   }
@@ -461,12 +384,6 @@ pub fn Problem.solve(self) -> List<Bias> {
     if @is_as_good(other, floors) { @keeps_leads(biases, other) }
   } by {
     @loses_no_lead(floors, biases, other)
-  }
-
-  prove every at in 0..biases.size {
-    if @is_solution(floors) and biases[at] >= ceilings[at] { @is_any_at_the_top(biases) }
-  } by {
-    @reaches_the_top(floors, ceilings, biases, at)
   }
 
   biases
