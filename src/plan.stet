@@ -174,10 +174,10 @@ fn problem_for(
 }
 
 // The bias that each process would be planned if none were given any room.
-pub fn without_room(wishes: Rules, snapshot: Snapshot, stuck: [ProcessId]) -> Map<ProcessId, Bias> {
+pub fn bare_biases(wishes: Rules, snapshot: Snapshot, stuck: [ProcessId]) -> Map<ProcessId, Bias> {
   processes = in_order(snapshot.survey)
-  floors = problem_for(processes, wishes, snapshot, stuck).floors()
-  Map.of_pairs(List.filled_by(floors.size, at => (processes[at].id, floors[at])))
+  bare = problem_for(processes, wishes, snapshot, stuck).bare_biases()
+  Map.of_pairs(List.filled_by(bare.size, at => (processes[at].id, bare[at])))
 }
 
 // The targets run from the most precious group to the most disposable.

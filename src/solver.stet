@@ -1,9 +1,10 @@
 // Finds the biases. Each pair of processes in a preference gives a constraint of the form "this
 // bias is at least that one plus a lead", and since there are no cycles, three passes solve them:
 //
-// 1. From the precious end, find the lowest biases that give the order at today's sizes. A pair
-//    that even the first's highest bias can't secure is given up, and raises nobody.
-// 2. From the disposable end, find the highest biases that leave the secured pairs possible.
+// 1. From the precious end, find the *bare* biases: the lowest that give the order at today's
+//    sizes. A pair that even the first's highest bias can't secure is given up, and raises nobody.
+// 2. From the disposable end, find the *ceilings*: the highest that leave the secured pairs
+//    possible.
 // 3. From the precious end again, add room for growth and eviction, as far as those ceilings allow.
 //    So room for one preference never costs another.
 //
@@ -102,27 +103,27 @@ pub spec fn Problem.is_as_good(self, other: [Bias], biases: [Bias]) -> Bool {
   }
 }
 
-// Whether the floor of `first` is its lowest bias, or is forced by one that it goes before.
-spec fn Problem.is_held_up(self, floors: [Bias], first: Size) -> Bool {
-  first < floors.size
-    and floors.size <= @contenders.size
-    and (floors[first] == @contenders[first].lowest() or any later in 0..first {
-      @must_lead(first, later) and floors[first] == floors[later] + @bare_lead(first, later)
+// Whether the bare bias of `first` is its lowest, or is forced by one that it goes before.
+spec fn Problem.is_needed(self, bare: [Bias], first: Size) -> Bool {
+  first < bare.size
+    and bare.size <= @contenders.size
+    and (bare[first] == @contenders[first].lowest() or any later in 0..first {
+      @must_lead(first, later) and bare[first] == bare[later] + @bare_lead(first, later)
     })
 }
 
-proof fn Problem.stays_above_floors(self, floors: [Bias], other: [Bias], count: Size) {
-  require count <= floors.size, @is_as_good(other, floors)
-  require every first in 0..floors.size { @is_held_up(floors, first) }
-  claim every at in 0..count { floors[at] <= other[at] }
+proof fn Problem.stays_above_bare(self, bare: [Bias], other: [Bias], count: Size) {
+  require count <= bare.size, @is_as_good(other, bare)
+  require every first in 0..bare.size { @is_needed(bare, first) }
+  claim every at in 0..count { bare[at] <= other[at] }
 
-  if count > 0 { @stays_above_floors(floors, other, count - 1) }
+  if count > 0 { @stays_above_bare(bare, other, count - 1) }
 }
 
-pub fn Problem.floors(self) -> List<Bias> {
+pub fn Problem.bare_biases(self) -> List<Bias> {
   claim result.size == @contenders.size
-  claim every at, floor in result {
-    @contenders[at].lowest() <= floor <= @contenders[at].highest()
+  claim every at, least in result {
+    @contenders[at].lowest() <= least <= @contenders[at].highest()
   }
 
   claim every first in 0..result.size {
@@ -134,64 +135,64 @@ pub fn Problem.floors(self) -> List<Bias> {
     }
   }
 
-  claim every first in 0..result.size { @is_held_up(result, first) }
+  claim every first in 0..result.size { @is_needed(result, first) }
 
-  var floors = List<Bias>()
+  var bare = List<Bias>()
   for first, contender in @contenders {
-    var floor = contender.lowest()
+    var least = contender.lowest()
     for later in 0..first {
       if not @must_lead(first, later) { continue }
-      needed = floors[later] + @bare_lead(first, later)
-      if floor < needed <= contender.highest() { floor = needed }
+      needed = bare[later] + @bare_lead(first, later)
+      if least < needed <= contender.highest() { least = needed }
     }
 
-    floors.push(floor)
+    bare.push(least)
   }
 
-  floors
+  bare
 }
 
-// Whether `other` keeps at its floor each process that's narrowly led from `reached`.
-spec fn Problem.holds_back(self, other: [Bias], floors: [Bias], reached: [Bias]) -> Bool {
-  floors.size == @contenders.size
-    and other.size == floors.size
-    and reached.size == floors.size
-    and every later in 0..floors.size {
-      every first in later + 1..floors.size {
-        if @is_narrow_lead(floors, first, reached[first], later) { other[later] <= floors[later] }
+// Whether `other` keeps at its bare bias each process that's narrowly led from `reached`.
+spec fn Problem.denies_room(self, other: [Bias], bare: [Bias], reached: [Bias]) -> Bool {
+  bare.size == @contenders.size
+    and other.size == bare.size
+    and reached.size == bare.size
+    and every later in 0..bare.size {
+      every first in later + 1..bare.size {
+        if @is_narrow_lead(bare, first, reached[first], later) { other[later] <= bare[later] }
       }
     }
 }
 
 // Narrow leads are judged by the biases that the processes are known to have `reached`.
-fn Problem.ceilings(self, floors: [Bias], reached: [Bias]) -> List<Bias> {
-  require floors.size == @contenders.size, reached.size == floors.size
-  proved require every at, floor in floors { floor <= @contenders[at].highest() }
-  claim result.size == floors.size
-  claim every at, ceiling in result { floors[at] <= ceiling <= @contenders[at].highest() }
-  claim @holds_back(result, floors, reached)
+fn Problem.ceilings(self, bare: [Bias], reached: [Bias]) -> List<Bias> {
+  require bare.size == @contenders.size, reached.size == bare.size
+  proved require every at, least in bare { least <= @contenders[at].highest() }
+  claim result.size == bare.size
+  claim every at, ceiling in result { bare[at] <= ceiling <= @contenders[at].highest() }
+  claim @denies_room(result, bare, reached)
   claim every later in 0..result.size {
     every first in later + 1..result.size {
-      if @is_secured(floors, first, later) {
+      if @is_secured(bare, first, later) {
         result[later] <= result[first] - @bare_lead(first, later)
       }
     }
   }
 
   claim every other: List<Bias> {
-    if @is_as_good(other, floors) and @holds_back(other, floors, reached) {
+    if @is_as_good(other, bare) and @denies_room(other, bare, reached) {
       every at, ceiling in result { other[at] <= ceiling }
     }
   }
 
-  var ceilings = List<Bias>.filled(floors.size, max_bias)
-  for later in reverse 0..floors.size {
+  var ceilings = List<Bias>.filled(bare.size, max_bias)
+  for later in reverse 0..bare.size {
     var ceiling: Int = @contenders[later].highest()
-    for first in later + 1..floors.size {
-      if @is_secured(floors, first, later) {
+    for first in later + 1..bare.size {
+      if @is_secured(bare, first, later) {
         ceiling = min(ceiling, ceilings[first] - @bare_lead(first, later))
-      } else if @is_narrow_lead(floors, first, reached[first], later) {
-        ceiling = min(ceiling, floors[later])
+      } else if @is_narrow_lead(bare, first, reached[first], later) {
+        ceiling = min(ceiling, bare[later])
       }
     }
 
@@ -205,27 +206,26 @@ fn Contender.steadied(self, wanted: Int) -> Int {
   if @start < wanted <= @current <= wanted + slack { @current } else { wanted }
 }
 
-// Whether any bias up to these ceilings can be led as the floors lead it.
-spec fn Problem.are_ceilings(self, ceilings: [Bias], floors: [Bias]) -> Bool {
-  floors.size == @contenders.size
-    and ceilings.size == floors.size
+// Whether any bias up to these ceilings can be led as the bare biases lead it.
+spec fn Problem.are_ceilings(self, ceilings: [Bias], bare: [Bias]) -> Bool {
+  bare.size == @contenders.size
+    and ceilings.size == bare.size
     and every first, ceiling in ceilings {
       @contenders[first].lowest() <= ceiling and every later in 0..first {
-        if @is_secured(floors, first, later) {
-          ceilings[later] <= ceiling - @bare_lead(first, later)
-        }
+        if @is_secured(bare, first, later) { ceilings[later] <= ceiling - @bare_lead(first, later) }
       }
     }
 }
 
-// Whether each bias secures what the floors do, and has the full room unless it's at its ceiling.
-spec fn Problem.fills(self, biases: [Bias], floors: [Bias], ceilings: [Bias]) -> Bool {
-  biases.size <= floors.size
-    and floors.size == @contenders.size
-    and ceilings.size == floors.size
+// Whether each bias secures what the bare ones do, and has the full room unless it's at its
+// ceiling.
+spec fn Problem.fills(self, biases: [Bias], bare: [Bias], ceilings: [Bias]) -> Bool {
+  biases.size <= bare.size
+    and bare.size == @contenders.size
+    and ceilings.size == bare.size
     and every at, bias in biases {
       @contenders[at].lowest() <= bias <= ceilings[at] and every later in 0..at {
-        if @is_secured(floors, at, later) {
+        if @is_secured(bare, at, later) {
           bias >= biases[later] + @bare_lead(at, later)
             and (bias == ceilings[at] or bias >= biases[later] + @roomy_lead(at, later))
         }
@@ -233,20 +233,20 @@ spec fn Problem.fills(self, biases: [Bias], floors: [Bias], ceilings: [Bias]) ->
     }
 }
 
-// Whether each raise is for a pair that the floors secure, which a hopeless pair isn't.
-spec fn Problem.is_called_for(self, biases: [Bias], floors: [Bias]) -> Bool {
-  biases.size <= floors.size and floors.size == @contenders.size and every at, bias in biases {
+// Whether each raise is for a pair that the bare biases secure, which a hopeless pair isn't.
+spec fn Problem.is_called_for(self, biases: [Bias], bare: [Bias]) -> Bool {
+  biases.size <= bare.size and bare.size == @contenders.size and every at, bias in biases {
     bias == @contenders[at].lowest() or any later in 0..at {
-      @is_secured(floors, at, later) and bias <= biases[later] + @roomy_lead(at, later) + slack
+      @is_secured(bare, at, later) and bias <= biases[later] + @roomy_lead(at, later) + slack
     }
   }
 }
 
-fn Problem.with_room(self, floors: [Bias], ceilings: [Bias]) -> List<Bias> {
-  require floors.size == @contenders.size, ceilings.size == floors.size
-  proved require @are_ceilings(ceilings, floors)
-  claim result.size == floors.size
-  claim @fills(result, floors, ceilings) and @is_called_for(result, floors)
+fn Problem.with_room(self, bare: [Bias], ceilings: [Bias]) -> List<Bias> {
+  require bare.size == @contenders.size, ceilings.size == bare.size
+  proved require @are_ceilings(ceilings, bare)
+  claim result.size == bare.size
+  claim @fills(result, bare, ceilings) and @is_called_for(result, bare)
 
   var biases = List<Bias>()
   for first, contender in @contenders {
@@ -254,7 +254,7 @@ fn Problem.with_room(self, floors: [Bias], ceilings: [Bias]) -> List<Bias> {
 
     var wanted: Int = contender.lowest()
     for later in 0..first {
-      if @is_secured(floors, first, later) {
+      if @is_secured(bare, first, later) {
         wanted = max(wanted, biases[later] + @roomy_lead(first, later))
       }
     }
@@ -266,11 +266,10 @@ fn Problem.with_room(self, floors: [Bias], ceilings: [Bias]) -> List<Bias> {
 }
 
 // Whether some process has been given room, though it's narrowly led without it.
-fn Problem.closes_on_a_lead(self, floors: [Bias], biases: [Bias]) -> Bool {
+fn Problem.closes_on_a_lead(self, bare: [Bias], biases: [Bias]) -> Bool {
   any later, bias in biases {
-    bias > floors[later] and any first in later + 1..biases.size {
-      @is_narrow_lead(floors, first, biases[first], later)
-    }
+    bias > bare[later]
+      and any first in later + 1..biases.size { @is_narrow_lead(bare, first, biases[first], later) }
   }
 }
 
@@ -285,10 +284,10 @@ pub spec fn Problem.keeps_leads(self, biases: [Bias], other: [Bias]) -> Bool {
   }
 }
 
-proof fn Problem.loses_no_lead(self, floors: [Bias], biases: [Bias], other: [Bias]) {
-  require @is_as_good(biases, floors), other.size == floors.size
-  require every at, floor in floors { floor <= other[at] }
-  require not @closes_on_a_lead(floors, biases)
+proof fn Problem.loses_no_lead(self, bare: [Bias], biases: [Bias], other: [Bias]) {
+  require @is_as_good(biases, bare), other.size == bare.size
+  require every at, least in bare { least <= other[at] }
+  require not @closes_on_a_lead(bare, biases)
   claim @keeps_leads(biases, other)
 }
 
@@ -333,42 +332,42 @@ pub fn Problem.solve(self) -> List<Bias> {
     if @is_as_good(other, result) { @keeps_leads(result, other) }
   }
 
-  floors = @floors()
-  var reached = copy floors
-  var ceilings = @ceilings(floors, reached)
-  var biases = @with_room(floors, ceilings)
-  while @closes_on_a_lead(floors, biases) {
-    invariant reached.size == floors.size and ceilings == @ceilings(floors, reached)
-    invariant biases.size == floors.size
-    invariant @fills(biases, floors, ceilings) and @is_called_for(biases, floors)
+  bare = @bare_biases()
+  var reached = copy bare
+  var ceilings = @ceilings(bare, reached)
+  var biases = @with_room(bare, ceilings)
+  while @closes_on_a_lead(bare, biases) {
+    invariant reached.size == bare.size and ceilings == @ceilings(bare, reached)
+    invariant biases.size == bare.size
+    invariant @fills(biases, bare, ceilings) and @is_called_for(biases, bare)
     invariant every at, bias in reached {
-      bias == floors[at] or (bias <= @contenders[at].highest() and @secures_any(floors, at))
+      bias == bare[at] or (bias <= @contenders[at].highest() and @secures_any(bare, at))
     }
 
-    reached = List.filled_by(floors.size, at => max(reached[at], biases[at]))
-    ceilings = @ceilings(floors, reached)
-    biases = @with_room(floors, ceilings)
+    reached = List.filled_by(bare.size, at => max(reached[at], biases[at]))
+    ceilings = @ceilings(bare, reached)
+    biases = @with_room(bare, ceilings)
   }
 
-  // Whatever is as good as these biases lies between the floors and the ceilings.
-  prove @is_as_good(biases, floors)
+  // Whatever is as good as these biases lies between the bare ones and the ceilings.
+  prove @is_as_good(biases, bare)
   prove every other: List<Bias> {
-    if @is_as_good(other, biases) { @is_as_good(other, floors) }
+    if @is_as_good(other, biases) { @is_as_good(other, bare) }
   }
 
   prove every other: List<Bias> {
-    if @is_as_good(other, floors) {
-      every at, floor in floors { floor <= other[at] }
+    if @is_as_good(other, bare) {
+      every at, least in bare { least <= other[at] }
     }
   } by {
-    @stays_above_floors(floors, other, floors.size)
+    @stays_above_bare(bare, other, bare.size)
   }
 
-  prove every at, floor in floors { floor <= biases[at] }
-  prove every later in 0..floors.size {
-    every first in later + 1..floors.size {
-      if @is_narrow_lead(floors, first, reached[first], later) {
-        biases[later] == floors[later]
+  prove every at, least in bare { least <= biases[at] }
+  prove every later in 0..bare.size {
+    every first in later + 1..bare.size {
+      if @is_narrow_lead(bare, first, reached[first], later) {
+        biases[later] == bare[later]
           and (@is_narrow_lead(biases, first, biases[first], later)
             or (@secures_any(biases, first)
               and @is_narrow_lead(biases, first, @contenders[first].highest(), later)))
@@ -377,13 +376,13 @@ pub fn Problem.solve(self) -> List<Bias> {
   }
 
   prove every other: List<Bias> {
-    if @spares_narrow_leads(other, biases) { @holds_back(other, floors, reached) }
+    if @spares_narrow_leads(other, biases) { @denies_room(other, bare, reached) }
   }
 
   prove every other: List<Bias> {
-    if @is_as_good(other, floors) { @keeps_leads(biases, other) }
+    if @is_as_good(other, bare) { @keeps_leads(biases, other) }
   } by {
-    @loses_no_lead(floors, biases, other)
+    @loses_no_lead(bare, biases, other)
   }
 
   biases

@@ -69,7 +69,7 @@ fn room(wishes: Rules, survey: Survey, firsts: [Process], laters: [Process]) -> 
   if is_enough { :enough(kib) } else { :short(kib) }
 }
 
-// What a plan has to go by. `bare` has its biases without room.
+// What a plan has to go by. `bare` has the biases that it would give with no room.
 data Limits { bare: Map<ProcessId, Bias>, held: Map<ProcessId, Partner>, failed: List<Write> }
 
 fn obstacle(memory: Memory, closest: Closest, cap: Cap, limits: Limits) -> Obstacle {
@@ -131,7 +131,7 @@ pub fn findings(wishes: Rules, snapshot: Snapshot, writes: [Write]) -> List<Find
   failed = writes.filter(write => not write.is_made())
   refused = failed.map(write => write.process.id)
   limits = Limits {
-    bare: plan.without_room(wishes, snapshot, refused),
+    bare: plan.bare_biases(wishes, snapshot, refused),
     held: sharing.held(snapshot),
     failed,
   }
