@@ -10,6 +10,8 @@
 //
 // The first of a pair that's given up may still be narrowly ahead, and the later then gets no room.
 // If that lead only comes with the first's own room, the last two passes are repeated.
+part proofs/solver
+
 import ./badness { Bias, Kib, Memory, max_bias }
 
 // A raised bias isn't lowered by this little, or it would follow every flutter in size.
@@ -103,23 +105,18 @@ pub spec fn Problem.is_as_good(self, other: [Bias], biases: [Bias]) -> Bool {
   }
 }
 
-// Whether the bare bias of `first` is its lowest, or is forced by one that it goes before.
-spec fn Problem.is_needed(self, bare: [Bias], first: Size) -> Bool {
-  first < bare.size
-    and bare.size <= @contenders.size
-    and (bare[first] == @contenders[first].lowest() or any later in 0..first {
-      @must_lead(first, later) and bare[first] == bare[later] + @bare_lead(first, later)
-    })
+// Whether each process that's ahead under `other`, where it's no higher, is ahead under `biases`.
+pub spec fn Problem.keeps_leads(self, biases: [Bias], other: [Bias]) -> Bool {
+  biases.size == @contenders.size and other.size == biases.size and every first, bias in biases {
+    every later in 0..first {
+      if other[first] <= bias and @is_ahead(first, other[first], later, other[later]) {
+        @is_ahead(first, bias, later, biases[later])
+      }
+    }
+  }
 }
 
-proof fn Problem.stays_above_bare(self, bare: [Bias], other: [Bias], count: Size) {
-  require count <= bare.size, @is_as_good(other, bare)
-  require every first in 0..bare.size { @is_needed(bare, first) }
-  claim every at in 0..count { bare[at] <= other[at] }
-
-  if count > 0 { @stays_above_bare(bare, other, count - 1) }
-}
-
+// The first pass.
 pub fn Problem.bare_biases(self) -> List<Bias> {
   claim result.size == @contenders.size
   claim every at, least in result {
@@ -152,19 +149,8 @@ pub fn Problem.bare_biases(self) -> List<Bias> {
   bare
 }
 
-// Whether `other` keeps at its bare bias each process that's narrowly led from `reached`.
-spec fn Problem.denies_room(self, other: [Bias], bare: [Bias], reached: [Bias]) -> Bool {
-  bare.size == @contenders.size
-    and other.size == bare.size
-    and reached.size == bare.size
-    and every later in 0..bare.size {
-      every first in later + 1..bare.size {
-        if @is_narrow_lead(bare, first, reached[first], later) { other[later] <= bare[later] }
-      }
-    }
-}
-
-// Narrow leads are judged by the biases that the processes are known to have `reached`.
+// The second pass. Narrow leads are judged by the biases that the processes are known to have
+// `reached`.
 fn Problem.ceilings(self, bare: [Bias], reached: [Bias]) -> List<Bias> {
   require bare.size == @contenders.size, reached.size == bare.size
   proved require every at, least in bare { least <= @contenders[at].highest() }
@@ -206,42 +192,7 @@ fn Contender.steadied(self, wanted: Int) -> Int {
   if @start < wanted <= @current <= wanted + slack { @current } else { wanted }
 }
 
-// Whether any bias up to these ceilings can be led as the bare biases lead it.
-spec fn Problem.are_ceilings(self, ceilings: [Bias], bare: [Bias]) -> Bool {
-  bare.size == @contenders.size
-    and ceilings.size == bare.size
-    and every first, ceiling in ceilings {
-      @contenders[first].lowest() <= ceiling and every later in 0..first {
-        if @is_secured(bare, first, later) { ceilings[later] <= ceiling - @bare_lead(first, later) }
-      }
-    }
-}
-
-// Whether each bias secures what the bare ones do, and has the full room unless it's at its
-// ceiling.
-spec fn Problem.fills(self, biases: [Bias], bare: [Bias], ceilings: [Bias]) -> Bool {
-  biases.size <= bare.size
-    and bare.size == @contenders.size
-    and ceilings.size == bare.size
-    and every at, bias in biases {
-      @contenders[at].lowest() <= bias <= ceilings[at] and every later in 0..at {
-        if @is_secured(bare, at, later) {
-          bias >= biases[later] + @bare_lead(at, later)
-            and (bias == ceilings[at] or bias >= biases[later] + @roomy_lead(at, later))
-        }
-      }
-    }
-}
-
-// Whether each raise is for a pair that the bare biases secure, which a hopeless pair isn't.
-spec fn Problem.is_called_for(self, biases: [Bias], bare: [Bias]) -> Bool {
-  biases.size <= bare.size and bare.size == @contenders.size and every at, bias in biases {
-    bias == @contenders[at].lowest() or any later in 0..at {
-      @is_secured(bare, at, later) and bias <= biases[later] + @roomy_lead(at, later) + slack
-    }
-  }
-}
-
+// The third pass.
 fn Problem.with_room(self, bare: [Bias], ceilings: [Bias]) -> List<Bias> {
   require bare.size == @contenders.size, ceilings.size == bare.size
   proved require @are_ceilings(ceilings, bare)
@@ -271,24 +222,6 @@ fn Problem.closes_on_a_lead(self, bare: [Bias], biases: [Bias]) -> Bool {
     bias > bare[later]
       and any first in later + 1..biases.size { @is_narrow_lead(bare, first, biases[first], later) }
   }
-}
-
-// Whether each process that's ahead under `other`, where it's no higher, is ahead under `biases`.
-pub spec fn Problem.keeps_leads(self, biases: [Bias], other: [Bias]) -> Bool {
-  biases.size == @contenders.size and other.size == biases.size and every first, bias in biases {
-    every later in 0..first {
-      if other[first] <= bias and @is_ahead(first, other[first], later, other[later]) {
-        @is_ahead(first, bias, later, biases[later])
-      }
-    }
-  }
-}
-
-proof fn Problem.loses_no_lead(self, bare: [Bias], biases: [Bias], other: [Bias]) {
-  require @is_as_good(biases, bare), other.size == bare.size
-  require every at, least in bare { least <= other[at] }
-  require not @closes_on_a_lead(bare, biases)
-  claim @keeps_leads(biases, other)
 }
 
 // Returns a bias for each contender.
@@ -337,53 +270,15 @@ pub fn Problem.solve(self) -> List<Bias> {
   var ceilings = @ceilings(bare, reached)
   var biases = @with_room(bare, ceilings)
   while @closes_on_a_lead(bare, biases) {
-    invariant reached.size == bare.size and ceilings == @ceilings(bare, reached)
-    invariant biases.size == bare.size
+    invariant @could_reach(reached, bare) and ceilings == @ceilings(bare, reached)
     invariant @fills(biases, bare, ceilings) and @is_called_for(biases, bare)
-    invariant every at, bias in reached {
-      bias == bare[at] or (bias <= @contenders[at].highest() and @secures_any(bare, at))
-    }
+    invariant biases.size == bare.size
 
     reached = List.filled_by(bare.size, at => max(reached[at], biases[at]))
     ceilings = @ceilings(bare, reached)
     biases = @with_room(bare, ceilings)
   }
 
-  // Whatever is as good as these biases lies between the bare ones and the ceilings.
-  prove @is_as_good(biases, bare)
-  prove every other: List<Bias> {
-    if @is_as_good(other, biases) { @is_as_good(other, bare) }
-  }
-
-  prove every other: List<Bias> {
-    if @is_as_good(other, bare) {
-      every at, least in bare { least <= other[at] }
-    }
-  } by {
-    @stays_above_bare(bare, other, bare.size)
-  }
-
-  prove every at, least in bare { least <= biases[at] }
-  prove every later in 0..bare.size {
-    every first in later + 1..bare.size {
-      if @is_narrow_lead(bare, first, reached[first], later) {
-        biases[later] == bare[later]
-          and (@is_narrow_lead(biases, first, biases[first], later)
-            or (@secures_any(biases, first)
-              and @is_narrow_lead(biases, first, @contenders[first].highest(), later)))
-      }
-    }
-  }
-
-  prove every other: List<Bias> {
-    if @spares_narrow_leads(other, biases) { @denies_room(other, bare, reached) }
-  }
-
-  prove every other: List<Bias> {
-    if @is_as_good(other, bare) { @keeps_leads(biases, other) }
-  } by {
-    @loses_no_lead(bare, biases, other)
-  }
-
+  proof @cannot_be_bettered(bare, reached, ceilings, biases)
   biases
 }
