@@ -2,7 +2,7 @@
 import sim
 import ./badness { Bias, Memory }
 import ./kernel { Instant, Kernel, Process, ProcessId, Survey }
-import ./selectors { Identity, Selector, matching_groups }
+import ./selectors { Identity, Selector, groups_of, matching }
 
 // `start` is the last bias that the tool didn't write, and `started` is the time since the boot.
 // `mapped` is how many of its MiB are pages of files. A busy task's helpers have `helper_mib` each.
@@ -174,7 +174,7 @@ pub FakeKernel is Kernel {
       stack: u64(task.stack),
       name: task.name,
       is_oomorder: task.name.ends_with("oomorder"),
-      matched: matching_groups(selectors, Identity { name: task.name }),
+      matched: groups_of(matching(selectors, Identity { name: task.name })),
       size: task.mib * 1024,
       mapped: task.mapped * 1024,
       bias: task.bias,

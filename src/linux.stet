@@ -6,7 +6,7 @@ import unix { Machine }
 import ./badness { Bias, Kib, Memory }
 import ./kernel { Instant, Kernel, Process, ProcessId, Survey }
 import ./procfs
-import ./selectors { Identity, Kind, Selector, matching_groups, max_name_bytes }
+import ./selectors { Identity, Kind, Selector, groups_of, matching, max_name_bytes }
 
 const nanoseconds_per_tick = 10_000_000
 
@@ -36,7 +36,7 @@ pub Linux is Kernel {
   }
 
   fn read_bias(self, id: ProcessId) -> Kernel.read_bias {
-    bias = read_bias_of(id) catch _ { none }
+    bias = bias_of(id) catch _ { none }
     :ok(bias else return :unseen)
   }
 }
@@ -65,7 +65,7 @@ fn read_as<T: Owned>(path: Path, parse: fn(Str) -> T?) -> T {
 
 fn read_stat(pid: Int) -> procfs.Stat { read_as("/proc/{pid}/stat", procfs.parse_stat) }
 
-fn read_bias(pid: Int) -> Bias {
+fn read_oom_score_adj(pid: Int) -> Bias {
   read_as<Bias>("/proc/{pid}/oom_score_adj", text => Bias.of(try text.to_int()))
 }
 
@@ -75,12 +75,12 @@ fn read_instant() -> Instant {
   Instant { tick, last_pid: read_as("/proc/loadavg", procfs.parse_last_pid) }
 }
 
-// Returns none if another process has the pid.
-fn read_bias_of(id: ProcessId) -> Bias? {
-  if read_stat(id.pid).started == id.started { read_bias(id.pid) } else { none }
+// The bias that this process has now, or none if another process has its pid.
+fn bias_of(id: ProcessId) -> Bias? {
+  if read_stat(id.pid).started == id.started { read_oom_score_adj(id.pid) } else { none }
 }
 
-fn is_as_measured(process: Process) -> Bool { read_bias_of(process.id) == process.bias }
+fn is_as_measured(process: Process) -> Bool { bias_of(process.id) == process.bias }
 
 // Whether a read failed because the process has ended, or is hidden from this user.
 fn is_out_of_sight(pid: Int, failure: io.Error) -> Bool {
@@ -116,72 +116,11 @@ fn find_live_thread(pid: Int) -> LiveThread? {
   none
 }
 
-// Reads only what a selector needs, since reading a command line can pull it in from swap.
-fn identify(thread: Int, name: Str, selectors: [Selector]) -> Identity {
-  var identity = Identity { name }
-  needs_arguments = name.size >= max_name_bytes or selectors.any(each => each.kind is :command)
-  if needs_arguments {
-    identity.arguments = procfs.parse_arguments(read("/proc/{thread}/cmdline"))
-  }
-
-  if selectors.any(each => each.kind is :unit) {
-    identity.units = procfs.parse_units(read("/proc/{thread}/cgroup"))
-  }
-
-  identity
-}
-
 // A process's name, and that of its program's file if Linux shows it.
 fn program_names(thread: Int, name: Str) -> List<Text> {
   match take Machine.process(thread) {
     :ok(info) => [name, info.name]
     :failed(_) => [name]
-  }
-}
-
-// The names by which a run of this program is known.
-fn oomorder_names(stats: Map<Int, procfs.Stat>) -> List<Text> {
-  pid = unix.Process.pid()
-  own = stats.get(pid) else return ["oomorder"]
-  program_names(pid, own.name) + ["oomorder"]
-}
-
-fn survey_one(
-  pid: Int,
-  stat: procfs.Stat,
-  selectors: [Selector],
-  own_names: [Text],
-  is_followed: Bool,
-) -> Process? {
-  thread = try find_live_thread(pid)
-  identity = identify(thread.id, stat.name, selectors)
-  var matched = matching_groups(selectors, identity)
-  if matched.is_empty() and not is_followed { return none }
-
-  // Its command line names the rules file, which a pattern such as *indexer* might match.
-  is_oomorder = program_names(thread.id, stat.name).any(name => own_names.has(name))
-  if is_oomorder {
-    matched = matching_groups(selectors.filter(each => each.kind is not :command), identity)
-  }
-
-  if matched.is_empty() and not is_followed { return none }
-
-  bias = read_bias(pid)
-  score = read_as("/proc/{pid}/oom_score", text => text.to_int())
-  id = ProcessId { pid, started: stat.started }
-  procfs.Footprint { size, mapped } = thread.footprint
-  Process {
-    id,
-    parent: stat.parent,
-    user: thread.user,
-    stack: stat.stack,
-    name: stat.name,
-    is_oomorder,
-    matched,
-    size,
-    mapped,
-    bias,
-    score,
   }
 }
 
@@ -229,29 +168,68 @@ fn read_stats() -> Map<Int, procfs.Stat> {
   stats
 }
 
-// The pids of the tracked processes, and of all that descend from them.
-fn with_descendants(tracked: [ProcessId], stats: Map<Int, procfs.Stat>) -> Set<Int> {
-  running = tracked.filter(id => stats.get(id.pid)?.started == id.started)
-  var pids = Set.of(running.map(id => id.pid))
-  loop {
-    count = pids.size
-    for pid, stat in stats {
-      if pids.has(stat.parent) { pids.add(pid) }
-    }
+// What one survey goes by. `stats` has every process that's in sight, in order of pid.
+type Surveyor { selectors: [Selector], stats: Map<Int, procfs.Stat>, oomorder_names: List<Text> }
 
-    if pids.size == count { return pids }
+fn Surveyor.new(selectors: [Selector]) -> Surveyor {
+  stats = read_stats()
+  pid = unix.Process.pid()
+  own_names = if stats.get(pid) is some(own) { program_names(pid, own.name) } else { [] }
+  Surveyor { selectors, stats, oomorder_names: own_names + ["oomorder"] }
+}
+
+// Reads only what a selector needs, since reading a command line can pull it in from swap.
+fn Surveyor.identify(self, thread: Int, name: Str) -> Identity {
+  var identity = Identity { name }
+  needs_arguments = name.size >= max_name_bytes or @selectors.any(each => each.kind is :command)
+  if needs_arguments {
+    identity.arguments = procfs.parse_arguments(read("/proc/{thread}/cmdline"))
+  }
+
+  if @selectors.any(each => each.kind is :unit) {
+    identity.units = procfs.parse_units(read("/proc/{thread}/cgroup"))
+  }
+
+  identity
+}
+
+fn Surveyor.is_oomorder(self, thread: Int, name: Str) -> Bool {
+  program_names(thread, name).any(each => @oomorder_names.has(each))
+}
+
+// Returns none if the process holds no memory, or if it matches nothing and isn't wanted anyway.
+fn Surveyor.measure(self, pid: Int, is_wanted: Bool) -> Process? {
+  stat = @stats[pid]
+  thread = try find_live_thread(pid)
+  var matches = matching(@selectors, @identify(thread.id, stat.name))
+
+  // Most processes are of no interest, and aren't worth the reads that it takes to tell.
+  is_oomorder = (is_wanted or not matches.is_empty()) and @is_oomorder(thread.id, stat.name)
+
+  // Its command line names the rules file, which a pattern such as *indexer* might match.
+  if is_oomorder { matches.retain(each => each.kind is not :command) }
+  if matches.is_empty() and not is_wanted { return none }
+
+  Process {
+    id: ProcessId { pid, started: stat.started },
+    parent: stat.parent,
+    user: thread.user,
+    stack: stat.stack,
+    name: stat.name,
+    is_oomorder,
+    matched: groups_of(matches),
+    size: thread.footprint.size,
+    mapped: thread.footprint.mapped,
+    bias: read_oom_score_adj(pid),
+    score: read_as("/proc/{pid}/oom_score", text => text.to_int()),
   }
 }
 
-fn survey_each(
-  stats: Map<Int, procfs.Stat>,
-  selectors: [Selector],
-  own_names: [Text],
-  followed: Set<Int>,
-) -> List<Process> {
+// Measures those of `pids` that match a selector or are `wanted`, and are still in sight.
+fn Surveyor.measure_each(self, pids: [Int], wanted: Set<Int>) -> List<Process> {
   var processes = List<Process>()
-  for pid, stat in stats {
-    found = survey_one(pid, stat, selectors, own_names, followed.has(pid)) catch e {
+  for pid in pids {
+    found = @measure(pid, wanted.has(pid)) catch e {
       if is_out_of_sight(pid, e) { continue }
       fail e
     }
@@ -262,17 +240,33 @@ fn survey_each(
   processes
 }
 
-fn survey_all(selectors: [Selector], tracked: [ProcessId]) -> Survey {
-  var stats = read_stats()
-  at = read_instant()
-  own_names = oomorder_names(stats)
-  var processes = survey_each(stats, selectors, own_names, with_descendants(tracked, stats))
+// The pids of the tracked processes, and of all that descend from them.
+fn Surveyor.with_descendants(self, tracked: [ProcessId]) -> Set<Int> {
+  running = tracked.filter(id => @stats.get(id.pid)?.started == id.started)
+  var pids = Set.of(running.map(id => id.pid))
+  loop {
+    count = pids.size
+    for pid, stat in @stats {
+      if pids.has(stat.parent) { pids.add(pid) }
+    }
 
-  // A write to one of those may reach any other with its stack.
+    if pids.size == count { return pids }
+  }
+}
+
+// The pids of the other processes that a write to one of these may reach, as they have its stack.
+fn Surveyor.possible_sharers(self, processes: [Process]) -> List<Int> {
   stacks = Set.of(processes.map(process => process.stack))
-  for process in processes { _ = stats.swap_remove(process.id.pid) }
-  stats.retain((_, stat) => stacks.has(stat.stack))
-  processes.extend(survey_each(stats, selectors, own_names, Set.of(stats.keys())))
+  pids = Set.of(processes.map(process => process.id.pid))
+  @stats.keys().filter(pid => not pids.has(pid) and stacks.has(@stats[pid].stack))
+}
+
+fn survey_all(selectors: [Selector], tracked: [ProcessId]) -> Survey {
+  surveyor = Surveyor(selectors)
+  at = read_instant()
+  var processes = surveyor.measure_each(surveyor.stats.keys(), surveyor.with_descendants(tracked))
+  sharers = surveyor.possible_sharers(processes)
+  processes.extend(surveyor.measure_each(sharers, Set.of(sharers)))
   processes.sort_by_int(process => process.id.pid)
 
   measured = Set.of(processes.map(process => process.id))

@@ -186,5 +186,5 @@ test "in every order of five groups, just the gaps between running groups are im
 test "a unit whose name systemd has escaped is matched as it's spelled" {
   wishes = parse("indexer before vm\n" + `vm = unit 'machine-qemu\x2d1\x2dhaos.scope'`)
   vm = selectors.Identity { name: "qemu", units: [`machine-qemu\x2d1\x2dhaos.scope`] }
-  expect selectors.matching_groups(wishes.selectors, vm) == [0]
+  expect selectors.groups_of(selectors.matching(wishes.selectors, vm)) == [0]
 }

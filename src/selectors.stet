@@ -47,11 +47,10 @@ fn Selector.matches(self, identity: Identity) -> Bool {
   }
 }
 
-// The groups that a process matches, best match first. It belongs only to the first, so that no
-// process ever has to go before itself.
-pub fn matching_groups(selectors: [Selector], identity: Identity) -> List<Size> {
-  selectors
-    .filter(selector => selector.matches(identity))
-    .sorted_by(selector => Int(selector.kind))
-    .map(selector => selector.group)
+// The selectors that a process matches, best match first. It belongs only to the first one's group,
+// so that no process ever has to go before itself.
+pub fn matching(selectors: [Selector], identity: Identity) -> List<Selector> {
+  selectors.filter(selector => selector.matches(identity)).sorted_by(selector => Int(selector.kind))
 }
+
+pub fn groups_of(selectors: [Selector]) -> List<Size> { selectors.map(selector => selector.group) }

@@ -80,7 +80,7 @@ test "a command beats a name, a name beats a unit, and then the earlier selector
     Selector { group: 2, kind: :command, pattern: "*homeassistant" },
     Selector { group: 3, kind: :name, pattern: "node" },
   ]
-  expect matching_groups(selectors, controller()) == [2, 4, 1, 0]
+  expect groups_of(matching(selectors, controller())) == [2, 4, 1, 0]
 }
 
 const punctuation = `\[]{}!^$.+-(|)/ é`
