@@ -150,7 +150,9 @@ fn with_writes(saved: Ledger, writes: [Write]) -> Ledger {
 
   var next = copy saved
   for write in writes {
-    if write.made_at() is some(instant) { next.date(write.process.id, write.bias, instant) }
+    if write.made_at() is some(instant) {
+      next.observe_raise(write.process.id, write.bias, instant)
+    }
   }
 
   next
@@ -162,7 +164,7 @@ fn with_carries(saved: Ledger, carries: [Carry]) -> Ledger {
 
   var next = copy saved
   for carry in carries {
-    if carry.made_at is some(instant) { next.date(carry.process.id, carry.bias, instant) }
+    if carry.made_at is some(instant) { next.observe_raise(carry.process.id, carry.bias, instant) }
   }
 
   next

@@ -30,8 +30,21 @@ fn Entry.since(self, bias: Bias) -> Instant? {
   if bias == @was { @was_since } else if bias == @wanted { @wanted_since } else { none }
 }
 
-// A process that was seen to share its bias. The others that do have the same `set`.
-pub data Sharer { name: Text, set: ProcessId }
+// Only `was` and `wanted` have instants, so a bias that the process was carried to has to become
+// `wanted` to get one. The write of the old `wanted` may still land, so that stays ours.
+fn Entry.take_as_wanted(edit self, carried: Bias) {
+  require carried >= @start
+
+  @carried_to.push(@wanted)
+  @wanted = carried
+}
+
+// A process that was seen to share its bias. All that share one have the same `anchor`, which is
+// the process whose write first showed it. It only serves as a label, and may have ended since.
+pub data Sharer { name: Text, anchor: ProcessId }
+
+// Earlier versions saved it by this name.
+pub Sharer is Json { anchor as "set" }
 
 pub type Ledger {
   boot: Text,
@@ -86,8 +99,9 @@ pub spec fn Ledger.has_same_starts(self, other: Ledger) -> Bool {
   }
 }
 
-// Notes that a process had this bias by `instant`, if it's our raise and has no instant yet.
-pub fn Ledger.date(edit self, id: ProcessId, bias: Bias, instant: Instant) {
+// Notes that a process had this bias by `instant`, if it's our raise and has no instant yet. That's
+// what lets a child that begins later be known for an heir.
+pub fn Ledger.observe_raise(edit self, id: ProcessId, bias: Bias, instant: Instant) {
   claim @has_same_starts(old self)
 
   edit entry = @entries.get(id) else return
@@ -95,7 +109,7 @@ pub fn Ledger.date(edit self, id: ProcessId, bias: Bias, instant: Instant) {
   if bias == entry.was {
     entry.was_since = instant
   } else if entry.is_ours(bias) {
-    if bias != entry.wanted { entry.carried_to.push(replace(edit entry.wanted, bias)) }
+    if bias != entry.wanted { entry.take_as_wanted(bias) }
     entry.wanted_since = instant
   }
 }
@@ -131,7 +145,7 @@ pub fn Ledger.with_heirs(self, survey: Survey) -> Ledger {
 
   // A raise has no instant if an older version made it, or its round was cut short.
   var next = copy self
-  for process in survey.processes { next.date(process.id, process.bias, survey.at) }
+  for process in survey.processes { next.observe_raise(process.id, process.bias, survey.at) }
 
   // Parents come first, so that an heir can pass its start on.
   var elders = Map<Int, ProcessId>()
@@ -218,12 +232,12 @@ pub fn Ledger.forget(edit self, ended: [ProcessId]) {
 pub fn Ledger.join(edit self, process: Process, follower: Process) {
   claim @has_same_starts(old self)
 
-  set = @sharers.get(process.id)?.set else process.id
-  for each in [process, follower] { @sharers[each.id] = Sharer { name: each.name, set } }
+  anchor = @sharers.get(process.id)?.anchor else process.id
+  for each in [process, follower] { @sharers[each.id] = Sharer { name: each.name, anchor } }
 }
 
 pub fn Ledger.are_joined(self, one: ProcessId, other: ProcessId) -> Bool {
-  @sharers.get(one) is some(sharer) and @sharers.get(other)?.set == sharer.set
+  @sharers.get(one) is some(sharer) and @sharers.get(other)?.anchor == sharer.anchor
 }
 
 pub fn Ledger.tracked(self) -> List<ProcessId> {

@@ -50,3 +50,19 @@ test "a ledger reads back, and a damaged one isn't taken for an empty one" {
   io.save("state/ledger.json", each("", saved.replace("80", "5"), saved.replace("80", "1001")))
   expect load("state") fails error.Error { .. }
 }
+
+test "a ledger with sharers and a carry is saved as earlier versions saved it" {
+  entry = `{"start":0,"was":14,"wanted":20,"was_since":{"tick":5,"last_pid":9},"carried_to":[30]}`
+  (helper, controller) = (`{"pid":1,"started":1}`, `{"pid":2,"started":2}`)
+  text = """
+    \{"boot":"monday","entries":[[{helper},{entry}]],"sharers":[
+    [{helper},\{"name":"zq-helper","set":{helper}}],[{controller},\{"name":"zq-ctl","set":{helper}}]]}
+    """.replace("\n", "")
+  io.save("ledger.json", text)
+
+  ledger = load(".")
+  ids = ledger.tracked()
+  expect ids.size == 2 and ledger.are_joined(ids[0], ids[1])
+  expect ledger.start_of(ids[0], each(14, 20, 30)) == 0
+  expect json.encode(ledger) == text
+}
