@@ -6,12 +6,17 @@ pub type Growth = percent(u32) | amount(Kib)
 
 pub const default_growth: Growth = :percent(25)
 
-// Reads a text such as "50%" or "200M". A bare number is refused, since it could mean either.
-pub fn parse(text: Str) -> Growth? {
-  if text.strip_suffix("%") is some(digits) { return :percent(try u32.of(try digits.to_u64())) }
+// Reads a text such as "200M". A bare number is refused, since it could be in any unit.
+pub fn parse_size(text: Str) -> Kib? {
   if not (try text.bytes.last()).is_letter() { return none }
   bytes = try settings.SizeBase.binary.parse_size(text)
-  :amount(bytes.ceil_div(1024))
+  bytes.ceil_div(1024)
+}
+
+// Reads a text such as "50%" or "200M".
+pub fn parse(text: Str) -> Growth? {
+  if text.strip_suffix("%") is some(digits) { return :percent(try u32.of(try digits.to_u64())) }
+  :amount(try parse_size(text))
 }
 
 // The size that a process may grow to. Nothing can outgrow the machine.

@@ -132,39 +132,43 @@ fn Draft.add_line(edit self, number: Int, line: Str) {
   words = shlex.split(line, skip_comments: true)
     else fail Mistake.bad_line(number, "a quote isn't closed")
   if words.any(word => word.is_empty()) { fail Mistake.bad_line(number, "a word is empty") }
+  name = words.first() else return
 
-  match words {
-    [] => {}
-    [name, "=", kind_name, pattern] => {
+  if is_chain(words) {
+    for at in 2..words.size by 2 { @pairs.add((words[at - 2], words[at])) }
+  } else {
+    @describe(number, name, words[1..])
+    _ = @described_at.get_or_insert(name, number)
+  }
+}
+
+// Adds what the rest of a line says about the name that it begins with.
+fn Draft.describe(edit self, number: Int, name: Str, rest: [Text]) {
+  match rest {
+    ["=", kind_name, pattern] => {
       kind = Kind.from_name(kind_name)
         else fail Mistake.bad_line(number, "expected name, command or unit after =")
       @definitions.push(Definition { name, kind, pattern })
-      _ = @described_at.get_or_insert(name, number)
     }
-    [name, "grows", amount] => {
+    ["grows", amount] => {
       if @growths.has(name) { fail Mistake.bad_line(number, "{name} already has a growth") }
       @growths[name] = growth.parse(amount)
         else fail Mistake.bad_line(number, "expected a growth such as 50% or 200M")
-      _ = @described_at.get_or_insert(name, number)
     }
-    [name, "at", "most", bias] => {
+    ["at", "most", bias] => {
       if @caps.has(name) { fail Mistake.bad_line(number, "{name} already has a cap") }
       @caps[name] =
         parse_cap(bias) else fail Mistake.bad_line(number, "expected a bias from 0 to {max_bias}")
-      _ = @described_at.get_or_insert(name, number)
     }
-    [name, "over", amount] => {
+    ["over", amount] => {
       if name != others_name {
         fail Mistake.bad_line(number, "only others can have a floor")
       }
 
       if @floor is not none { fail Mistake.bad_line(number, "others already has a floor") }
-      some(:amount(floor)) =
-        growth.parse(amount) else fail Mistake.bad_line(number, "expected a size such as 50M")
-      @floor = floor
-      _ = @described_at.get_or_insert(name, number)
+      @floor =
+        growth.parse_size(amount) else fail Mistake.bad_line(number, "expected a size such as 50M")
     }
-    _ if is_chain(words) => for at in 2..words.size by 2 { @pairs.add((words[at - 2], words[at])) }
     else => fail Mistake.bad_line(
       number,
       "expected A before B, NAME = KIND PATTERN, NAME grows AMOUNT, NAME at most BIAS, "
