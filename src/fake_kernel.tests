@@ -19,12 +19,14 @@ pub data Task {
   mapped: Int = 0,
   parent: Int = 0,
   user: Int = 0,
+  is_init: Bool = false,
+  is_oomorder: Bool = false,
   is_locked: Bool = false,
   is_hidden: Bool = false,
   helper_mib: Int? = none,
 }
 
-pub fn Task.is_exempt(self) -> Bool { @bias == -1000 or @name == "init" }
+pub fn Task.is_exempt(self) -> Bool { @bias == -1000 or @is_init }
 
 pub fn Task.score(self) -> Int {
   if @is_exempt() { 0 } else { (1000 + @mib + @bias) * 2 / 3 }
@@ -54,6 +56,19 @@ pub fn FakeKernel.spawn(edit self, name: Str, mib: Int, bias: Bias = 0, pid: Int
   }
 
   chosen
+}
+
+// Starts the machine's init, which is exempt whatever its bias.
+pub fn FakeKernel.spawn_init(edit self, mib: Int) {
+  pid = @spawn("init", mib, pid: 1)
+  @tasks[pid].is_init = true
+}
+
+// Starts a process that a survey takes for a running oomorder.
+pub fn FakeKernel.spawn_oomorder(edit self, name: Str, mib: Int, bias: Bias = 0) -> Int {
+  pid = @spawn(name, mib, bias)
+  @tasks[pid].is_oomorder = true
+  pid
 }
 
 // Starts a child, which gets its parent's bias. Any raise in that is still the tool's doing.
@@ -173,7 +188,7 @@ pub FakeKernel is Kernel {
       user: task.user,
       stack: u64(task.stack),
       name: task.name,
-      is_oomorder: task.name.ends_with("oomorder"),
+      is_oomorder: task.is_oomorder,
       matched: groups_of(matching(selectors, Identity { name: task.name })),
       size: task.mib * 1024,
       mapped: task.mapped * 1024,

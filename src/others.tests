@@ -172,13 +172,14 @@ test "a protected process isn't one of the others, though it can be named" {
 
 test "the machine's init doesn't leave the preference unmet" {
   _ = Kernel.spawn("controller", 100)
-  _ = Kernel.spawn("init", 60, pid: 1)
+  Kernel.spawn_init(60)
   expect apply() == nobody_counts + note("init[1]", 60)
 }
 
 test "the tool isn't one of the others, and only root's others run as any user" {
   _ = Kernel.spawn("controller", 100)
-  pids = ["oomorder", "mine", "theirs", "roots"].map(name => Kernel.spawn(name, 60))
+  tool = Kernel.spawn_oomorder("tool", 60)
+  pids = [tool] + ["mine", "theirs", "roots"].map(name => Kernel.spawn(name, 60))
   for at, user in [1000, 1000, 1001, 0] { Kernel.set_user(pids[at], user) }
   (user, biases) = each((1000, [0, 68, 0, 0]), (0, [0, 68, 68, 68]))
   Kernel.run_as(user)
@@ -222,7 +223,7 @@ test "a protected process isn't noted if anything else keeps it out" {
   _ = Kernel.spawn("d-small", 50, -500)
   _ = Kernel.spawn("unlisted", 60, -500)
   _ = Kernel.spawn("d-roots", 60, -500)
-  tool = Kernel.spawn("d-oomorder", 60, -500)
+  tool = Kernel.spawn_oomorder("d-tool", 60, -500)
   for pid in [101, 102, 103, tool] { Kernel.set_user(pid, 1000) }
   Kernel.run_as(1000)
   expect apply("others before controller\nothers = name d-*\nothers = name c*") == nobody_counts
