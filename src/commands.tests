@@ -2,6 +2,7 @@ import clock
 import system { FakeDisk, FakeStdout }
 import tasks
 import ./fake_kernel { FakeKernel }
+import ./harness { first_words, printed }
 
 with Kernel = FakeKernel.new(),
   Fs, Disk, FileInfo, FileControl = FakeDisk.new(),
@@ -9,16 +10,6 @@ with Kernel = FakeKernel.new(),
   Random = clock.FakeRandom.new()
 
 fn wishes() -> Rules { rules.parse("indexer before controller") }
-
-// Returns what has been printed since the last call.
-fn printed() -> Text {
-  text = Stdout.out.utf8_lossy()
-  Stdout.out = []
-  text
-}
-
-// The first word of each line that has been printed since the last call.
-fn words_printed() -> Text { printed().lines().map(line => line.cut(' ').0).join(" ") }
 
 test "check shows the plan, apply carries it out, and restore undoes it" {
   _ = Kernel.spawn("controller", 400)
@@ -57,7 +48,7 @@ test "a write that fails spoils an apply, though every preference is met" {
   _ = Kernel.spawn("indexer", 110)
   Kernel.set_bias.answer_next(each(:refused("denied"), :malformed))
   expect not apply(wishes(), "state")
-  expect words_printed() == "FAILED met"
+  expect first_words(printed()) == "FAILED met"
 }
 
 test "the other writes are planned around one that's refused, and the next round tries it again" {
@@ -179,7 +170,7 @@ fn while_watching(story: concurrent fn()) {
 // Lets several rounds pass, and returns the first word of each line that they print.
 fn headlines() -> Text {
   _ = tasks.sleep(5s)
-  words_printed()
+  first_words(printed())
 }
 
 test "a watch follows the processes, and prints only what's new" {

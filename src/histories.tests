@@ -5,6 +5,7 @@ import system { FakeDisk, FakeStdout }
 import ./badness { Bias }
 import ./commands
 import ./fake_kernel { FakeKernel, Task }
+import ./harness { printed }
 import ./kernel { Kernel, ProcessId }
 import ./ledger
 import ./rules
@@ -180,12 +181,12 @@ fn expect_caps_kept(wishes: Wishes, caps: Caps, planned: [Task], running: [Task]
 }
 
 fn expect_good_round(wishes: Wishes, caps: Caps = Caps {}) {
-  Stdout.out = []
+  _ = printed()
 
   // One of the others can drop out as it's lowered, so the plan goes by who counted beforehand.
   planned = in_sight()
   is_well = wishes.run(caps)
-  is_refused = Stdout.out.contains("FAILED to set")
+  is_refused = printed().contains("FAILED to set")
   running = in_sight()
   is_ordered = not any_pair(wishes, running, (first, later) => first.score() <= later.score())
   is_left_raised = wishes is :nothing and not Kernel.is_as_it_started()

@@ -4,6 +4,7 @@ import system { FakeDisk, FakeStdout }
 import tasks
 import ./commands
 import ./fake_kernel { FakeKernel }
+import ./harness { apply, check, printed, restore }
 import ./kernel { Kernel }
 
 with Kernel = FakeKernel.new(),
@@ -11,19 +12,7 @@ with Kernel = FakeKernel.new(),
   Stdout, Console = FakeStdout.new(),
   Random = clock.FakeRandom.new()
 
-// Returns what it prints, and expects all to be well.
-fn apply(text: Str = "others before controller") -> Text {
-  Stdout.out = []
-  expect commands.apply(rules.parse(text), "state")
-  Stdout.out.utf8_lossy()
-}
-
-fn check(text: Str = "others before controller") -> Text {
-  Stdout.out = []
-  expect commands.check(rules.parse(text), "state")
-  Stdout.out.utf8_lossy()
-}
-
+const guarded = "others before controller"
 const nobody_counts = "idle   others before controller: no process matches others\n"
 
 fn note(label: Str, mib: Int) -> Text {
@@ -37,7 +26,7 @@ test "the large processes that have no name are raised, each as if it had one" {
 
   _ = apply("zq-backup before zq-controller\nzq-dashboard before zq-controller")
   if_named = Kernel.running()
-  expect commands.restore("state")
+  _ = restore()
 
   text = "others before zq-controller\nothers = name zq-*"
   expect apply(text) == """
@@ -76,7 +65,8 @@ test "others can stand in the middle of a chain, which goes on around it when no
 
     """
 
-  expect commands.restore("state") and Kernel.is_as_it_started()
+  _ = restore()
+  expect Kernel.is_as_it_started()
 }
 
 test "others can go last, and has a growth of its own" {
@@ -92,9 +82,9 @@ test "others can go last, and has a growth of its own" {
 test "a process has to hold more than 50M, even if it's called others" {
   _ = Kernel.spawn("controller", 100)
   job = Kernel.spawn(each("job", "others", ""), 50)
-  expect apply() == nobody_counts
+  expect apply(guarded) == nobody_counts
   Kernel.resize(job, 51)
-  expect apply().contains("met    ") and Kernel.bias(job) == 77
+  expect apply(guarded).contains("met    ") and Kernel.bias(job) == 77
 }
 
 test "a raised process counts down to half the floor, and then has to pass the floor again" {
@@ -114,10 +104,10 @@ test "a raised process counts down to half the floor, and then has to pass the f
 test "a bias that the owner set doesn't keep a process in below the floor" {
   _ = Kernel.spawn("controller", 100)
   job = Kernel.spawn("job", 60)
-  _ = apply()
+  _ = apply(guarded)
   Kernel.resize(job, 40)
   Kernel.set_by_hand(job, 10)
-  expect apply() == nobody_counts and Kernel.bias(job) == 10
+  expect apply(guarded) == nobody_counts and Kernel.bias(job) == 10
 }
 
 test "with nothing running, each preference is idle for its first missing name" {
@@ -166,14 +156,14 @@ test "a protected process isn't one of the others, though it can be named" {
 
   // They go by where they started, and not by the bias that they have now.
   heir = Kernel.fork(daemon, "helper", 60)
-  expect apply().contains(nobody_counts)
+  expect apply(guarded).contains(nobody_counts)
   expect Kernel.bias(daemon) == -1 and Kernel.bias(heir) == -1
 }
 
 test "the machine's init doesn't leave the preference unmet" {
   _ = Kernel.spawn("controller", 100)
   Kernel.spawn_init(60)
-  expect apply() == nobody_counts + note("init[1]", 60)
+  expect apply(guarded) == nobody_counts + note("init[1]", 60)
 }
 
 test "the tool isn't one of the others, and only root's others run as any user" {
@@ -183,7 +173,7 @@ test "the tool isn't one of the others, and only root's others run as any user" 
   for at, user in [1000, 1000, 1001, 0] { Kernel.set_user(pids[at], user) }
   (user, biases) = each((1000, [0, 68, 0, 0]), (0, [0, 68, 68, 68]))
   Kernel.run_as(user)
-  _ = apply()
+  _ = apply(guarded)
   expect pids.map(pid => Kernel.bias(pid) else -1) == biases
 }
 
@@ -253,7 +243,6 @@ test "a watch notes a protected process after a round with none, or one that fai
 
 // Lets several rounds pass, and returns what they print.
 fn watched() -> Text {
-  Stdout.out = []
   _ = tasks.sleep(5s)
-  Stdout.out.utf8_lossy()
+  printed()
 }

@@ -3,25 +3,13 @@ import clock
 import system { FakeDisk, FakeStdout }
 import ./commands
 import ./fake_kernel { FakeKernel }
+import ./harness { apply, check, printed }
 import ./kernel { Kernel }
 
 with Kernel = FakeKernel.new(),
   Fs, Disk, FileInfo, FileControl = FakeDisk.new(),
   Stdout, Console = FakeStdout.new(),
   Random = clock.FakeRandom.new()
-
-// Returns what it prints.
-fn apply(text: Str, is_well: Bool = true) -> Text {
-  Stdout.out = []
-  expect commands.apply(rules.parse(text), "state") == is_well
-  Stdout.out.utf8_lossy()
-}
-
-fn check(text: Str, is_well: Bool = true) -> Text {
-  Stdout.out = []
-  expect commands.check(rules.parse(text), "state") == is_well
-  Stdout.out.utf8_lossy()
-}
 
 // Starts a controller, and returns the pid of a media server that needs 103 to pass it.
 fn spawn_media(start: Bias = 0) -> Int {
@@ -290,9 +278,9 @@ test "whatever the chain, a reason asks for a cap just when it takes one, and fo
     if not is_late { _ = commands.apply(wishes, "state") }
   }
 
-  Stdout.out = []
+  _ = printed()
   _ = if is_applied { commands.apply(wishes, "state") } else { commands.check(wishes, "state") }
-  said = Stdout.out.utf8_lossy()
+  said = printed()
   if not said.contains("UNMET  indexer before media") { return }
 
   // It tries each cap for real. A reason that blames none says that the present one will do.

@@ -5,6 +5,7 @@ import system { FakeDisk, FakeStdout }
 import tasks
 import ./commands
 import ./fake_kernel { FakeKernel }
+import ./harness { apply, check, printed, restore }
 import ./kernel { Kernel }
 import ./rules
 
@@ -12,13 +13,6 @@ with Kernel = FakeKernel.new(),
   Fs, Disk, FileInfo, FileControl = FakeDisk.new(),
   Stdout, Console = FakeStdout.new(),
   Random = clock.FakeRandom.new()
-
-// Returns what it prints.
-fn apply(text: Str, is_well: Bool = true) -> Text {
-  Stdout.out = []
-  expect commands.apply(rules.parse(text), "state") == is_well
-  Stdout.out.utf8_lossy()
-}
 
 // The controller is 101, its helper is 102 and media is 103.
 fn spawn_three() {
@@ -48,7 +42,7 @@ test "a watch tries a shared bias once, takes it back, and says why the preferen
     },
   )
 
-  said = Stdout.out.utf8_lossy()
+  said = printed()
   expect said.starts_with("UNMET ") and said.ends_with(shared) and said.count("\n") == 1
 }
 
@@ -61,7 +55,8 @@ test "sharers that count as one name are raised together, and restored together"
     """
 
   expect biases() == [178, 178, 0]
-  expect commands.restore("state") and Kernel.is_as_it_started()
+  _ = restore()
+  expect Kernel.is_as_it_started()
 }
 
 test "the rest are planned around the sharers, and later runs know of them" {
@@ -73,7 +68,7 @@ test "the rest are planned around the sharers, and later runs know of them" {
 
   writes = Kernel.set_bias.calls.size
   expect apply(text, is_well: false).ends_with(shared) and Kernel.set_bias.calls.size == writes
-  expect not commands.check(rules.parse(text), "state") and Stdout.out.ends_with(shared)
+  expect check(text, is_well: false).ends_with(shared)
 }
 
 test "a process is raised again once it has its bias to itself, but not while that's in doubt" {
@@ -139,11 +134,10 @@ test "sharers that no longer count as one name come down, though each would get 
 test "with nothing running, the rules for a guarded controller are idle" {
   expect apply("others before zq-ctl\nothers = name zq-*\nzq-ctl at most 0\n")
     == "idle   others before zq-ctl: no process matches others\n"
-  Stdout.out = []
-  expect commands.restore("state") and Stdout.out.is_empty()
+  expect restore() == ""
 
   text = "controller before zq-db\ncontroller = command *zq-hass*\ncontroller at most 0\n"
-  expect commands.check(rules.parse(text), "state") and Stdout.out.utf8_lossy() == """
+  expect check(text) == """
     GROUP  PROCESS  SIZE  SCORE  START  BIAS  PLANNED
 
     idle   controller before zq-db: no process matches controller
