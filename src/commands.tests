@@ -134,23 +134,6 @@ test "a hidden child that was never raised doesn't fail a restore" {
   expect restore("state")
 }
 
-test "a precious process that counts as a disposable one is pointed out" {
-  _ = Kernel.spawn("controller", 100)
-  _ = Kernel.spawn("controller-ui", 10)
-  overlapping = rules.parse("""
-    jobs before controller
-    jobs = name *-ui
-    controller = name controller*
-    """)
-  expect apply(overlapping, "state")
-  expect printed() == """
-    set    controller-ui[102] from 0 to 118
-    met    jobs before controller: scores 752 > 733; controller has room to grow by 28.0 MiB
-    note   controller-ui[102] counts as jobs, but also matches controller
-
-    """
-}
-
 test "runs at the same time don't lose a start" {
   _ = Kernel.spawn("controller", 400)
   _ = Kernel.spawn("indexer", 50)
@@ -160,205 +143,4 @@ test "runs at the same time don't lose a start" {
 
   expect outcomes == [true, true, true]
   expect restore("state") and Kernel.is_as_it_started()
-}
-
-// Runs a watch that checks every second, for as long as the story lasts.
-fn while_watching(story: concurrent fn()) {
-  tasks.cancel_when(() => watch(wishes(), "state", 1s), story)
-}
-
-// Lets several rounds pass, and returns the first word of each line that they print.
-fn headlines() -> Text {
-  _ = tasks.sleep(5s)
-  first_words(printed())
-}
-
-test "a watch follows the processes, and prints only what's new" {
-  while_watching(() => {
-    expect headlines() == "idle"
-    controller = Kernel.spawn("controller", 100)
-    indexer = Kernel.spawn("indexer", 10)
-    expect headlines() == "set met" and Kernel.bias(indexer) == 118
-    Kernel.resize(controller, 99)
-    expect headlines() == ""
-    Kernel.resize(controller, 200)
-    expect headlines() == "set" and Kernel.bias(indexer) == 243
-
-    Kernel.lock(indexer)
-    Kernel.resize(controller, 220)
-    expect headlines() == "FAILED met"
-    Kernel.resize(controller, 400)
-    expect headlines() == "UNMET"
-    Kernel.end(indexer)
-    expect headlines() == "idle"
-  })
-}
-
-test "a watch stays quiet while a bias in the middle of a chain is stuck" {
-  _ = Kernel.spawn("controller", 100)
-  Kernel.lock(Kernel.spawn("media", 110))
-  _ = Kernel.spawn("indexer", 10)
-  tasks.cancel_when(
-    () => watch(rules.parse("indexer before media before controller"), "state", 1s),
-    () => {
-      _ = tasks.sleep(5s)
-      expect printed() == """
-        set    indexer[103] from 0 to 131
-        FAILED to set media[102] from 0 to 18: permission denied
-        met    indexer before media: scores 760 > 740; media has room to grow by 31.0 MiB
-        met    media before controller: scores 740 > 733; controller has room to grow by only 10.0 MiB
-
-        """
-    },
-  )
-}
-
-// Each name matches the processes that have its letter in theirs. The preferences, the `=` lines
-// and the alphabet each put the names in a different order.
-const lettered = """
-  z before m before a
-  z before k
-  m = name *m*
-  k = name *k*
-  z = name *z*
-  a = name *a*
-  a = name *a
-  """
-
-type Letter = a | k | m | z
-type Naming = start(List<Letter>) | end_oldest
-
-// The notes that are due, by their two names. They're worked out from the letters alone.
-fn due_notes() -> List<(Text, Text)> {
-  running = Kernel.running().entry_list().sorted_by(each => each.key)
-  var notes = List<(Text, Text)>()
-  for (first, later) in [("m", "a"), ("z", "a"), ("z", "k"), ("z", "m")] {
-    found = running.first_where(each => {
-      name = each.value.name
-      ["m", "k", "z", "a"].first_where(letter => name.contains(letter)) == first
-        and name.contains(later)
-    }) else continue
-
-    line = "note   {found.value.name}[{found.key}] counts as {first}, but also matches {later}\n"
-    notes.push((first + later, line))
-  }
-
-  notes
-}
-
-// What has been printed since the last call, from the first note on.
-fn notes_printed() -> Text {
-  text = printed()
-  text[(text.find_bytes("note   ") else text.size)..]
-}
-
-fn take_step(step: Naming) {
-  match step {
-    :start(letters) => _ = Kernel.spawn(letters.map(letter => letter.name).join(""), 1)
-    :end_oldest => if Kernel.running().keys().min() is some(pid) { Kernel.end(pid) }
-  }
-}
-
-test "whatever the processes match, check and apply end with a note for each risky pair of names" (
-  steps: List<Naming>,
-) {
-  for step in steps { take_step(step) }
-  notes = due_notes().map(note => note.1).join("")
-  expect apply(rules.parse(lettered), "state") and notes_printed() == notes
-  expect check(rules.parse(lettered), "state") and notes_printed() == notes
-}
-
-test "whatever the processes match, a watch notes a pair of names when it appears or comes back" (
-  steps: List<Naming>,
-) {
-  tasks.cancel_when(
-    () => watch(rules.parse(lettered), "state", 2s),
-    () => {
-      _ = headlines()
-      for step in steps {
-        known = due_notes().map(note => note.0)
-        take_step(step)
-        _ = tasks.sleep(5s)
-        expect notes_printed()
-          == due_notes().filter(note => not known.has(note.0)).map(note => note.1).join("")
-      }
-    },
-  )
-}
-
-test "a watch speaks up when a preference stops being met, whatever the reason" {
-  controller = Kernel.spawn("controller", 100)
-  indexer = Kernel.spawn("indexer", 200)
-  while_watching(() => {
-    expect headlines() == "met"
-    Kernel.resize(controller, 300)
-    if each(false, true) {
-      Kernel.set_by_hand(controller, 1000)
-    } else {
-      Kernel.set_by_hand(indexer, -1000)
-    }
-
-    expect headlines() == "UNMET"
-  })
-}
-
-test "a watch carries on after its state folder is removed" with Log = system.FakeLog.new() {
-  controller = Kernel.spawn("controller", 100)
-  indexer = Kernel.spawn("indexer", 10)
-  while_watching(() => {
-    expect headlines() == "set met"
-    io.remove_tree("state")
-    Kernel.resize(controller, 200)
-    _ = headlines()
-    expect Kernel.bias(indexer) == 243
-  })
-
-  expect Log.lines.join("\n") == "oomorder: state was removed, and with it the starting biases"
-}
-
-type Mishap = remove_ledger | remove_folder | remove_parent | move_folder | replace_folder
-type FewMishaps = List<Mishap> where it.size <= 4
-
-fn befall(mishap: Mishap, elsewhere: Path) {
-  match mishap {
-    :remove_ledger => io.remove("run/state/ledger.json")
-    :remove_folder => io.remove_tree("run/state")
-    :remove_parent => io.remove_tree("run")
-    :move_folder => io.rename("run/state", elsewhere)
-    :replace_folder => {
-      io.remove_tree("run/state")
-      io.make_private_folders("run/state")
-    }
-  }
-}
-
-test "whatever befalls its folder, a watch keeps the order and keeps other runs out" (
-  mishaps: FewMishaps,
-) with Log = system.FakeLog.new() {
-  controller = Kernel.spawn("controller", 100)
-  indexer = Kernel.spawn("indexer", 10)
-  tasks.cancel_when(
-    () => watch(wishes(), "run/state", 1s),
-    () => {
-      expect headlines() == "set met"
-      for at, mishap in mishaps {
-        befall(mishap, "run/moved{at}")
-        Kernel.resize(controller, 200 + 100 * at)
-        _ = headlines()
-        expect Kernel.bias(indexer) == 243 + 125 * at
-        expect restore("run/state") fails error.Error { .. }
-      }
-    },
-  )
-}
-
-test "a watch outlasts rounds that fail, and then reports afresh" with Log = system.FakeLog.new() {
-  while_watching(() => {
-    expect headlines() == "idle"
-    for _ in 0..3 { Kernel.survey.answer_next(:failed("out of memory")) }
-    expect headlines() == "idle"
-  })
-
-  expect Log.lines.join("\n")
-    == "oomorder: the order is unconfirmed for now: can't measure the processes: out of memory"
 }

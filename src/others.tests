@@ -1,10 +1,8 @@
 // These test `others` by what the commands do and print.
 import clock
 import system { FakeDisk, FakeStdout }
-import tasks
-import ./commands
 import ./fake_kernel { FakeKernel }
-import ./harness { apply, check, printed, restore }
+import ./harness { apply, check, restore }
 import ./kernel { Kernel }
 
 with Kernel = FakeKernel.new(),
@@ -13,9 +11,9 @@ with Kernel = FakeKernel.new(),
   Random = clock.FakeRandom.new()
 
 const guarded = "others before controller"
-const nobody_counts = "idle   others before controller: no process matches others\n"
+pub const nobody_counts = "idle   others before controller: no process matches others\n"
 
-fn note(label: Str, mib: Int) -> Text {
+pub fn protected_note(label: Str, mib: Int) -> Text {
   "note   {label} holds {mib}.0 MiB, but is protected and isn't one of the others\n"
 }
 
@@ -163,7 +161,7 @@ test "a protected process isn't one of the others, though it can be named" {
 test "the machine's init doesn't leave the preference unmet" {
   _ = Kernel.spawn("controller", 100)
   Kernel.spawn_init(60)
-  expect apply(guarded) == nobody_counts + note("init[1]", 60)
+  expect apply(guarded) == nobody_counts + protected_note("init[1]", 60)
 }
 
 test "the tool isn't one of the others, and only root's others run as any user" {
@@ -203,7 +201,7 @@ test "the largest protected process is noted last, and the lowest pid wins a tie
   text =
     "jobs before controller\nothers before controller\njobs = name *-ui\ncontroller = name contr*"
   notes = "note   controller-ui[102] counts as jobs, but also matches controller\n"
-    + note("dockerd[104]", 410)
+    + protected_note("dockerd[104]", 410)
   expect apply(text).ends_with(nobody_counts + notes)
     and check(text).ends_with(nobody_counts + notes)
 }
@@ -217,32 +215,4 @@ test "a protected process isn't noted if anything else keeps it out" {
   for pid in [101, 102, 103, tool] { Kernel.set_user(pid, 1000) }
   Kernel.run_as(1000)
   expect apply("others before controller\nothers = name d-*\nothers = name c*") == nobody_counts
-}
-
-test "a watch notes a protected process after a round with none, or one that failed"
-    with Log = system.FakeLog.new() {
-  tasks.cancel_when(
-    () => commands.watch(rules.parse("others before controller"), "state", 1s),
-    () => {
-      expect watched() == nobody_counts
-      first = Kernel.spawn("dockerd", 60, -500)
-      expect watched() == note("dockerd[101]", 60)
-      second = Kernel.spawn("containerd", 70, -500)
-      expect watched() == ""
-      Kernel.survey.answer_next(:failed("out of memory"))
-      expect watched() == nobody_counts + note("containerd[102]", 70)
-
-      Kernel.end(second)
-      Kernel.resize(first, 50)
-      expect watched() == ""
-      Kernel.resize(first, 51)
-      expect watched() == note("dockerd[101]", 51)
-    },
-  )
-}
-
-// Lets several rounds pass, and returns what they print.
-fn watched() -> Text {
-  _ = tasks.sleep(5s)
-  printed()
 }

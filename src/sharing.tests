@@ -5,7 +5,7 @@ import system { FakeDisk, FakeStdout }
 import tasks
 import ./commands
 import ./fake_kernel { FakeKernel }
-import ./harness { apply, check, printed, restore }
+import ./harness { apply, check, restore }
 import ./kernel { Kernel }
 import ./rules
 
@@ -15,36 +15,15 @@ with Kernel = FakeKernel.new(),
   Random = clock.FakeRandom.new()
 
 // The controller is 101, its helper is 102 and media is 103.
-fn spawn_three() {
+pub fn spawn_three() {
   _ = Kernel.share(Kernel.spawn("controller", 200), "helper")
   _ = Kernel.spawn("media", 300)
 }
 
-fn biases() -> List<Int> { Kernel.running().values().map(task => Int(task.bias)) }
+pub fn biases() -> List<Int> { Kernel.running().values().map(task => Int(task.bias)) }
 
-const shared = "; helper[102] shares its bias with controller[101]\n"
+pub const shared_reason = "; helper[102] shares its bias with controller[101]\n"
 const as_one = "helper before media\nhelper = name controller\nhelper = name helper"
-
-test "a watch tries a shared bias once, takes it back, and says why the preference is unmet" {
-  spawn_three()
-  wishes = rules.parse(
-    each(
-      "helper before controller",
-      "helper before media",
-      "others before controller\nothers = name h*\ncontroller at most 0",
-    )
-  )
-  tasks.cancel_when(
-    () => commands.watch(wishes, "state", 2s),
-    () => for _ in 0..10 {
-      _ = tasks.sleep(2.1s)
-      expect biases() == [0, 0, 0] and Kernel.set_bias.calls.size == 2
-    },
-  )
-
-  said = printed()
-  expect said.starts_with("UNMET ") and said.ends_with(shared) and said.count("\n") == 1
-}
 
 test "sharers that count as one name are raised together, and restored together" {
   spawn_three()
@@ -67,15 +46,17 @@ test "the rest are planned around the sharers, and later runs know of them" {
   expect biases() == [0, 0, 0, 368]
 
   writes = Kernel.set_bias.calls.size
-  expect apply(text, is_well: false).ends_with(shared) and Kernel.set_bias.calls.size == writes
-  expect check(text, is_well: false).ends_with(shared)
+  expect apply(text, is_well: false).ends_with(shared_reason)
+    and Kernel.set_bias.calls.size == writes
+  expect check(text, is_well: false).ends_with(shared_reason)
 }
 
 test "a process is raised again once it has its bias to itself, but not while that's in doubt" {
   spawn_three()
   _ = apply("helper before media", is_well: false)
   Kernel.hide(101)
-  expect apply("helper before media", is_well: false).ends_with(shared) and biases() == [0, 0, 0]
+  expect apply("helper before media", is_well: false).ends_with(shared_reason)
+    and biases() == [0, 0, 0]
 
   Kernel.show_all()
   match each("ends", "execs", "restarts") {
