@@ -1,9 +1,8 @@
-// These test the caps by what the commands do and print.
+// These test the biases that caps and narrow leads give. The reasons are in verdicts.tests.
 import clock
 import system { FakeDisk, FakeStdout }
-import ./commands
 import ./fake_kernel { FakeKernel }
-import ./harness { apply, check, printed }
+import ./harness { apply, check }
 import ./kernel { Kernel }
 
 with Kernel = FakeKernel.new(),
@@ -12,12 +11,12 @@ with Kernel = FakeKernel.new(),
   Random = clock.FakeRandom.new()
 
 // Starts a controller, and returns the pid of a media server that needs 103 to pass it.
-fn spawn_media(start: Bias = 0) -> Int {
+pub fn spawn_media(start: Bias = 0) -> Int {
   _ = Kernel.spawn("controller", 200)
   Kernel.spawn("media", 100, start)
 }
 
-fn media_at_most(cap: Int) -> Text { "media before controller\nmedia at most {cap}" }
+pub fn media_at_most(cap: Int) -> Text { "media before controller\nmedia at most {cap}" }
 
 test "a lower cap takes effect in the next round, and room is given up first" {
   _ = spawn_media()
@@ -35,27 +34,6 @@ test "a bias follows its cap by a single point, either way" {
   for (cap, bias) in [(1000, 153), (152, 152), (151, 151), (152, 152), (154, 153)] {
     _ = apply(media_at_most(cap))
     expect Kernel.bias(media) == bias
-  }
-}
-
-test "a cap that's one short puts the bias back at its start, and is given as the reason" {
-  _ = spawn_media()
-  expect apply(media_at_most(103)).starts_with("set    media[102] from 0 to 103\nmet ")
-  expect apply(media_at_most(102), is_well: false) == """
-    set    media[102] from 103 to 0
-    UNMET  media before controller: media[102] scores 733 and controller[101] scores 800; to pass a size of 200.0 MiB and a bias of 0, media[102] would need a bias of 103, and the most is 102
-
-    """
-}
-
-test "check only blames the first name's cap, and only if that's too low" {
-  _ = spawn_media()
-  for (line, reason) in [
-    ("media at most 102", "would need a bias of 103, and the most is 102"),
-    ("media at most 103", "has a bias of 0, and needs at least 103"),
-    ("controller at most 0", "has a bias of 0, and needs at least 103"),
-  ] {
-    expect check("media before controller\n{line}", is_well: false).ends_with("{reason}\n")
   }
 }
 
@@ -203,98 +181,4 @@ test "a narrow lead gives way to a more precious pair, and one that nobody has c
     _ = apply("indexer before media before controller\nindexer at most {cap}", is_well: false)
     expect Kernel.bias(media) == 53 and Kernel.bias(indexer) == 0
   }
-}
-
-fn indexer_at_most(cap: Int) -> Text {
-  "indexer before media before controller\nindexer at most {cap}"
-}
-
-test "the reason gives the least cap that would do, and doesn't blame one that's high enough" {
-  media = spawn_media()
-  indexer = Kernel.spawn("indexer", 50)
-  reason = "to pass a size of 100.0 MiB and a bias of 103, "
-    + "indexer[103] would need a bias of 156, and the most is 150\n"
-  expect check(indexer_at_most(150), is_well: false).contains(reason)
-  expect apply(indexer_at_most(150), is_well: false).contains(reason)
-  expect Kernel.bias(indexer) == 0 and Kernel.bias(media) == 153
-
-  expect check(indexer_at_most(156), is_well: false) == """
-    GROUP       PROCESS               SIZE  SCORE  START  BIAS  PLANNED
-    media       media[102]       100.0 MiB    835      0   153      103
-    controller  controller[101]  200.0 MiB    800      0     0        0
-    indexer     indexer[103]      50.0 MiB    700      0     0      156
-
-    UNMET  indexer before media: indexer[103] scores 700 and media[102] scores 835; the biases aren't yet as planned
-    met    media before controller: scores 835 > 800; controller has room to grow by 53.0 MiB
-
-    """
-
-  _ = apply(indexer_at_most(156))
-  expect Kernel.bias(indexer) == 156 and Kernel.bias(media) == 103
-}
-
-test "the top of 1000 is only blamed if it's too low without room" {
-  _ = Kernel.spawn("controller", 200, 800)
-  _ = Kernel.spawn("media", 100)
-  text = "indexer before media before controller"
-  expect apply(text).starts_with("set    media[102] from 0 to 953\n")
-  indexer = Kernel.spawn("indexer", 50)
-  expect check(text, is_well: false).contains("; the biases aren't yet as planned\n")
-  Kernel.resize(indexer, 5)
-  expect check(text, is_well: false).contains("903, indexer[103] would need a bias of 1001, and")
-}
-
-test "a cap isn't blamed if the process starts high enough above it" {
-  _ = spawn_media()
-  _ = apply("media before controller")
-  _ = Kernel.spawn("indexer", 50, 160)
-  expect check(indexer_at_most(0), is_well: false).contains("; the biases aren't yet as planned\n")
-}
-
-type Mib = Int where 0 <= it <= 200
-type Start = Int where -100 <= it <= 900
-type DrawnCap = Int where 0 <= it <= 1000
-type Drawn { mib: Mib, start: Start, cap: DrawnCap, is_late: Bool }
-
-// The cap that the verdict on `indexer before media` asks for, if it blames one.
-fn cap_asked_for(said: Str) -> Int? {
-  (_, some(rest)) = said.cut_text("UNMET  indexer before media") else return none
-  (_, some(number)) = rest.cut('\n').0.cut_text("would need a bias of ") else return none
-  number.cut(',').0.to_int()
-}
-
-test "whatever the chain, a reason asks for a cap just when it takes one, and for the least" (
-  drawn: [Drawn; 3],
-  is_applied: Bool,
-) {
-  names = ["controller", "media", "indexer"]
-  chain = "indexer before media before controller\nmedia at most {drawn[1].cap}\nindexer at most"
-  wishes = rules.parse("{chain} {drawn[2].cap}")
-  for is_late in [false, true] {
-    for at, each in drawn {
-      if each.is_late == is_late { _ = Kernel.spawn(names[at], each.mib, each.start, 101 + at) }
-    }
-
-    if not is_late { _ = commands.apply(wishes, "state") }
-  }
-
-  _ = printed()
-  _ = if is_applied { commands.apply(wishes, "state") } else { commands.check(wishes, "state") }
-  said = printed()
-  if not said.contains("UNMET  indexer before media") { return }
-
-  // It tries each cap for real. A reason that blames none says that the present one will do.
-  asked = cap_asked_for(said)
-  expect is_secured_by("{chain} {drawn[2].cap}") == (asked is none)
-  if asked is some(cap) {
-    expect not is_secured_by("{chain} {min(cap - 1, 1000)}")
-    expect cap > 1000 or is_secured_by("{chain} {cap}")
-  }
-}
-
-// Whether applying these rules puts the indexer clearly ahead of media.
-fn is_secured_by(text: Str) -> Bool {
-  _ = commands.apply(rules.parse(text), "state")
-  (media, indexer) = (Kernel.running()[102], Kernel.running()[103])
-  indexer.mib + indexer.bias >= media.mib + media.bias + 3
 }
