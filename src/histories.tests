@@ -167,7 +167,8 @@ fn can_be_secured(wishes: Wishes, caps: Caps, running: [Task]) -> Bool {
   true
 }
 
-// `planned` and `running` have the same tasks, from before and after a round.
+// `planned` and `running` have the same tasks, from before and after a round. Each raise has to be
+// one that the process needs for a pair of its own.
 fn expect_caps_kept(wishes: Wishes, caps: Caps, planned: [Task], running: [Task]) {
   ended_up = List.filled_by(running.size, at => Task { ..running[at], name: planned[at].name })
   for task in ended_up.filter(task => not task.is_locked and task.bias != task.start) {
@@ -180,10 +181,19 @@ fn expect_caps_kept(wishes: Wishes, caps: Caps, planned: [Task], running: [Task]
   }
 }
 
-fn expect_good_round(wishes: Wishes, caps: Caps = Caps {}) {
-  _ = printed()
+// `planned` and `running` are the tasks in sight before and after a round. One of the others can
+// drop out as it's lowered, so the plan goes by who counted beforehand.
+data Played {
+  planned: List<Task>,
+  running: List<Task>,
+  is_well: Bool,
+  is_ordered: Bool,
+  is_refused: Bool,
+}
 
-  // One of the others can drop out as it's lowered, so the plan goes by who counted beforehand.
+// Runs a round, and checks what holds in every history: it keeps its word, the starts and the caps.
+fn play_round(wishes: Wishes, caps: Caps) -> Played {
+  _ = printed()
   planned = in_sight()
   is_well = wishes.run(caps)
   is_refused = printed().contains("FAILED to set")
@@ -193,6 +203,11 @@ fn expect_good_round(wishes: Wishes, caps: Caps = Caps {}) {
   expect is_well == (is_ordered and not is_refused and not is_left_raised)
   expect_starts_known()
   expect_caps_kept(wishes, caps, planned, running)
+  Played { planned, running, is_well, is_ordered, is_refused }
+}
+
+fn expect_good_round(wishes: Wishes, caps: Caps = Caps {}) {
+  Played { planned, running, is_refused, .. } = play_round(wishes, caps)
   for at, task in running {
     if not task.is_locked and not planned.any(later => wishes.puts(planned[at], later)) {
       expect task.bias == task.start
@@ -223,24 +238,32 @@ fn expect_good_round(wishes: Wishes, caps: Caps = Caps {}) {
   })
 }
 
+// A machine on which a round follows each step. `before_round` is how the last one found it.
+type History { wishes: Wishes, caps: Caps = Caps {}, before_round: Map<Int, Task> = Map() }
+
 type Step = happen(Event) | set_by_hand(Pid, Start) | undo_by_hand(Pid)
+
+fn History.round(edit self) {
+  @before_round = Kernel.running()
+  expect_good_round(@wishes, @caps)
+}
+
+fn History.step(edit self, step: Step) {
+  match step {
+    :happen(event) => happen(event, edit @wishes)
+    :set_by_hand(pid, start) => set_by_hand(pid, start.bias)
+    :undo_by_hand(pid) => if @before_round.get(pid) is some(task) { set_by_hand(pid, task.bias) }
+  }
+
+  @round()
+}
 
 test "through any history, each round keeps the starts, the order and its word" (
   steps: List<Step>,
 ) {
-  var wishes = begin(), before_round = Kernel.running()
-  expect_good_round(wishes)
-  for step in steps {
-    match step {
-      :happen(event) => happen(event, edit wishes)
-      :set_by_hand(pid, start) => set_by_hand(pid, start.bias)
-      :undo_by_hand(pid) => if before_round.get(pid) is some(task) { set_by_hand(pid, task.bias) }
-    }
-
-    before_round = Kernel.running()
-    expect_good_round(wishes)
-  }
-
+  var history = History { wishes: begin() }
+  history.round()
+  for step in steps { history.step(step) }
   expect_restored()
 }
 
@@ -287,25 +310,22 @@ test "however the others grow, shrink and are set by hand, just those that count
   expect_restored()
 }
 
-type CappedStep = happen(Event) | set_by_hand(Pid, Start) | recap(Caps)
-
 test "however the caps change, each round keeps them, and gives the order if they allow it" (
   first_wishes: Wishes,
   first_caps: Caps,
-  steps: List<CappedStep>,
+  steps: List<(Caps?, Step)>,
 ) {
   _ = begin()
   _ = Kernel.spawn("bystander", 80)
-  var wishes = first_wishes, caps = first_caps
-  expect_good_round(wishes, caps)
-  for step in steps {
-    match step {
-      :happen(event) => happen(event, edit wishes)
-      :set_by_hand(pid, start) => set_by_hand(pid, start.bias)
-      :recap(other) => caps = other
+  var history = History { wishes: first_wishes, caps: first_caps }
+  history.round()
+  for (new_caps, step) in steps {
+    if new_caps is some(caps) {
+      history.caps = caps
+      history.round()
     }
 
-    expect_good_round(wishes, caps)
+    history.step(step)
   }
 
   expect_restored()
@@ -331,30 +351,26 @@ test "through any history, kills and failures never lose a start" (events: FewEv
   expect_restored()
 }
 
-// A `Member` picks one of the running processes.
+// In a family's history, processes begin as children, and several steps may come between rounds.
+// A `Member` picks one of the running processes, since there's no telling what their pids will be.
 type Member = Int where 0 <= it <= 7
 
-type FamilyStep =
+type FamilyMove =
   | fork(Member, Name, Mib)
   | resize(Member, Mib)
   | end(Member)
-  | lock(Member)
-  | shelter(Member)            // It's set by hand to a bias that the tool never raises to.
-  | copy_bias(Member, Member)  // After a round, the first is set by hand to the second's bias.
-  | round(Wishes)
-  | round_without(Member)  // After a round, there's another that can't see it.
+  | shelter(Member)  // It's set by hand to a bias that the tool never raises to.
+
+// Each such history adds moves of its own. It can't filter one long list of them by a `where`,
+// since the lists that are drawn then come out far shorter.
+type FamilyStep<Own> = common(FamilyMove) | own(Own)
 
 // `parents` has the parent of each process that began since the last round.
-type Family { wishes: Wishes, parents: Map<Int, Int> = Map() }
+type Family { wishes: Wishes, caps: Caps = Caps {}, parents: Map<Int, Int> = Map() }
 
 fn pid_of(member: Member) -> Int {
   pids = Kernel.running().keys()
   pids[member % pids.size]
-}
-
-fn Family.round(edit self) {
-  expect_good_round(@wishes)
-  @parents = Map()
 }
 
 // Nothing is left to show where the biases of these new children came from.
@@ -367,8 +383,8 @@ fn Family.disown(self, parent: Int) {
   }
 }
 
-fn Family.step(edit self, step: FamilyStep) {
-  match step {
+fn Family.make(edit self, move: FamilyMove) {
+  match move {
     :fork(member, name, mib) => {
       parent = pid_of(member)
       @parents[Kernel.fork(parent, name.name, mib)] = parent
@@ -378,20 +394,37 @@ fn Family.step(edit self, step: FamilyStep) {
       @disown(pid_of(member))
       Kernel.end(pid_of(member))
     }
-    :lock(member) => Kernel.lock(pid_of(member))
     :shelter(member) => {
       if @parents.has(pid_of(member)) { @disown(pid_of(member)) }
       set_by_hand(pid_of(member), -900)
     }
-    :copy_bias(member, model) => {
+  }
+}
+
+type HeirMove =
+  | lock(Member)
+  | copy_bias(Member, Member)  // After a round, the first is set by hand to the second's bias.
+  | round(Wishes)
+  | round_without(Member)  // After a round, there's another that can't see it.
+
+fn Family.round(edit self) {
+  expect_good_round(@wishes, @caps)
+  @parents = Map()
+}
+
+fn Family.step(edit self, step: FamilyStep<HeirMove>) {
+  match step {
+    :common(move) => @make(move)
+    :own(:lock(member)) => Kernel.lock(pid_of(member))
+    :own(:copy_bias(member, model)) => {
       @round()
       set_by_hand(pid_of(member), Kernel.running()[pid_of(model)].bias)
     }
-    :round(wishes) => {
+    :own(:round(wishes)) => {
       @wishes = wishes
       @round()
     }
-    :round_without(member) => {
+    :own(:round_without(member)) => {
       @round()
       Kernel.hide(pid_of(member))
       @round()
@@ -401,7 +434,7 @@ fn Family.step(edit self, step: FamilyStep) {
 }
 
 test "through any family's history, our raises are taken back and nobody else's are" (
-  steps: List<FamilyStep>,
+  steps: List<FamilyStep<HeirMove>>,
 ) {
   var family = Family { wishes: begin() }
   family.round()
@@ -410,33 +443,15 @@ test "through any family's history, our raises are taken back and nobody else's 
   expect_restored()
 }
 
-type SharingStep =
-  | share(Member, Name)
-  | fork(Member, Name)  // The child is as large as its parent, so only a write can tell them apart.
-  | exec(Member)
-  | resize(Member, Mib)
-  | end(Member)
-  | shelter(Member)
-  | wish(Wishes)
-  | recap(Caps)
-  | round
-
 // Whether this task shares its bias with one that counts as another name.
 fn is_entangled(task: Task, running: [Task]) -> Bool {
   running.any(other => other.space == task.space and other.name != task.name)
 }
 
 fn expect_nobody_carried(wishes: Wishes, caps: Caps) {
-  planned = in_sight()
   done = Kernel.set_bias.calls.size
-  is_well = wishes.run(caps)
-  running = in_sight()
-  is_ordered = not any_pair(wishes, running, (first, later) => first.score() <= later.score())
+  Played { planned, running, is_well, is_ordered, .. } = play_round(wishes, caps)
   expect is_well == is_ordered
-  expect_starts_known()
-
-  // So each raise is one that the process needs for a pair of its own.
-  expect_caps_kept(wishes, caps, planned, running)
 
   // Sharing shows in any write, and then those of different names have to be at their starts.
   for call in Kernel.set_bias.calls[done..] {
@@ -459,35 +474,37 @@ fn expect_nobody_carried(wishes: Wishes, caps: Caps) {
   expect Kernel.set_bias.calls[settled..].all(call => call.args.bias < call.args.process.bias)
 }
 
-type SharingSteps = List<SharingStep> where it.size <= 20
+type SharingMove = share(Member, Name) | exec(Member) | wish(Wishes) | recap(Caps) | round
+
+fn Family.sharing_round(edit self) {
+  expect_nobody_carried(@wishes, @caps)
+  @parents = Map()
+}
+
+fn Family.sharing_step(edit self, step: FamilyStep<SharingMove>) {
+  match step {
+    // The child is as large as its parent, so only a write can tell it from a sharer.
+    :common(:fork(member, name, _)) =>
+      @make(:fork(member, name, Kernel.running()[pid_of(member)].mib))
+    :common(move) => {
+      // These can hide where a new sharer's bias came from, so a round comes first.
+      if move is :end(_) | :shelter(_) { @sharing_round() }
+      @make(move)
+    }
+    :own(:share(member, name)) => _ = Kernel.share(pid_of(member), name.name)
+    :own(:exec(member)) => Kernel.exec(pid_of(member))
+    :own(:wish(wishes)) => @wishes = wishes
+    :own(:recap(caps)) => @caps = caps
+    :own(:round) => @sharing_round()
+  }
+}
+
+type SharingSteps = List<FamilyStep<SharingMove>> where it.size <= 20
 
 test "whoever shares a bias, no round leaves a process raised through it" (steps: SharingSteps) {
-  var wishes = begin(), caps = Caps {}
-  for step in steps {
-    match step {
-      :share(member, name) => _ = Kernel.share(pid_of(member), name.name)
-      :fork(member, name) => {
-        _ = Kernel.fork(pid_of(member), name.name, Kernel.running()[pid_of(member)].mib)
-      }
-      :exec(member) => Kernel.exec(pid_of(member))
-      :resize(member, mib) => Kernel.resize(pid_of(member), mib)
-      :wish(other) => wishes = other
-      :recap(other) => caps = other
-      :round => expect_nobody_carried(wishes, caps)
-
-      // These can hide where a new child's bias came from, so a round comes first.
-      :end(member) => if Kernel.running().size > 1 {
-        expect_nobody_carried(wishes, caps)
-        Kernel.end(pid_of(member))
-      }
-      :shelter(member) => {
-        expect_nobody_carried(wishes, caps)
-        set_by_hand(pid_of(member), -900)
-      }
-    }
-  }
-
-  expect_nobody_carried(wishes, caps)
+  var family = Family { wishes: begin() }
+  for step in steps { family.sharing_step(step) }
+  family.sharing_round()
   expect_restored()
 }
 
