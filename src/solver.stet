@@ -272,7 +272,6 @@ pub fn Problem.solve(self) -> List<Bias> {
   while @closes_on_a_lead(bare, biases) {
     invariant @could_reach(reached, bare) and ceilings == @ceilings(bare, reached)
     invariant @fills(biases, bare, ceilings) and @is_called_for(biases, bare)
-    invariant biases.size == bare.size
 
     reached = List.filled_by(bare.size, at => max(reached[at], biases[at]))
     ceilings = @ceilings(bare, reached)

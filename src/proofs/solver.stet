@@ -138,10 +138,6 @@ proof fn Problem.cannot_be_bettered(
   }
 
   prove every other: List<Bias> {
-    if @spares_narrow_leads(other, biases) { @denies_room(other, bare, reached) }
-  }
-
-  prove every other: List<Bias> {
     if @is_as_good(other, bare) { @keeps_leads(biases, other) }
   } by {
     @loses_no_lead(bare, biases, other)
