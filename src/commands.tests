@@ -144,3 +144,38 @@ test "runs at the same time don't lose a start" {
   expect outcomes == [true, true, true]
   expect restore("state") and Kernel.is_as_it_started()
 }
+
+test "a file from another editor, with quoted names, is read like any other" {
+  text = "\u{feff}# From another editor\r\n\"zq media\" before zq-ctl  # lights first\r\n\r\n"
+    + "zq-index before 'zq media' before zq-ctl\r\n"
+    + "zq-ctl = unit zq-hass.service\r\nzq-ctl grows 200M\r\n"
+  expect apply(rules.parse(text), "state")
+  expect printed() == """
+    idle   zq media before zq-ctl: no process matches zq media
+    idle   zq-index before zq media: no process matches zq-index
+
+    """
+}
+
+test "a ledger from another boot, with sharers and a carry, leaves nothing to restore" {
+  (helper, controller) = (`{"pid":1,"started":1}`, `{"pid":2,"started":2}`)
+  entry = `{"start":0,"was":14,"wanted":20,"was_since":{"tick":5,"last_pid":9},"carried_to":[30]}`
+  io.make_folders("state")
+  io.save(
+    "state/ledger.json",
+    """
+      \{"boot":"00000000-0000-0000-0000-000000000000","entries":[[{helper},{entry}]],"sharers":[
+      [{helper},\{"name":"zq-helper","set":{helper}}],[{controller},\{"name":"zq-ctl","set":{helper}}]]}
+      """,
+  )
+
+  expect check(rules.parse("zq-helper before zq-ctl\n"), "state")
+  expect printed() == """
+    GROUP  PROCESS  SIZE  SCORE  START  BIAS  PLANNED
+
+    idle   zq-helper before zq-ctl: no process matches zq-helper
+
+    """
+
+  expect restore("state") and printed() == ""
+}

@@ -57,6 +57,21 @@ test "a bad cap is refused before anything is touched" with scenarios {
   )
 }
 
+test "any other mistake is refused before anything is touched" with scenarios {
+  with_tool(
+    () => for (command, text, word) in [
+      ("apply", "# Nothing yet\n", "preferences"),
+      ("check", "zq-index before zq-ctl\nzq-ctl grows 200\n", "growth"),
+      ("check", "zq-index before zq-ctl\nzq-ctl = command \"*hass\n", "quote"),
+      ("check", "zq-index before zq-ctl\nzq-ctl = pid 7\n", "unit"),
+      ("watch --interval 0s", "zq-index before zq-ctl\n", "zero"),
+    ] {
+      scenarios.write_file("home.rules", text)
+      expect complaint("--state state {command} home.rules").contains(word)
+    }
+  )
+}
+
 test "a run that can't start says why" with scenarios {
   with_tool(() => {
     expect complaint("check x --state state") == "oomorder: \"x\": no such file or folder\n"
