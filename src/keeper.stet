@@ -39,7 +39,7 @@ fn Attempt.carriers(self) -> List<ProcessId> {
     .map(write => write.process.id)
 }
 
-// The writes that took an attempt's back, whom they carried, and whom that first showed to share.
+// What came of taking back an attempt's writes. `new_sharers` weren't known to share until then.
 data TakeBack { writes: List<Write>, carries: List<Carry>, new_sharers: List<ProcessId> }
 
 spec fn has_refused_write() -> Bool {

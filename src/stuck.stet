@@ -9,7 +9,7 @@ const first_chances = 2
 // A process is stuck unless it has a chance left, and nothing gives it a new one.
 pub type Stuck { chances: Map<ProcessId, Int> }
 
-// Any process that begins after these is stuck from the start, and waits for the next round.
+// Any process that begins after these is stuck at once, and waits for the next round.
 pub fn Stuck.all_but(processes: [Process]) -> Stuck {
   Stuck { chances: Map.of(processes, process => (process.id, first_chances)) }
 }
